@@ -1,0 +1,90 @@
+// The rules that an office follows. It counts its own net bookings, and stays silent while its
+// allowance covers them. When the allowance runs out or is recalled, the office gives it up, and
+// keeps reporting until it's granted another. It never refuses a booking.
+import ./protocol { Allowance, OfficeId, Order, Report, Span }
+import ./retry { Retry, Timeout }
+
+// An answer to a recall is repeated only after this many timeouts, since the coordinator may be
+// waiting for other offices before it grants anything.
+const recall_timeouts = 4
+
+pub type Office {
+  pub readonly id: OfficeId,
+  timeout: Timeout,
+  pub readonly count: Int = 0,
+  pub readonly allowance: Allowance? = none,
+  pub readonly serial: Int = 0,  // The latest order that it has obeyed.
+  pub readonly since_order: Span = Span.at(0),
+  pub readonly before_order: Span = Span.at(0),
+  retry: Retry,  // Only matters while there's no allowance.
+}
+  // An office never keeps an allowance that it has overrun.
+  claim if @allowance is some(held) { held.covers(@count) }
+
+// A new office has no allowance. It expects one, and asks if that doesn't come.
+pub fn Office.new(id: OfficeId, timeout: Timeout) -> Office {
+  Office { id, timeout, retry: Retry.after(0s, timeout) }
+}
+
+// When `wake` next has something to do.
+pub fn Office.next_wake(self) -> Duration? {
+  if @allowance is none { @retry.due } else { none }
+}
+
+// Counts bookings, or cancellations if `change` is negative.
+pub fn Office.book(edit self, now: Duration, change: Int) -> Report? {
+  claim @count == old @count + change
+
+  // It speaks exactly when this change takes it outside its allowance.
+  claim (result is not none) == (old @allowance is some(held) and not held.covers(@count))
+  claim @allowance == if result is none { old @allowance } else { none }
+
+  count = @count + change
+  has_run_out = @allowance is some(held) and not held.covers(count)
+  @count = count
+  @since_order = @since_order.including(count)
+  if not has_run_out { return none }
+
+  @allowance = none
+  @retry = Retry.after(now, @timeout)
+  @report()
+}
+
+pub fn Office.receive(edit self, now: Duration, order: Order) -> Report? {
+  // An office that's left with an allowance says nothing.
+  claim if @allowance is not none { result is none }
+
+  if order.serial <= @serial {
+    // If the latest recall is repeated, the answer to it may have been lost.
+    is_asked_again = order.serial == @serial and order.instruction is :recall and @allowance is none
+    return if is_asked_again { @report() } else { none }
+  }
+
+  @serial = order.serial
+  @before_order = @since_order
+  @since_order = Span.at(@count)
+  match order.instruction {
+    :grant(allowance) if allowance.covers(@count) => {
+      @allowance = allowance
+      return none
+    }
+    :grant(_) => @retry = Retry.after(now, @timeout)  // It ran out while it was on its way.
+    :recall => @retry = Retry.after(now, @timeout * recall_timeouts)
+  }
+
+  @allowance = none
+  @report()
+}
+
+// Reports again if the office has waited too long for an allowance.
+pub fn Office.wake(edit self, now: Duration) -> Report? {
+  claim if @allowance is not none { result is none }
+
+  if @allowance is not none or now < @retry.due { return none }
+  @retry = @retry.next(now, @timeout)
+  @report()
+}
+
+fn Office.report(self) -> Report {
+  Report { office: @id, serial: @serial, count: @count, span: @before_order }
+}

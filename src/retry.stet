@@ -1,0 +1,28 @@
+// When a node repeats a message that hasn't been answered.
+
+// How long a node waits for an answer the first time. It should be more than a round trip. If it
+// isn't, messages are wasted, but no rule is broken.
+pub type Timeout = Duration where it > 0s
+
+// The wait doubles until it's this many timeouts, so that a long outage costs few messages.
+const longest_wait = 32
+
+// Times here, as everywhere in the program, count from the start of the run.
+pub data Retry { due: Duration, wait: Duration }
+
+pub fn Retry.after(now: Duration, wait: Duration) -> Retry { Retry { due: now + wait, wait } }
+
+// The retry that follows this one, which is being sent now.
+pub fn Retry.next(self, now: Duration, timeout: Timeout) -> Retry {
+  Retry.after(now, min(@wait * 2, timeout * longest_wait))
+}
+
+test "the wait doubles, up to a limit" {
+  var retry = Retry.after(0s, 1s), times = List<Int>()
+  for _ in 0..8 {
+    times.push(retry.due.seconds())
+    retry = retry.next(retry.due, 1s)
+  }
+
+  expect times == [1, 3, 7, 15, 31, 63, 95, 127]
+}
