@@ -4,7 +4,7 @@ import ./protocol { Side }
 
 // How fast an office's net bookings have been moving. Each report halves the weight of the earlier
 // ones. Counts and times are kept apart, so that two reports close together can't swing the pace.
-pub type Pace { net: F64 = 0.0, seconds: F64 = 0.0 }
+pub data Pace { net: F64 = 0.0, seconds: F64 = 0.0 }
 
 pub fn Pace.after(self, change: Int, elapsed: Duration) -> Pace {
   Pace { net: @net / 2.0 + F64(change), seconds: @seconds / 2.0 + elapsed.float_seconds() }

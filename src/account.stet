@@ -1,0 +1,98 @@
+// What the coordinator knows about one office.
+import ./protocol { Allowance, Instruction, Report, Side, Span }
+import ./retry { Retry, Timeout }
+import ./shares { Pace }
+
+// An office is unreachable once a recall has gone unanswered for this many timeouts, which is three
+// tries.
+const patience = 7
+
+pub type Standing =
+  | granted(Allowance)                           // It may hold this allowance.
+  | recalled(held: Allowance?, since: Duration)  // It may still hold this, until it answers.
+  | released(Span)                               // It has confirmed that it holds nothing.
+
+pub data Account {
+  standing: Standing = :released(Span.at(0)),
+  serial: Int = 0,           // The latest order for the office.
+  next_send: Retry? = none,  // When that order is to be sent, or sent again.
+  count: Int = 0,            // The net bookings that the office last reported.
+  reported_at: Duration = 0s,
+  pace: Pace = Pace {},
+}
+
+// The allowance that the office may be holding, for all that the coordinator knows.
+pub fn Account.held(self) -> Allowance? {
+  match @standing {
+    :granted(allowance) => allowance
+    :recalled(held, _) => held
+    :released(_) => none
+  }
+}
+
+// An office counts as having used its whole allowance, until it confirms that it has given it up.
+pub fn Account.assumed_count(self) -> Int { @held()?.bound else @count }
+
+// The most that a recall could bring back, if the office hasn't had more cancellations than
+// bookings.
+pub fn Account.recallable(self) -> Int {
+  if @standing is :granted(allowance) {
+    allowance.side.toward_target(allowance.bound - @count)
+  } else {
+    0
+  }
+}
+
+pub fn Account.is_released(self) -> Bool { @standing is :released(_) }
+
+pub fn Account.is_unreachable(self, now: Duration, timeout: Timeout) -> Bool {
+  @standing is :recalled(_, since) and now - since >= timeout * patience
+}
+
+pub fn Account.is_awaited(self, now: Duration, timeout: Timeout) -> Bool {
+  @standing is :recalled(_, _) and not @is_unreachable(now, timeout)
+}
+
+pub fn Account.receive(edit self, now: Duration, report: Report) {
+  if report.serial == @serial {
+    @standing = :released(report.span)
+    @next_send = none
+    @pace = @pace.after(report.count - @count, now - @reported_at)
+    @count = report.count
+    @reported_at = now
+  } else if @standing is :granted(_) {
+    // The office hadn't seen its grant, which may be lost. A recall is only repeated by the clock,
+    // since it's answered, and the two could echo each other.
+    @next_send = Retry.after(now, 0s)
+  }
+}
+
+// Allows the office to move `extra` toward the target from the count that it last reported.
+pub fn Account.grant(edit self, now: Duration, side: Side, extra: Int) {
+  proved require @is_released()
+
+  @standing = :granted(Allowance { side, bound: @count + side.toward_target(extra) })
+  @serial += 1
+  @next_send = Retry.after(now, 0s)
+}
+
+pub fn Account.recall(edit self, now: Duration) {
+  if @standing is :recalled(_, _) { return }
+  @standing = :recalled(@held(), now)
+  @serial += 1
+  @next_send = Retry.after(now, 0s)
+}
+
+// Returns the latest instruction, if it's time to send it. A grant needs no answer, since an office
+// that misses one asks again.
+pub fn Account.take_due(edit self, now: Duration, timeout: Timeout) -> Instruction? {
+  retry = try @next_send
+  if now < retry.due { return none }
+  if @standing is :granted(allowance) {
+    @next_send = none
+    return :grant(allowance)
+  }
+
+  @next_send = if retry.wait == 0s { Retry.after(now, timeout) } else { retry.next(now, timeout) }
+  :recall
+}
