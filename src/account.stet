@@ -43,6 +43,12 @@ pub fn Account.recallable(self) -> Int {
   }
 }
 
+// Of the counts that a released office's span allows, the one that's farthest from a crossing.
+pub fn Account.farthest_count(self, side: Side) -> Int {
+  :released(span) = @standing else panic("only a released office has reported a span")
+  if side == :below { span.low } else { span.high }
+}
+
 pub fn Account.is_released(self) -> Bool { @standing is :released(_) }
 
 pub fn Account.is_unreachable(self, now: Duration, timeout: Timeout) -> Bool {

@@ -2,10 +2,14 @@
 // and keeps some in reserve. An office that runs out gets more from the reserve. When that's low,
 // the coordinator recalls every allowance, and divides the distance that's left.
 //
+// Counts that were reported at different times can add up to a total that never was. So when they
+// seem to have crossed, the coordinator checks: it asks every office again, for the span of its
+// count since it last answered. All those spans include the moment when the check began.
+//
 // Its driver calls `decide` and then `take_orders`: at the start, after each `receive`, and at
 // `next_wake`.
 import ./account { Account }
-import ./protocol { Order, Report, Side }
+import ./protocol { OfficeId, Order, Report, Side }
 import ./retry { Timeout }
 import ./shares
 
@@ -14,11 +18,22 @@ const recall_ratio = 16
 
 pub type Target = Int where it >= 1
 
+pub type Alert =
+  // The true total was on this side of the target at that time.
+  | confirmed(side: Side, as_of: Duration)
+  // The total is on this side, if these offices have used all that they were allowed.
+  | assumed(side: Side, unreachable: List<OfficeId>)
+  // The latest counts no longer bear out the assumed crossing to this side.
+  | withdrawn(side: Side)
+
 pub type Coordinator {
   pub readonly target: Target,
   timeout: Timeout,
   pub readonly accounts: List<Account>,
-  pub readonly side: Side = :below,
+  pub readonly side: Side = :below,            // Where the total was last confirmed to be.
+  pub readonly check_began: Duration? = none,  // Set while the latest recall is a check.
+  // An assumed crossing is neither confirmed nor withdrawn.
+  pub readonly is_assuming: Bool = false,
 }
 
 pub fn Coordinator.new(offices: Size, target: Target, timeout: Timeout) -> Coordinator {
@@ -42,15 +57,56 @@ pub fn Coordinator.receive(edit self, now: Duration, report: Report) {
   @accounts[report.office].receive(now, report)
 }
 
-pub fn Coordinator.decide(edit self, now: Duration) {
-  if @accounts.any(account => account.is_awaited(now, @timeout)) { return }
+pub fn Coordinator.decide(edit self, now: Duration) -> Alert? {
+  if @accounts.any(account => account.is_awaited(now, @timeout)) { return none }
 
+  confirmation = @conclude_check()
   reserve = room(@assumed_total(), @target, @side)
   if reserve >= 0 and reserve * recall_ratio >= @accounts.sum(account => account.recallable()) {
     grant_released(edit @accounts, now, @side, reserve)
-  } else {
-    for edit account in @accounts { account.recall(now) }
+    @check_began = none
+    if replace(edit @is_assuming, false) { return :withdrawn(@side.opposite()) }
+  } else if @accounts.all(account => account.is_released()) {
+    recall_all(edit @accounts, now)
+    @check_began = now
+  } else if @accounts.any(account => account.standing is :granted(_)) {
+    recall_all(edit @accounts, now)
+  } else if not @is_assuming {
+    // There's nothing left to grant or to recall. The offices that can be reached go on reporting,
+    // so this is looked at again until the others answer.
+    @is_assuming = true
+    return :assumed(@side.opposite(), @unreachable_offices(now))
   }
+
+  confirmation
+}
+
+// Changes sides if every office has answered a check, and the total had crossed even with each of
+// them at the far end of its span.
+fn Coordinator.conclude_check(edit self) -> Alert? {
+  began = try @check_began
+  if not @accounts.all(account => account.is_released()) { return none }
+
+  @check_began = none
+  certain_total = @accounts.sum(account => account.farthest_count(@side))
+  if room(certain_total, @target, @side) >= 0 { return none }
+
+  @side = @side.opposite()
+  @is_assuming = false
+  :confirmed(@side, began)
+}
+
+fn Coordinator.unreachable_offices(self, now: Duration) -> List<OfficeId> {
+  var offices = List<OfficeId>()
+  for office, account in @accounts {
+    if account.is_unreachable(now, @timeout) { offices.push(office) }
+  }
+
+  offices
+}
+
+fn recall_all(edit accounts: [Account], now: Duration) {
+  for edit account in accounts { account.recall(now) }
 }
 
 // Gives each office that has no allowance its share of the reserve.

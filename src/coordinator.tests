@@ -1,8 +1,12 @@
 import ./protocol { Span }
 
-// Decides, and describes the orders that follow, as in "0:<=37 1:recall".
+// Decides, expects no alert, and describes the orders that follow, as in "0:<=37 1:recall".
 fn Coordinator.orders_at(edit self, now: Duration) -> Text {
-  @decide(now)
+  expect @decide(now) is none
+  @describe_orders(now)
+}
+
+fn Coordinator.describe_orders(edit self, now: Duration) -> Text {
   @take_orders(now)
     .map(order => match order.instruction {
       :grant(allowance) if allowance.side == :below => "{order.office}:<={allowance.bound}"
@@ -85,4 +89,78 @@ test "an unreachable office keeps its whole allowance, and the others share the 
   // What it hadn't used comes back only when it answers.
   coordinator.hear(1h, 1, 3)
   expect coordinator.assumed_total() == 58 + 3
+}
+
+// The counts add up to the target, and a check began at 101s.
+fn checking() -> Coordinator {
+  var coordinator = recalling()
+  coordinator.hear(101s, 1, 30)
+  expect coordinator.orders_at(101s) == "0:recall 1:recall"
+  coordinator
+}
+
+test "a crossing is confirmed by a second round, and then offices get floors" {
+  var coordinator = checking()
+  coordinator.hear(102s, 0, 80)
+  expect coordinator.decide(102s) is none
+  coordinator.hear(102s, 1, 30)
+  expect coordinator.decide(102s) == :confirmed(:above, 101s)
+  expect coordinator.describe_orders(102s) == "0:>=76 1:>=26"
+}
+
+test "counts that reach the target aren't a crossing if one dipped in between" {
+  var coordinator = checking()
+  coordinator.hear(102s, 0, 70)
+  dipped = Span { low: 29, high: 30 }
+  serial = coordinator.accounts[1].serial
+  coordinator.receive(102s, Report { office: 1, serial, count: 30, span: dipped })
+  expect coordinator.orders_at(102s) == "0:recall 1:recall"
+  expect coordinator.side == :below
+}
+
+test "a fall is confirmed in the same way" {
+  var coordinator = checking()
+  for office, count in [70, 30] { coordinator.hear(102s, office, count) }
+  expect coordinator.decide(102s) is not none
+  expect coordinator.describe_orders(102s) == "0:>=70 1:>=30"
+
+  coordinator.hear(200s, 1, 29)
+  for now in [200s, 201s] {
+    expect coordinator.orders_at(now) == "0:recall 1:recall"
+    for office, count in [70, 29] { coordinator.hear(now + 1s, office, count) }
+  }
+
+  expect coordinator.decide(202s) == :confirmed(:below, 201s)
+}
+
+// Office 0 has 70, and office 1 is unreachable with an allowance of 37.
+fn assuming() -> Coordinator {
+  var coordinator = recalling()
+  expect coordinator.decide(106.9s) is none
+  expect coordinator.decide(107s) == :assumed(:above, [1])
+  expect coordinator.describe_orders(107s) == "1:recall"
+  expect coordinator.decide(108s) is none
+  coordinator
+}
+
+test "an assumed crossing is withdrawn if the office had used less" {
+  var coordinator = assuming()
+  coordinator.hear(1h, 1, 29)
+  expect coordinator.decide(1h) == :withdrawn(:above)
+  expect coordinator.describe_orders(1h) == "0:<=70 1:<=29"
+}
+
+test "an assumed crossing is withdrawn if the others have cancellations" {
+  var coordinator = assuming()
+  coordinator.hear(108s, 0, 62)
+  expect coordinator.decide(108s) == :withdrawn(:above)
+}
+
+test "an assumed crossing is checked when the office is back" {
+  var coordinator = assuming()
+  coordinator.hear(1h, 1, 30)
+  expect coordinator.orders_at(1h) == "0:recall 1:recall"
+  for office, count in [70, 30] { coordinator.hear(1h, office, count) }
+  expect coordinator.decide(1h) == :confirmed(:above, 1h)
+  expect not coordinator.is_assuming
 }
