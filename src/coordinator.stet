@@ -13,7 +13,7 @@ import ./protocol { OfficeId, Order, Report, Side }
 import ./retry { Timeout }
 import ./shares
 
-// Allowances are recalled when they could add up to more than this many times the reserve.
+// Allowances are worth recalling when they add up to more than this many times the reserve.
 const recall_ratio = 16
 
 pub type Target = Int where it >= 1
@@ -62,7 +62,7 @@ pub fn Coordinator.decide(edit self, now: Duration) -> Alert? {
 
   confirmation = @conclude_check()
   reserve = room(@assumed_total(), @target, @side)
-  if reserve >= 0 and reserve * recall_ratio >= @accounts.sum(account => account.recallable()) {
+  if reserve >= 0 and not @is_worth_recalling(reserve) {
     grant_released(edit @accounts, now, @side, reserve)
     @check_began = none
     if replace(edit @is_assuming, false) { return :withdrawn(@side.opposite()) }
@@ -79,6 +79,12 @@ pub fn Coordinator.decide(edit self, now: Duration) -> Alert? {
   }
 
   confirmation
+}
+
+// Whether some office needs an allowance, and the others may be holding far more than the reserve.
+fn Coordinator.is_worth_recalling(self, reserve: Int) -> Bool {
+  @accounts.any(account => account.is_released())
+    and @accounts.sum(account => account.recallable()) > reserve * recall_ratio
 }
 
 // Changes sides if every office has answered a check, and the total had crossed even with each of

@@ -44,6 +44,12 @@ test "the coordinator is silent until it hears something" {
   expect coordinator.orders_at(1h) == ""
 }
 
+test "an empty reserve causes no recall while nobody needs more" {
+  var coordinator = Coordinator.new(1, 2, 1s)
+  expect coordinator.orders_at(0s) == "0:<=1"
+  expect coordinator.orders_at(1s) == ""
+}
+
 test "an office that runs out gets more from the reserve, and the others aren't disturbed" {
   var coordinator = started()
   coordinator.hear(100s, 0, 38)

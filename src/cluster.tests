@@ -1,0 +1,147 @@
+// These tests put the nodes at the mercy of a network that has no sense of time or order. The
+// target is small, and the total is kept near it, so that crossings and rounds overlap all the
+// time.
+import random
+import ./protocol { Side }
+
+type OfficeCount = Int where 1 <= it <= 4
+type SmallTarget = Int where 1 <= it <= 30
+
+// A cluster, and a record of what really happened to it.
+type Trial {
+  cluster: Cluster,
+  target: Int,
+  now: Duration = 0s,
+  total: Int = 0,
+  totals: Map<Duration, Int> = Map(),  // The true total after each step.
+  announced: Side = :below,
+  is_assumed: Bool = false,
+  confirmations: Int = 0,
+}
+
+fn Trial.new(offices: Size, target: Target) -> Trial {
+  Trial { cluster: Cluster.new(offices, target, 1s), target }
+}
+
+fn Trial.true_side(self) -> Side {
+  if @total < @target { :below } else { :above }
+}
+
+// Checks the rules after a step, and moves the clock on.
+fn Trial.observe(edit self, alert: Alert?) {
+  @totals[@now] = @total
+  match alert {
+    some(:confirmed(side, as_of)) => {
+      expect side != @announced
+      expect (@totals[as_of] >= @target) == (side == :above)
+      @announced = side
+      @is_assumed = false
+      @confirmations += 1
+    }
+    some(:assumed(side, unreachable)) => {
+      expect side != @announced and not @is_assumed and not unreachable.is_empty()
+      @is_assumed = true
+    }
+    some(:withdrawn(side)) => {
+      expect side != @announced and @is_assumed
+      @is_assumed = false
+    }
+    none => {}
+  }
+
+  expect @cluster.true_total() == @total
+  if @cluster.is_quiet() { expect @true_side() == @announced and not @is_assumed }
+  for id, office in @cluster.offices {
+    if office.allowance is some(held) {
+      expect @cluster.coordinator.accounts[id].assumed_count() == held.bound
+    }
+  }
+
+  @now += 1ms
+}
+
+fn Trial.book(edit self, office: Size, change: Int) {
+  @cluster.book(@now, office, change)
+  @total += change
+  @observe(none)
+}
+
+fn Trial.deliver(edit self, id: MessageId) { @observe(@cluster.deliver(@now, id)) }
+
+fn Trial.take_random_step(edit self, edit rng: random.Rng) {
+  office = rng.below(@cluster.offices.size)
+  message = rng.choice(@cluster.in_flight.keys())
+  match (rng.below(40), message) {
+    (0..=4, _) => {
+      drift = if @total < @target { 1 } else { -1 }
+      @book(office, rng.between(-3, 3) + drift)
+    }
+    (5, _) => @now += rng.below(9) * 1s
+    (6..=7, _) => @cluster.wake_office(@now, office)
+    (8..=10, _) | (_, none) => @observe(@cluster.wake_coordinator(@now))
+    (11..=13, some(id)) => @cluster.forget(id)
+    (14..=18, some(id)) => @deliver(id)
+    (_, some(id)) => {
+      @deliver(id)
+      @cluster.forget(id)
+    }
+  }
+}
+
+// Delivers everything, and wakes the nodes, until there's nothing left to say.
+fn Trial.settle(edit self) {
+  for _ in 0..30 {
+    for id in @cluster.in_flight.keys() {
+      @deliver(id)
+      @cluster.forget(id)
+    }
+
+    @now += 2s
+    for office in 0..@cluster.offices.size { @cluster.wake_office(@now, office) }
+    @observe(@cluster.wake_coordinator(@now))
+  }
+
+  expect @cluster.is_quiet() and @cluster.in_flight.is_empty()
+  expect @cluster.coordinator.next_wake() is none
+}
+
+test "whatever the network does, the rules hold, and the watch ends up right" (
+  offices: OfficeCount,
+  target: SmallTarget,
+  seed: u32,
+) {
+  var trial = Trial.new(offices, target), rng = random.new(seed)
+  for _ in 0..600 { trial.take_random_step(edit rng) }
+  trial.settle()
+  expect trial.announced == trial.true_side()
+}
+
+test "a long random run sees many crossings" {
+  var trial = Trial.new(3, 10), rng = random.new(1)
+  for _ in 0..50_000 { trial.take_random_step(edit rng) }
+  expect trial.confirmations >= 20
+}
+
+test "each crossing is announced, if the network settles in between" (
+  offices: OfficeCount,
+  target: SmallTarget,
+  changes: List<(u8, i8)>,
+) {
+  var trial = Trial.new(offices, target)
+  for (office, change) in changes.first_items(12) {
+    trial.book(Int(office) % offices, change)
+    trial.settle()
+    expect trial.announced == trial.true_side()
+  }
+}
+
+test "the booking that reaches the target is a crossing, and the one before it isn't" {
+  var trial = Trial.new(each(1, 2, 5), each(1, 2, 20))
+  for booking in 0..trial.target {
+    expect trial.confirmations == 0
+    trial.book(booking % trial.cluster.offices.size, 1)
+    trial.settle()
+  }
+
+  expect trial.confirmations == 1
+}
