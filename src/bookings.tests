@@ -1,0 +1,44 @@
+const one_day = Demand { offices: 4, duration: 24h, per_hour: 1000, cancellations: 20 }
+
+fn changes(demand: Demand, seed: Int = 1) -> List<Change> {
+  Stream.new(demand, random.new(seed)).list()
+}
+
+test "a seed always gives the same stream" {
+  expect changes(one_day) == changes(one_day)
+  expect changes(one_day) != changes(one_day, seed: 2)
+}
+
+test "a stream has about the rate and the cancellations that were asked for" {
+  day = changes(one_day)
+  expect 23_500 < day.size < 24_500
+  expect 4_500 < day.count(change => change.net == -1) < 5_100
+}
+
+test "the first office is the largest, but not at its midnight" {
+  day = changes(one_day)
+  night = day.filter(change => change.at < 2h)
+  expect day.count(change => change.office == 0) > 3 * day.count(change => change.office == 3)
+  expect night.count(change => change.office == 0) < night.count(change => change.office == 1)
+}
+
+test "net bookings fall during a storm" {
+  storm = Period { from: 12h, to: 14h }
+  day = changes(Demand { ..one_day, storms: [storm] })
+  expect day.filter(change => storm.has(change.at)).sum(change => change.net) < -1000
+}
+
+test "changes come in order, and no office cancels more than it has booked" (
+  offices: OfficeCount,
+  per_hour: u8,
+  cancellations: Percent,
+  seed: u8,
+) {
+  var counts = Map<Int, Int>(), now = 0s
+  for change in changes(Demand { offices, duration: 1h, per_hour, cancellations }, seed) {
+    expect now <= change.at < 1h and change.office < offices
+    now = change.at
+    counts.get_or_insert(change.office, 0) += change.net
+    expect counts[change.office] >= 0
+  }
+}
