@@ -1,0 +1,29 @@
+const lunch = Outage { office: 2, period: Period { from: 12h, to: 13h } }
+
+expect Outage.read("3:12h..13h") == lunch
+expect Outage.read("{lunch}") == lunch
+expect Outage.read(each("", "3", "3:", "0:1h..2h", "-1:1h..2h", "x:1h..2h", "3:2h..1h")) is none
+
+test "messages are lost and repeated about as often as was asked" {
+  faults = Faults { latency: 1s, loss: 30, duplicates: 10 }
+  var rng = random.new(1), copies = List<Int>()
+  for _ in 0..10_000 {
+    times = faults.arrivals(edit rng, 1h, 0)
+    expect times.is_sorted() and times.all(at => 1h + 100ms <= at <= 1h + 1s)
+    copies.push(times.size)
+  }
+
+  expect 2_850 < copies.count(n => n == 0) < 3_150
+  expect 600 < copies.count(n => n == 2) < 800
+}
+
+test "an outage stops that office's messages, even those that are on their way" {
+  faults = Faults { latency: 1s, outages: [lunch] }
+  var rng = random.new(1)
+  for now in [12h - 50ms, 12h, 13h - 50ms] {
+    expect faults.arrivals(edit rng, now, 2).size == 0
+    expect faults.arrivals(edit rng, now, 1).size == 1
+  }
+
+  for now in [12h - 2s, 13h] { expect faults.arrivals(edit rng, now, 2).size == 1 }
+}
