@@ -1,0 +1,92 @@
+// Sets the coordinator's alerts beside what really happened.
+import ./bookings { Change }
+import ./coordinator { Alert }
+import ./protocol { OfficeId, Side, side_of }
+
+// The true total moved to this side of the target.
+pub data Crossing { at: Duration, side: Side }
+
+// An alert, and how things stood when it was raised.
+pub data Entry {
+  at: Duration,
+  alert: Alert,
+  delay: Duration?,  // Since the true crossing, if the alert is about one.
+  true_total: Int,
+  changes: Int,
+  messages: Int,
+}
+
+// One office's part in a run. Its messages are those to it and from it, even if they were lost.
+pub data Tally { bookings: Int = 0, cancellations: Int = 0, messages: Int = 0 }
+
+pub type Scorecard {
+  target: Int,
+  pub readonly true_total: Int = 0,
+  pub readonly tallies: List<Tally>,
+  pub readonly entries: List<Entry> = [],
+  unconfirmed: List<Crossing> = [],  // The true crossings since the last one that was confirmed.
+  passed_over: List<Duration> = [],  // How long each earlier missed crossing lasted.
+}
+
+pub fn Scorecard.new(offices: Size, target: Int) -> Scorecard {
+  Scorecard { target, tallies: List.filled(offices, Tally {}) }
+}
+
+// The messages that it would take to report every change, once, over a perfect network.
+pub fn Scorecard.changes(self) -> Int {
+  @tallies.sum(tally => tally.bookings + tally.cancellations)
+}
+
+pub fn Scorecard.messages(self) -> Int { @tallies.sum(tally => tally.messages) }
+
+pub fn Scorecard.note_message(edit self, office: OfficeId) { @tallies[office].messages += 1 }
+
+pub fn Scorecard.note_change(edit self, change: Change) {
+  edit tally = @tallies[change.office]
+  if change.net > 0 { tally.bookings += 1 } else { tally.cancellations += 1 }
+
+  was = side_of(@true_total, @target)
+  @true_total += change.net
+  side = side_of(@true_total, @target)
+  if side != was { @unconfirmed.push(Crossing { at: change.at, side }) }
+}
+
+pub fn Scorecard.note_alert(edit self, now: Duration, alert: Alert) {
+  crossing: Crossing? = match alert {
+    :confirmed(side, as_of) => @confirm(side, as_of)
+    :assumed(_, _) => @standing_crossing()
+    :withdrawn(_) => none
+  }
+
+  @entries.push(Entry {
+    at: now,
+    alert,
+    delay: crossing.map(real => now - real.at),
+    true_total: @true_total,
+    changes: @changes(),
+    messages: @messages(),
+  })
+}
+
+// Finds the crossing that had put the total on this side at that time. Any before it were missed.
+fn Scorecard.confirm(edit self, side: Side, as_of: Duration) -> Crossing {
+  position = @unconfirmed.find_last_where(real => real.side == side and real.at <= as_of)
+    else panic("a crossing is only confirmed if it really happened")
+  crossing = @unconfirmed[position]
+  @passed_over.append(excursions(@unconfirmed[..position]))
+  @unconfirmed.remove_range(0, position + 1)
+  crossing
+}
+
+// The crossing that has been neither confirmed nor undone, if there is one.
+pub fn Scorecard.standing_crossing(self) -> Crossing? {
+  if @unconfirmed.size % 2 == 1 { @unconfirmed.last() } else { none }
+}
+
+// How long each crossing lasted that was undone without being confirmed.
+pub fn Scorecard.missed(self) -> List<Duration> { @passed_over + excursions(@unconfirmed) }
+
+// Every second crossing undoes the one before it.
+fn excursions(crossings: [Crossing]) -> List<Duration> {
+  List.filled_by(crossings.size / 2, pair => crossings[2 * pair + 1].at - crossings[2 * pair].at)
+}

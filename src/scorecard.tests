@@ -1,0 +1,42 @@
+// With a target of 1, the total crosses at each of these times.
+fn crossing_at(times: [Duration]) -> Scorecard {
+  var card = Scorecard.new(1, 1)
+  for index, at in times {
+    card.note_change(Change { at, office: 0, net: if index % 2 == 0 { 1 } else { -1 } })
+  }
+
+  card
+}
+
+test "a delay counts from the true crossing" {
+  var card = crossing_at([10s])
+  card.note_message(0)
+  alert = Alert.confirmed(:above, 12s)
+  card.note_alert(15s, alert)
+  expect card.entries
+    == [Entry { at: 15s, alert, delay: 5s, true_total: 1, changes: 1, messages: 1 }]
+  expect card.missed().is_empty() and card.standing_crossing() is none
+}
+
+test "a crossing that was undone before the confirmed one is missed" {
+  var card = crossing_at([10s, 13s, 20s])
+  card.note_alert(25s, :confirmed(:above, 22s))
+  expect card.entries[0].delay == 5s
+  expect card.missed() == [3s]
+}
+
+test "a confirmation is about the time of its check, whatever has happened since" {
+  var card = crossing_at([10s, 13s, 20s])
+  card.note_alert(25s, :confirmed(:above, 12s))
+  expect card.entries[0].delay == 15s
+  expect card.missed() == [7s] and card.standing_crossing() is none
+}
+
+test "an assumed crossing has a delay only if it's true" {
+  var early = crossing_at([10s, 13s]), late = crossing_at([10s])
+  early.note_alert(25s, :assumed(:above, [0]))
+  late.note_alert(25s, :assumed(:above, [0]))
+  expect early.entries[0].delay is none
+  expect late.entries[0].delay == 15s
+  expect late.standing_crossing() == Crossing { at: 10s, side: :above }
+}
