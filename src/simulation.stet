@@ -1,0 +1,138 @@
+// Runs a cluster on a stream of bookings and a faulty network, in simulated time.
+import random
+import ./bookings { Change, Demand, Stream }
+import ./cluster { Cluster, Message, MessageId }
+import ./coordinator { Alert, Target }
+import ./network { Faults }
+import ./protocol { OfficeId }
+import ./scorecard { Scorecard }
+
+// How long the nodes get to finish after the bookings end.
+const overtime = 1h
+
+pub data Scenario { target: Target, demand: Demand, faults: Faults, seed: Int }
+
+// A message, and how many copies of it will arrive.
+pub data Sending { at: Duration, message: Message, copies: Int }
+
+type Event =
+  | change(Change)
+  | arrival(id: MessageId, is_last_copy: Bool)
+  | wake_office(OfficeId)
+  | wake_coordinator
+
+// Events that are due at the same time happen in the order they were scheduled.
+type Appointment { at: Duration, number: Int, event: Event }
+
+fn is_earlier(a: Appointment, b: Appointment) -> Bool { (a.at, a.number) < (b.at, b.number) }
+
+type Simulation {
+  cluster: Cluster,
+  stream: Stream,
+  faults: Faults,
+  luck: random.Rng,
+  scorecard: Scorecard,
+  agenda: Heap<Appointment> = Heap.of(List<Appointment>(), is_earlier),
+  scheduled: Int = 0,
+  coordinator_alarm: Duration? = 0s,
+}
+
+// Plays the scenario, and shows each message to `on_send`.
+pub fn run(scenario: Scenario, on_send: fn(Sending)) -> Scorecard {
+  var simulation = Simulation.new(scenario)
+  while simulation.agenda.pop(is_earlier) is some(next) {
+    if next.at > scenario.demand.duration + overtime { break }
+
+    simulation.step(next.at, next.event, on_send)
+  }
+
+  simulation.scorecard
+}
+
+fn Simulation.new(scenario: Scenario) -> Simulation {
+  offices = scenario.demand.offices
+
+  // The bookings have a generator of their own, so that other faults can be tried on the same ones.
+  var simulation = Simulation {
+    cluster: Cluster.new(offices, scenario.target, scenario.faults.timeout()),
+    stream: Stream.new(scenario.demand, random.stream(scenario.seed, 0)),
+    faults: scenario.faults,
+    luck: random.stream(scenario.seed, 1),
+    scorecard: Scorecard.new(offices, scenario.target),
+  }
+
+  simulation.schedule(0s, :wake_coordinator)
+  for office in 0..Int(offices) { simulation.set_office_alarm(office) }
+  simulation.schedule_next_change()
+  simulation
+}
+
+fn Simulation.step(edit self, now: Duration, event: Event, on_send: fn(Sending)) {
+  first_new = @cluster.sent
+  alert = @handle(now, event)
+  if alert is some(raised) { @scorecard.note_alert(now, raised) }
+  for id in first_new..@cluster.sent { on_send(@route(now, id)) }
+}
+
+fn Simulation.handle(edit self, now: Duration, event: Event) -> Alert? {
+  match event {
+    :change(change) => {
+      @cluster.book(now, change.office, change.net)
+      @scorecard.note_change(change)
+      @schedule_next_change()
+      none
+    }
+    :arrival(id, is_last_copy) => {
+      is_for_coordinator = @cluster.in_flight[id] is :report(_)
+      alert = @cluster.deliver(now, id)
+      if is_last_copy { @cluster.forget(id) }
+      if is_for_coordinator { @set_coordinator_alarm() }
+      alert
+    }
+    :wake_office(office) => {
+      @cluster.wake_office(now, office)
+      none
+    }
+    :wake_coordinator => {
+      // An alarm that has been replaced doesn't ring.
+      if @coordinator_alarm != now { return none }
+      alert = @cluster.wake_coordinator(now)
+      @set_coordinator_alarm()
+      alert
+    }
+  }
+}
+
+// Hands a new message to the network.
+fn Simulation.route(edit self, now: Duration, id: MessageId) -> Sending {
+  message = @cluster.in_flight[id]
+  office = message.office()
+  @scorecard.note_message(office)
+
+  // An office's alarm only moves when it reports. It ignores one that rings too early.
+  if message is :report(_) { @set_office_alarm(office) }
+
+  arrivals = @faults.arrivals(edit @luck, now, office)
+  for index, at in arrivals { @schedule(at, :arrival(id, index == arrivals.size - 1)) }
+  if arrivals.is_empty() { @cluster.forget(id) }
+  Sending { at: now, message, copies: arrivals.size }
+}
+
+fn Simulation.set_office_alarm(edit self, office: OfficeId) {
+  if @cluster.offices[office].next_wake() is some(at) { @schedule(at, :wake_office(office)) }
+}
+
+fn Simulation.set_coordinator_alarm(edit self) {
+  wanted = @cluster.coordinator.next_wake()
+  if wanted != @coordinator_alarm and wanted is some(at) { @schedule(at, :wake_coordinator) }
+  @coordinator_alarm = wanted
+}
+
+fn Simulation.schedule_next_change(edit self) {
+  if @stream.next() is some(change) { @schedule(change.at, :change(change)) }
+}
+
+fn Simulation.schedule(edit self, at: Duration, event: Event) {
+  @agenda.push(Appointment { at, number: @scheduled, event }, is_earlier)
+  @scheduled += 1
+}

@@ -1,0 +1,102 @@
+import ./bookings { Percent }
+import ./network { Outage }
+import ./period { Period }
+import ./protocol { Side }
+
+const calm = Scenario {
+  target: 3000,
+  demand: Demand { offices: 5, duration: 12h, per_hour: 600, cancellations: 15 },
+  faults: Faults { latency: 2s },
+  seed: 1,
+}
+
+fn play(scenario: Scenario) -> Scorecard {
+  run(scenario, _ => {})
+}
+
+fn confirmed_sides(card: Scorecard) -> List<Side> {
+  card.entries.filter_map(entry => if entry.alert is :confirmed(side, _) { side } else { none })
+}
+
+// The true total at a time, worked out again from the stream.
+fn total_at(scenario: Scenario, at: Duration) -> Int {
+  changes = Stream.new(scenario.demand, random.stream(scenario.seed, 0)).list()
+  changes.filter(change => change.at <= at).sum(change => change.net)
+}
+
+fn with_outage(scenario: Scenario, office: OfficeId, from: Duration, to: Duration) -> Scenario {
+  outages = [Outage { office, period: Period { from, to } }]
+  Scenario { ..scenario, faults: Faults { ..scenario.faults, outages } }
+}
+
+test "on a good network, a crossing is seen in seconds, and most messages are saved" {
+  card = play(Scenario { ..calm, seed: each(1..=5) })
+  expect confirmed_sides(card).last() == :above
+  expect card.entries.all(entry => entry.delay is some(delay) and 0s < delay < 20s)
+  expect card.messages() * 10 < card.changes()
+}
+
+test "far from the target, the first grants are the only messages" {
+  expect play(Scenario { ..calm, target: 1_000_000 }).messages() == 5
+}
+
+test "a storm of cancellations takes the total back, and it crosses again" {
+  demand = Demand { ..calm.demand, duration: 20h, storms: [Period { from: 10h, to: 13h }] }
+  card = play(Scenario { ..calm, demand })
+  expect confirmed_sides(card) == [:above, :below, :above]
+}
+
+test "an outage gives an assumed crossing, which is confirmed when the office is back" {
+  card = play(with_outage(calm, 0, 2h, 11h))
+  expect card.entries[0].alert == :assumed(:above, [0])
+  last = card.entries[card.entries.size - 1]
+  expect last.alert is :confirmed(:above, _) and 11h < last.at < 11h + 3m
+}
+
+test "a run ends even if an office never comes back" {
+  card = play(with_outage(calm, 0, 2h, 1000h))
+  expect confirmed_sides(card).is_empty() and card.standing_crossing()?.side == :above
+}
+
+test "every message that's sent is counted, and the faults don't change the bookings" {
+  var sent = 0, lost = 0
+  card = run(Scenario { ..calm, faults: Faults { latency: 2s, loss: 30 } }, sending => {
+    sent += 1
+    if sending.copies == 0 { lost += 1 }
+  })
+
+  expect card.messages() == sent and lost > 0
+  expect card.true_total == total_at(calm, 12h) and card.changes() == play(calm).changes()
+}
+
+type FewOffices = u16 where 1 <= it <= 6
+type SmallTarget = Int where 1 <= it <= 60
+
+// At much higher losses, the hour of overtime may be too short for a check to finish.
+type SurvivableLoss = Int where 0 <= it <= 30
+type LatencyMs = Int where 1 <= it <= 3000
+
+test "with any faults, each confirmed crossing is real, and the last word is right" (
+  offices: FewOffices,
+  target: SmallTarget,
+  cancellations: Percent,
+  latency: LatencyMs,
+  loss: SurvivableLoss,
+  duplicates: Percent,
+  outage_start: u8,
+  seed: u16,
+) {
+  demand = Demand { offices, duration: 10m, per_hour: 1200, cancellations: cancellations * 6 / 10 }
+  faults = Faults { latency: Int(latency) * 1ms, loss, duplicates }
+  from = Int(outage_start) * 2s
+  scenario = with_outage(Scenario { target, demand, faults, seed }, 0, from, from + 2m)
+
+  var is_above = false
+  for entry in play(scenario).entries {
+    :confirmed(side, as_of) = entry.alert else continue
+    is_above = not is_above
+    expect (side == :above) == is_above and (total_at(scenario, as_of) >= target) == is_above
+  }
+
+  expect is_above == (total_at(scenario, 10m) >= target)
+}
