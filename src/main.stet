@@ -22,6 +22,7 @@ data Options {
   loss: Percent = 5,              // how many messages are lost
   duplicates: Percent = 2,        // how many messages arrive twice
   outages: List<Outage>,          // a time when an office is cut off, such as 3:20h..25h
+  trace: Bool,                    // print every message
   seed: Int = 1,                  // the same seed gives the same run
 } where outages.all(outage => outage.office < offices), "--outage names an office above --offices"
 
@@ -52,7 +53,11 @@ fn main() -> u8 {
   options = cli.read<Options>("quietwatch") catch e { return cli.report(e) }
   scenario = options.scenario()
   Console.print(summary.describe_scenario(scenario))
-  card = simulation.run(scenario, _ => {})
+  card = simulation.run(scenario, sending => {
+    if options.trace { Console.print(summary.describe_sending(sending)) }
+  })
+
+  if options.trace { Console.print("") }
   Console.print(summary.describe_results(card).trim_end())
   0
 }

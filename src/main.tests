@@ -29,6 +29,24 @@ test "crossings that were too brief to confirm are owned up to" with scenarios {
   })
 }
 
+test "a trace has a line for each message, and leaves the results as they were" with scenarios {
+  with_tool(() => {
+    scenario = "--offices 2 --target 12 --duration 5m --loss 15 --duplicates 10"
+    plain = run_command(scenario).stdout
+    traced = run_command("{scenario} --trace").stdout
+    [heading, trace, ..] = traced.split_text("\n\n").list() else panic("there's no trace")
+    expect traced.replace("{trace}\n\n", "") == plain and heading.starts_with("Target:")
+    expect plain.contains("Sent {trace.lines().size} messages")
+    expect trace.lines()[..3] == [
+      "0:00:00.000 to office 1: #1 allowed up to 4",
+      "0:00:00.000 to office 2: #1 allowed up to 4 (lost)",
+      "0:00:05.000 from office 2: at 0, nothing kept after #0",
+    ]
+    expect trace.contains("to office 2: #3 recall (arrives twice)")
+    expect trace.ends_with("to office 2: #13 allowed down to 11")
+  })
+}
+
 table Mistake | arguments: Str      | message: Str {
   no_offices  | "--offices 0"       | "--offices: must be at least 1"
   no_target   | "--target 0"        | "--target: must be at least 1"

@@ -5,9 +5,9 @@ import ./bookings { Demand }
 import ./coordinator { Alert }
 import ./network { Faults }
 import ./period { Period }
-import ./protocol { OfficeId, Side }
+import ./protocol { Instruction, OfficeId, Side }
 import ./scorecard { Entry, Scorecard }
-import ./simulation { Scenario }
+import ./simulation { Scenario, Sending }
 
 pub fn describe_scenario(scenario: Scenario) -> Text {
   var text = "Target:   {scenario.target.with_noun("net booking")}\n"
@@ -117,6 +117,30 @@ fn describe_savings(messages: Int, changes: Int) -> Text {
 
   sent = messages.with_noun("message")
   "Sent {sent}, against {changes.with_commas()} to report every change: {verdict}.\n"
+}
+
+// One line of the trace.
+pub fn describe_sending(sending: Sending) -> Text {
+  office = name_offices([sending.message.office()])
+  content = match sending.message {
+    :order(order) => "to {office}: #{order.serial} {describe_instruction(order.instruction)}"
+    :report(report) =>
+      "from {office}: at {report.count.with_commas()}, nothing kept after #{report.serial}"
+  }
+
+  fate = match sending.copies {
+    0 => " (lost)"
+    1 => ""
+    else => " (arrives twice)"
+  }
+
+  "{clock(sending.at)}.{(sending.at.ms() % 1000).zero_pad(3)} {content}{fate}"
+}
+
+fn describe_instruction(instruction: Instruction) -> Text {
+  :grant(allowance) = instruction else return "recall"
+  direction = if allowance.side == :below { "up" } else { "down" }
+  "allowed {direction} to {allowance.bound.with_commas()}"
 }
 
 // A time in the run, as hours, minutes and seconds.
