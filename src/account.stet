@@ -31,7 +31,11 @@ pub fn Account.held(self) -> Allowance? {
 }
 
 // An office counts as having used its whole allowance, until it confirms that it has given it up.
-pub fn Account.assumed_count(self) -> Int { @held()?.bound else @count }
+pub fn Account.assumed_count(self) -> Int {
+  claim if @held() is some(allowance) { result == allowance.bound } else { result == @count }
+
+  @held()?.bound else @count
+}
 
 // The most that a recall could bring back, if the office hasn't had more cancellations than
 // bookings.
@@ -47,6 +51,14 @@ pub fn Account.recallable(self) -> Int {
 pub fn Account.farthest_count(self, side: Side) -> Int {
   :released(span) = @standing else panic("only a released office has reported a span")
   if side == :below { span.low } else { span.high }
+}
+
+// What may happen to an account when no report has come: it's left as it was, or the office gets a
+// new order, which changes what it may hold only if it had confirmed that it held nothing.
+pub spec fn Account.may_follow(self, before: Account) -> Bool {
+  is_same = @serial == before.serial and @standing == before.standing
+  is_new_order = @serial == before.serial + 1 and not @is_released()
+  is_same or (is_new_order and (before.is_released() or @held() == before.held()))
 }
 
 pub fn Account.is_released(self) -> Bool { @standing is :released(_) }

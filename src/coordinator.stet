@@ -9,7 +9,7 @@
 // Its driver calls `decide` and then `take_orders`: at the start, after each `receive`, and at
 // `next_wake`.
 import ./account { Account }
-import ./protocol { OfficeId, Order, Report, Side }
+import ./protocol { OfficeId, Order, Report, Side, is_on_side }
 import ./retry { Timeout }
 import ./shares
 
@@ -35,8 +35,25 @@ pub type Coordinator {
   // An assumed crossing is neither confirmed nor withdrawn.
   pub readonly is_assuming: Bool = false,
 }
+  claim @accounts.size >= 1
+  claim every account in @accounts {
+    if account.held() is some(held) { held.side == @side }
+  }
+
+  // If every office may be holding an allowance, then using them all up doesn't cross the target.
+  claim if (every account in @accounts { account.held() is not none }) {
+    is_on_side(assumed_sum(@accounts), @target, @side)
+  }
+
+pub spec fn assumed_sum(accounts: [Account]) -> Int {
+  accounts.sum(account => account.assumed_count())
+}
 
 pub fn Coordinator.new(offices: Size, target: Target, timeout: Timeout) -> Coordinator {
+  require offices >= 1
+  claim result.target == target and result.side == :below and result.accounts.size == offices
+  claim every account in result.accounts { account.is_released() and account.serial == 0 }
+
   Coordinator { target, timeout, accounts: List.filled(offices, Account {}) }
 }
 
@@ -53,11 +70,39 @@ fn room(total: Int, target: Target, side: Side) -> Int {
 
 pub fn Coordinator.receive(edit self, now: Duration, report: Report) {
   require report.office < @accounts.size
+  claim @target == old @target and @side == old @side and @accounts.size == (old @accounts).size
+
+  // A report releases an office's allowance only if it's that office's answer to its latest order.
+  claim every office, account in @accounts {
+    before = (old @accounts)[office]
+    is_answer = office == report.office and report.serial == before.serial
+    account.serial == before.serial
+      and account.standing == if is_answer { :released(report.span) } else { before.standing }
+  }
 
   @accounts[report.office].receive(now, report)
 }
 
 pub fn Coordinator.decide(edit self, now: Duration) -> Alert? {
+  claim @target == old @target and @accounts.size == (old @accounts).size
+
+  // However long an office has been silent, it keeps what it was allowed.
+  claim every office, account in @accounts { account.may_follow((old @accounts)[office]) }
+
+  // A grant leaves room for every office, reachable or not, to use all that it may be holding.
+  claim every office, account in @accounts {
+    if account.held() != (old @accounts)[office].held() {
+      is_on_side(assumed_sum(@accounts), @target, @side)
+    }
+  }
+
+  // The side changes when a crossing is confirmed, and at no other time.
+  claim if result is some(:confirmed(side, _)) {
+    @side == side and side != old @side
+  } else {
+    @side == old @side
+  }
+
   if @accounts.any(account => account.is_awaited(now, @timeout)) { return none }
 
   confirmation = @conclude_check()
@@ -112,27 +157,87 @@ fn Coordinator.unreachable_offices(self, now: Duration) -> List<OfficeId> {
 }
 
 fn recall_all(edit accounts: [Account], now: Duration) {
+  claim every office, account in accounts {
+    before = (old accounts)[office]
+    account.may_follow(before) and account.held() == before.held()
+  }
+
+  claim assumed_sum(accounts) == assumed_sum(old accounts)
+
   for edit account in accounts { account.recall(now) }
 }
 
 // Gives each office that has no allowance its share of the reserve.
 fn grant_released(edit accounts: [Account], now: Duration, side: Side, reserve: Int) {
+  require reserve >= 0
+  claim every office, account in accounts {
+    is_granted_if_released(account, (old accounts)[office], side)
+  }
+
+  claim toward(side, assumed_sum(accounts) - assumed_sum(old accounts)) <= reserve
+
   extras = shares.divide(reserve, accounts.map(account => account.pace), side)
   for office in 0..accounts.size {
+    invariant every done in 0..office {
+      is_granted_if_released(accounts[done], (old accounts)[done], side)
+    }
+
+    invariant every left in office..accounts.size {
+      identical(accounts[left], (old accounts)[left])
+    }
+
+    invariant toward(side, assumed_sum(accounts) - assumed_sum(old accounts))
+      <= extras[..office].sum()
+
     if accounts[office].is_released() { accounts[office].grant(now, side, extras[office]) }
   }
 }
 
+spec fn is_granted_if_released(account: Account, before: Account, side: Side) -> Bool {
+  account.may_follow(before)
+    and if before.is_released() {
+      account.standing is :granted(allowance) and allowance.side == side
+    } else {
+      account.standing == before.standing
+    }
+}
+
+spec fn toward(side: Side, change: Int) -> Int {
+  if side == :below { change } else { -change }
+}
+
 // Returns the orders that are due to be sent.
 pub fn Coordinator.take_orders(edit self, now: Duration) -> List<Order> {
+  claim @target == old @target
+    and @side == old @side
+    and is_only_rescheduled(@accounts, old @accounts)
+  claim every order in result { is_latest(order, @accounts) }
+
   var orders = List<Order>()
   for office in 0..@accounts.size {
+    invariant is_only_rescheduled(@accounts, old @accounts)
+    invariant assumed_sum(@accounts) == assumed_sum(old @accounts)
+    invariant every order in orders { is_latest(order, @accounts) }
+
     if @accounts[office].take_due(now, @timeout) is some(instruction) {
       orders.push(Order { office, serial: @accounts[office].serial, instruction })
     }
   }
 
   orders
+}
+
+pub spec fn is_only_rescheduled(accounts: [Account], before: [Account]) -> Bool {
+  accounts.size == before.size and every office, account in accounts {
+    account.serial == before[office].serial and account.standing == before[office].standing
+  }
+}
+
+// The order has its office's latest number, and grants nothing that isn't on the books.
+pub spec fn is_latest(order: Order, accounts: [Account]) -> Bool {
+  order.office < accounts.size
+    and order.serial == accounts[order.office].serial
+    and if order.instruction is :grant(allowance) { accounts[order.office].held() == allowance }
 }
 
 pub fn Coordinator.next_wake(self) -> Duration? {

@@ -13,6 +13,10 @@ pub fn side_of(total: Int, target: Int) -> Side {
   if total < target { :below } else { :above }
 }
 
+pub spec fn is_on_side(total: Int, target: Int, side: Side) -> Bool {
+  (side == :below) == (total < target)
+}
+
 pub table Side.opposite(self) -> Side {
   :below => :above
   :above => :below
