@@ -1,10 +1,13 @@
 // The offices, the coordinator and the messages between them, seen from outside. Nodes learn of
 // each other only by messages. The caller plays the network: it may deliver any message that's in
 // flight, at any time and any number of times, or forget it.
+import ./account { Account }
 import ./coordinator { Alert, Coordinator, Target }
 import ./office { Office }
-import ./protocol { OfficeId, Order, Report }
+import ./protocol { OfficeId, Order, Report, is_on_side }
 import ./retry { Timeout }
+
+part proofs/cluster
 
 pub type Message = order(Order) | report(Report)
 
@@ -25,8 +28,24 @@ pub type Cluster {
   pub readonly in_flight: Map<MessageId, Message> = Map(),
   pub readonly sent: Int = 0,
 }
+  claim @offices.size == @coordinator.accounts.size
+
+  // Whatever allowance an office holds, the coordinator is counting it as used in full. So none is
+  // ever reassigned while it's held, however long its holder has been unreachable.
+  claim every id, office in @offices {
+    if office.allowance is some(held) { @coordinator.accounts[id].assumed_count() == held.bound }
+  }
+
+  // These make that so, whichever message arrives next.
+  claim every id, office in @offices {
+    office.id == id and agree(office, @coordinator.accounts[id])
+  }
+  claim every _, message in @in_flight { is_harmless(message, @offices, @coordinator.accounts) }
 
 pub fn Cluster.new(offices: Size, target: Target, timeout: Timeout) -> Cluster {
+  require offices >= 1
+  claim result.coordinator.target == target and result.coordinator.side == :below
+
   Cluster {
     coordinator: Coordinator.new(offices, target, timeout),
     offices: List.filled_by(offices, id => Office.new(id, timeout)),
@@ -37,7 +56,19 @@ pub fn Cluster.new(offices: Size, target: Target, timeout: Timeout) -> Cluster {
 pub fn Cluster.true_total(self) -> Int { @offices.sum(office => office.count) }
 
 // Whether every office is within an allowance.
-pub fn Cluster.is_quiet(self) -> Bool { @offices.all(office => office.allowance is not none) }
+pub fn Cluster.is_quiet(self) -> Bool {
+  claim result
+    == every office in @offices { office.allowance is some(held) and held.covers(office.count) }
+
+  // While they are, the true total is below the target, or not below it after a confirmed rise.
+  claim if result {
+    is_on_side(@offices.sum(office => office.count), @coordinator.target, @coordinator.side)
+  } by {
+    quiet_total(self)
+  }
+
+  @offices.all(office => office.allowance is not none)
+}
 
 pub fn Cluster.book(edit self, now: Duration, office: OfficeId, change: Int) {
   require office < @offices.size
@@ -76,6 +107,8 @@ pub fn Cluster.deliver(edit self, now: Duration, id: MessageId) -> Alert? {
 pub fn Cluster.forget(edit self, id: MessageId) { _ = @in_flight.swap_remove(id) }
 
 fn Cluster.send(edit self, message: Message) {
+  proved require is_harmless(message, @offices, @coordinator.accounts)
+
   @in_flight[@sent] = message
   @sent += 1
 }
