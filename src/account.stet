@@ -50,7 +50,7 @@ pub fn Account.recallable(self) -> Int {
 // Of the counts that a released office's span allows, the one that's farthest from a crossing.
 pub fn Account.farthest_count(self, side: Side) -> Int {
   :released(span) = @standing else panic("only a released office has reported a span")
-  if side == :below { span.low } else { span.high }
+  span.farthest(side)
 }
 
 // What may happen to an account when no report has come: it's left as it was, or the office gets a

@@ -2,9 +2,9 @@
 // each other only by messages. The caller plays the network: it may deliver any message that's in
 // flight, at any time and any number of times, or forget it.
 import ./account { Account }
-import ./coordinator { Alert, Coordinator, Target }
+import ./coordinator { Alert, Coordinator, Target, are_all_released, farthest_sum }
 import ./office { Office }
-import ./protocol { OfficeId, Order, Report, is_on_side }
+import ./protocol { OfficeId, Order, Report, Side, is_on_side }
 import ./retry { Timeout }
 
 part proofs/cluster
@@ -22,11 +22,15 @@ pub fn Message.office(self) -> OfficeId {
 // Messages are numbered from 0, in the order they're sent.
 pub type MessageId = Int
 
+// Every office's true net bookings at one instant. It exists only in proofs.
+pub spec data Snapshot { at: Duration, counts: List<Int> }
+
 pub type Cluster {
   pub readonly coordinator: Coordinator,
   pub readonly offices: List<Office>,
   pub readonly in_flight: Map<MessageId, Message> = Map(),
   pub readonly sent: Int = 0,
+  pub readonly snapshot: ProofOnly<Snapshot> = proof_only(Snapshot { at: 0s, counts: [] }),
 }
   claim @offices.size == @coordinator.accounts.size
 
@@ -41,6 +45,36 @@ pub type Cluster {
     office.id == id and agree(office, @coordinator.accounts[id])
   }
   claim every _, message in @in_flight { is_harmless(message, @offices, @coordinator.accounts) }
+
+  // The snapshot is of the moment when the check began, and each answer's span will include it.
+  claim if @coordinator.check_began is some(began) {
+    @snapshot.at == began
+      and @snapshot.counts.size == @offices.size
+      and every id, office in @offices {
+        will_testify(office, @coordinator.accounts[id], @snapshot.counts[id])
+      }
+  }
+
+  // A snapshot is never changed, except to the true counts.
+  claim every method {
+    @snapshot == old @snapshot or @snapshot.counts == @offices.map(office => office.count)
+  }
+
+  claim every method { @coordinator.target == old @coordinator.target }
+
+// The coordinator changed sides exactly if the alert says so.
+pub spec fn is_announced(alert: Alert?, was: Side, side: Side) -> Bool {
+  if alert is some(:confirmed(to, _)) { to == side and side != was } else { side == was }
+}
+
+// If the alert confirms a crossing, the true total was on that side at the time that it gives.
+pub spec fn is_borne_out(alert: Alert?, snapshot: Snapshot, target: Int) -> Bool {
+  if alert is some(:confirmed(side, as_of)) {
+    snapshot.at == as_of and is_on_side(snapshot.counts.sum(), target, side)
+  } else {
+    true
+  }
+}
 
 pub fn Cluster.new(offices: Size, target: Target, timeout: Timeout) -> Cluster {
   require offices >= 1
@@ -83,7 +117,20 @@ pub fn Cluster.wake_office(edit self, now: Duration, office: OfficeId) {
 }
 
 pub fn Cluster.wake_coordinator(edit self, now: Duration) -> Alert? {
+  claim is_announced(result, old @coordinator.side, @coordinator.side)
+  claim is_borne_out(result, old @snapshot, @coordinator.target)
+  claim @snapshot == old @snapshot or @snapshot.at == now
+
+  proof check_is_sound(self)
+  spec may_begin_check = are_all_released(@coordinator.accounts)
   alert = @coordinator.decide(now)
+  @snapshot = proof_only(
+    if may_begin_check {
+      Snapshot { at: now, counts: @offices.map(office => office.count) }
+    } else {
+      @snapshot
+    }
+  )
   for order in @coordinator.take_orders(now) { @send(:order(order)) }
   alert
 }
@@ -91,6 +138,9 @@ pub fn Cluster.wake_coordinator(edit self, now: Duration) -> Alert? {
 // Hands over a copy of the message, which stays in flight.
 pub fn Cluster.deliver(edit self, now: Duration, id: MessageId) -> Alert? {
   require @in_flight.has(id)
+  claim is_announced(result, old @coordinator.side, @coordinator.side)
+  claim is_borne_out(result, old @snapshot, @coordinator.target)
+  claim @snapshot == old @snapshot or @snapshot.at == now
 
   match @in_flight[id] {
     :order(order) => {

@@ -9,7 +9,7 @@
 // Its driver calls `decide` and then `take_orders`: at the start, after each `receive`, and at
 // `next_wake`.
 import ./account { Account }
-import ./protocol { OfficeId, Order, Report, Side, is_on_side }
+import ./protocol { OfficeId, Order, Report, Side, Span, is_on_side }
 import ./retry { Timeout }
 import ./shares
 
@@ -40,6 +40,11 @@ pub type Coordinator {
     if account.held() is some(held) { held.side == @side }
   }
 
+  // A check is over as soon as anything is granted.
+  claim if @check_began is not none {
+    every account in @accounts { account.held() is none }
+  }
+
   // If every office may be holding an allowance, then using them all up doesn't cross the target.
   claim if (every account in @accounts { account.held() is not none }) {
     is_on_side(assumed_sum(@accounts), @target, @side)
@@ -49,10 +54,21 @@ pub spec fn assumed_sum(accounts: [Account]) -> Int {
   accounts.sum(account => account.assumed_count())
 }
 
+pub spec fn are_all_released(accounts: [Account]) -> Bool {
+  every account in accounts { account.is_released() }
+}
+
+pub spec fn farthest_sum(accounts: [Account], side: Side) -> Int {
+  accounts.sum(account => if account.standing is :released(span) { span.farthest(side) } else { 0 })
+}
+
 pub fn Coordinator.new(offices: Size, target: Target, timeout: Timeout) -> Coordinator {
   require offices >= 1
   claim result.target == target and result.side == :below and result.accounts.size == offices
-  claim every account in result.accounts { account.is_released() and account.serial == 0 }
+  claim result.check_began is none
+  claim every account in result.accounts {
+    account.serial == 0 and account.standing == :released(Span.at(0))
+  }
 
   Coordinator { target, timeout, accounts: List.filled(offices, Account {}) }
 }
@@ -71,6 +87,8 @@ fn room(total: Int, target: Target, side: Side) -> Int {
 pub fn Coordinator.receive(edit self, now: Duration, report: Report) {
   require report.office < @accounts.size
   claim @target == old @target and @side == old @side and @accounts.size == (old @accounts).size
+
+  claim @check_began == old @check_began
 
   // A report releases an office's allowance only if it's that office's answer to its latest order.
   claim every office, account in @accounts {
@@ -101,6 +119,24 @@ pub fn Coordinator.decide(edit self, now: Duration) -> Alert? {
     @side == side and side != old @side
   } else {
     @side == old @side
+  }
+
+  // A crossing is confirmed only by a check that every office has answered.
+  claim if result is some(:confirmed(side, as_of)) {
+    old @check_began == as_of
+      and are_all_released(old @accounts)
+      and is_on_side(farthest_sum(old @accounts, old @side), @target, side)
+  }
+
+  // A check begins only when every office has answered its last order, and it asks them all again.
+  claim if @check_began is some(began) {
+    if are_all_released(old @accounts) {
+      began == now and every office, account in @accounts {
+        account.serial == (old @accounts)[office].serial + 1
+      }
+    } else {
+      old @check_began == began and is_only_rescheduled(@accounts, old @accounts)
+    }
   }
 
   if @accounts.any(account => account.is_awaited(now, @timeout)) { return none }
@@ -159,7 +195,9 @@ fn Coordinator.unreachable_offices(self, now: Duration) -> List<OfficeId> {
 fn recall_all(edit accounts: [Account], now: Duration) {
   claim every office, account in accounts {
     before = (old accounts)[office]
-    account.may_follow(before) and account.held() == before.held()
+    account.may_follow(before)
+      and account.held() == before.held()
+      and account.serial == before.serial + if before.standing is :recalled(_, _) { 0 } else { 1 }
   }
 
   claim assumed_sum(accounts) == assumed_sum(old accounts)
@@ -211,6 +249,7 @@ pub fn Coordinator.take_orders(edit self, now: Duration) -> List<Order> {
   claim @target == old @target
     and @side == old @side
     and is_only_rescheduled(@accounts, old @accounts)
+  claim @check_began == old @check_began
   claim every order in result { is_latest(order, @accounts) }
 
   var orders = List<Order>()

@@ -20,6 +20,7 @@ pub type Office {
 }
   // An office never keeps an allowance that it has overrun.
   claim if @allowance is some(held) { held.covers(@count) }
+  claim @since_order.has(@count)
 
 // A new office has no allowance. It expects one, and asks if that doesn't come.
 pub fn Office.new(id: OfficeId, timeout: Timeout) -> Office {

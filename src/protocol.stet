@@ -44,6 +44,13 @@ pub data Span { low: Int, high: Int }
 
 pub fn Span.at(count: Int) -> Span { Span { low: count, high: count } }
 
+pub spec fn Span.has(self, count: Int) -> Bool { @low <= count <= @high }
+
+// The end of the span that's farthest from a crossing, for a total on this side of the target.
+pub fn Span.farthest(self, side: Side) -> Int {
+  if side == :below { @low } else { @high }
+}
+
 pub fn Span.including(self, count: Int) -> Span {
   Span { low: min(@low, count), high: max(@high, count) }
 }
