@@ -121,6 +121,11 @@ pub fn Coordinator.decide(edit self, now: Duration) -> Alert? {
     @side == old @side
   }
 
+  // A crossing is assumed only if the total has crossed, with the unreachable at their allowances.
+  claim if result is some(:assumed(side, _)) {
+    side != @side and is_on_side(assumed_sum(@accounts), @target, side)
+  }
+
   // A crossing is confirmed only by a check that every office has answered.
   claim if result is some(:confirmed(side, as_of)) {
     old @check_began == as_of

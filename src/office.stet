@@ -52,6 +52,18 @@ pub fn Office.book(edit self, now: Duration, change: Int) -> Report? {
 }
 
 pub fn Office.receive(edit self, now: Duration, order: Order) -> Report? {
+  claim @count == old @count
+
+  // It keeps its allowance until a newer order comes, and takes any new one that covers its count.
+  claim @allowance
+    == if order.serial <= old @serial {
+      old @allowance
+    } else if order.instruction is :grant(granted) and granted.covers(@count) {
+      granted
+    } else {
+      none
+    }
+
   // An office that's left with an allowance says nothing.
   claim if @allowance is not none { result is none }
 
@@ -79,6 +91,7 @@ pub fn Office.receive(edit self, now: Duration, order: Order) -> Report? {
 
 // Reports again if the office has waited too long for an allowance.
 pub fn Office.wake(edit self, now: Duration) -> Report? {
+  claim @count == old @count and @allowance == old @allowance
   claim if @allowance is not none { result is none }
 
   if @allowance is not none or now < @retry.due { return none }
