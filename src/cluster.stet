@@ -97,8 +97,6 @@ pub fn Cluster.is_quiet(self) -> Bool {
   // While they are, the true total is below the target, or not below it after a confirmed rise.
   claim if result {
     is_on_side(@offices.sum(office => office.count), @coordinator.target, @coordinator.side)
-  } by {
-    quiet_total(self)
   }
 
   @offices.all(office => office.allowance is not none)

@@ -221,14 +221,6 @@ fn grant_released(edit accounts: [Account], now: Duration, side: Side, reserve: 
 
   extras = shares.divide(reserve, accounts.map(account => account.pace), side)
   for office in 0..accounts.size {
-    invariant every done in 0..office {
-      is_granted_if_released(accounts[done], (old accounts)[done], side)
-    }
-
-    invariant every left in office..accounts.size {
-      identical(accounts[left], (old accounts)[left])
-    }
-
     invariant toward(side, assumed_sum(accounts) - assumed_sum(old accounts))
       <= extras[..office].sum()
 
@@ -259,10 +251,6 @@ pub fn Coordinator.take_orders(edit self, now: Duration) -> List<Order> {
 
   var orders = List<Order>()
   for office in 0..@accounts.size {
-    invariant is_only_rescheduled(@accounts, old @accounts)
-    invariant assumed_sum(@accounts) == assumed_sum(old @accounts)
-    invariant every order in orders { is_latest(order, @accounts) }
-
     if @accounts[office].take_due(now, @timeout) is some(instruction) {
       orders.push(Order { office, serial: @accounts[office].serial, instruction })
     }

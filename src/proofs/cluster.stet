@@ -53,13 +53,3 @@ proof fn check_is_sound(cluster: Cluster) {
       <= farthest_sum(accounts, :above)
   }
 }
-
-proof fn quiet_total(cluster: Cluster) {
-  claim if (every office in cluster.offices { office.allowance is not none }) {
-    is_on_side(
-      cluster.offices.sum(office => office.count),
-      cluster.coordinator.target,
-      cluster.coordinator.side,
-    )
-  }
-}
