@@ -19,3 +19,22 @@
 4. An office says nothing while it's within its allowance, unless the coordinator asks.
 5. A crossing that's announced as confirmed really happened.
 6. A crossing that lasts is announced, once messages get through.
+
+## Other rules
+- A total that equals the target has reached it.
+- A crossing is confirmed only if it lasts until a check, and every office answers that check. The
+  last lines of the output count those that didn't last, and name one that's still unconfirmed.
+- If the total crosses several times before a check, the delay counts from the last of them.
+- A timeout is twice `--latency`, plus a second. The wait between retries doubles, up to 32 timeouts.
+- An office is unreachable when a recall has gone unanswered for three tries, which is 7 timeouts.
+  There are no heartbeats, so an outage goes unnoticed until then.
+- Nothing is granted while a crossing is assumed. The offices that can be reached report at each
+  retry, so a long outage at the target costs messages.
+- The run goes on for at most an hour after the bookings end.
+- Office k is 1/k the size of office 1. Each has its own time zone, and is busiest at its noon.
+- A change is one booking or one cancellation. An office only cancels bookings that it made, so a
+  cancellation is left out of the stream when it has none.
+- A seed gives the same bookings whatever the network's options are.
+- A message takes from a tenth of `--latency` to all of it. An outage drops it if it's sent or due
+  during the outage.
+- `--offices` is a 16-bit number, and `--target` and `--rate` are 32-bit. A wrong option exits with 2.
