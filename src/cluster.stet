@@ -104,12 +104,17 @@ pub fn Cluster.is_quiet(self) -> Bool {
 
 pub fn Cluster.book(edit self, now: Duration, office: OfficeId, change: Int) {
   require office < @offices.size
+  claim @coordinator.side == old @coordinator.side
+  claim every id, after in @offices {
+    after.count == (old @offices)[id].count + if id == office { change } else { 0 }
+  }
 
   if @offices[office].book(now, change) is some(report) { @send(:report(report)) }
 }
 
 pub fn Cluster.wake_office(edit self, now: Duration, office: OfficeId) {
   require office < @offices.size
+  claim @coordinator.side == old @coordinator.side
 
   if @offices[office].wake(now) is some(report) { @send(:report(report)) }
 }
@@ -152,7 +157,11 @@ pub fn Cluster.deliver(edit self, now: Duration, id: MessageId) -> Alert? {
   }
 }
 
-pub fn Cluster.forget(edit self, id: MessageId) { _ = @in_flight.swap_remove(id) }
+pub fn Cluster.forget(edit self, id: MessageId) {
+  claim @coordinator.side == old @coordinator.side
+
+  _ = @in_flight.swap_remove(id)
+}
 
 fn Cluster.send(edit self, message: Message) {
   proved require is_harmless(message, @offices, @coordinator.accounts)

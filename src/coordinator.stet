@@ -87,7 +87,6 @@ fn room(total: Int, target: Target, side: Side) -> Int {
 pub fn Coordinator.receive(edit self, now: Duration, report: Report) {
   require report.office < @accounts.size
   claim @target == old @target and @side == old @side and @accounts.size == (old @accounts).size
-
   claim @check_began == old @check_began
 
   // A report releases an office's allowance only if it's that office's answer to its latest order.
