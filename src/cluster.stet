@@ -2,7 +2,9 @@
 // each other only by messages. The caller plays the network: it may deliver any message that's in
 // flight, at any time and any number of times, or forget it.
 import ./account { Account }
-import ./coordinator { Alert, Coordinator, Target, are_all_released, farthest_sum }
+import ./coordinator {
+  Alert, Coordinator, Target, are_all_released, farthest_sum, is_assumption_announced,
+}
 import ./office { Office }
 import ./protocol { OfficeId, Order, Report, Side, is_on_side }
 import ./retry { Timeout }
@@ -121,6 +123,7 @@ pub fn Cluster.wake_office(edit self, now: Duration, office: OfficeId) {
 
 pub fn Cluster.wake_coordinator(edit self, now: Duration) -> Alert? {
   claim is_announced(result, old @coordinator.side, @coordinator.side)
+  claim is_assumption_announced(result, old @coordinator.is_assuming, @coordinator.is_assuming)
   claim is_borne_out(result, old @snapshot, @coordinator.target)
   claim @snapshot == old @snapshot or @snapshot.at == now
 
@@ -142,6 +145,7 @@ pub fn Cluster.wake_coordinator(edit self, now: Duration) -> Alert? {
 pub fn Cluster.deliver(edit self, now: Duration, id: MessageId) -> Alert? {
   require @in_flight.has(id)
   claim is_announced(result, old @coordinator.side, @coordinator.side)
+  claim is_assumption_announced(result, old @coordinator.is_assuming, @coordinator.is_assuming)
   claim is_borne_out(result, old @snapshot, @coordinator.target)
   claim @snapshot == old @snapshot or @snapshot.at == now
 

@@ -28,7 +28,7 @@ pub type Alert =
 
 pub type Coordinator {
   pub readonly target: Target,
-  timeout: Timeout,
+  pub readonly timeout: Timeout,
   pub readonly accounts: List<Account>,
   pub readonly side: Side = :below,            // Where the total was last confirmed to be.
   pub readonly check_began: Duration? = none,  // Set while the latest recall is a check.
@@ -50,6 +50,11 @@ pub type Coordinator {
     is_on_side(assumed_sum(@accounts), @target, @side)
   }
 
+  // Nothing is granted while a crossing is assumed.
+  claim if @is_assuming {
+    every account in @accounts { account.standing is not :granted(_) }
+  }
+
 pub spec fn assumed_sum(accounts: [Account]) -> Int {
   accounts.sum(account => account.assumed_count())
 }
@@ -62,10 +67,48 @@ pub spec fn farthest_sum(accounts: [Account], side: Side) -> Int {
   accounts.sum(account => if account.standing is :released(span) { span.farthest(side) } else { 0 })
 }
 
+// A recall has gone unanswered for 7 timeouts. This repeats the rule in NOTES.md, and doesn't use
+// the code's version of it, so that a slip there can't change the claims too.
+spec fn is_overdue(account: Account, now: Duration, timeout: Timeout) -> Bool {
+  account.standing is :recalled(_, since) and now - since >= timeout * 7
+}
+
+// Some office still has time to answer a recall.
+spec fn is_waiting(accounts: [Account], now: Duration, timeout: Timeout) -> Bool {
+  any account in accounts {
+    account.standing is :recalled(_, _) and not is_overdue(account, now, timeout)
+  }
+}
+
+// The list has each office whose answer is overdue, once and in order, and no other.
+spec fn lists_overdue(
+  offices: [OfficeId],
+  accounts: [Account],
+  now: Duration,
+  timeout: Timeout,
+) -> Bool {
+  (every at in 1..offices.size { offices[at - 1] < offices[at] })
+    and (every office in offices { office < accounts.size })
+    and every office, account in accounts {
+      offices.has(office) == is_overdue(account, now, timeout)
+    }
+}
+
+// An alert assumes a crossing only if none is assumed, and withdraws one only if one is. Nothing
+// but an alert starts or ends an assumption.
+pub spec fn is_assumption_announced(alert: Alert?, was_assuming: Bool, is_assuming: Bool) -> Bool {
+  match alert {
+    some(:assumed(_, _)) => not was_assuming and is_assuming
+    some(:withdrawn(_)) => was_assuming and not is_assuming
+    some(:confirmed(_, _)) => not is_assuming
+    none => is_assuming == was_assuming
+  }
+}
+
 pub fn Coordinator.new(offices: Size, target: Target, timeout: Timeout) -> Coordinator {
   require offices >= 1
   claim result.target == target and result.side == :below and result.accounts.size == offices
-  claim result.check_began is none
+  claim result.check_began is none and not result.is_assuming and result.timeout == timeout
   claim every account in result.accounts {
     account.serial == 0 and account.standing == :released(Span.at(0))
   }
@@ -87,7 +130,7 @@ fn room(total: Int, target: Target, side: Side) -> Int {
 pub fn Coordinator.receive(edit self, now: Duration, report: Report) {
   require report.office < @accounts.size
   claim @target == old @target and @side == old @side and @accounts.size == (old @accounts).size
-  claim @check_began == old @check_began
+  claim @check_began == old @check_began and @is_assuming == old @is_assuming
 
   // A report releases an office's allowance only if it's that office's answer to its latest order.
   claim every office, account in @accounts {
@@ -123,6 +166,29 @@ pub fn Coordinator.decide(edit self, now: Duration) -> Alert? {
   // A crossing is assumed only if the total has crossed, with the unreachable at their allowances.
   claim if result is some(:assumed(side, _)) {
     side != @side and is_on_side(assumed_sum(@accounts), @target, side)
+  }
+
+  // An assumed alert names all the offices that are unreachable, and there's at least one.
+  claim if result is some(:assumed(_, offices)) {
+    offices.size >= 1 and lists_overdue(offices, @accounts, now, @timeout)
+  }
+
+  // Unless it's waiting for an answer, a crossing stands as assumed exactly when the total has
+  // crossed with the unreachable at their allowances. That's so on either side of the target.
+  claim if not is_waiting(@accounts, now, @timeout) {
+    @is_assuming == not is_on_side(assumed_sum(@accounts), @target, @side)
+  }
+
+  claim is_assumption_announced(result, old @is_assuming, @is_assuming)
+  claim if result is some(:withdrawn(side)) {
+    side != @side and is_on_side(assumed_sum(@accounts), @target, @side)
+  }
+
+  // The wait for an answer counts from the recall, and is never started again.
+  claim every office, account in @accounts {
+    if account.standing is :recalled(_, since) {
+      since == if (old @accounts)[office].standing is :recalled(_, first) { first } else { now }
+    }
   }
 
   // A crossing is confirmed only by a check that every office has answered.
@@ -188,6 +254,8 @@ fn Coordinator.conclude_check(edit self) -> Alert? {
 }
 
 fn Coordinator.unreachable_offices(self, now: Duration) -> List<OfficeId> {
+  claim lists_overdue(result, @accounts, now, @timeout)
+
   var offices = List<OfficeId>()
   for office, account in @accounts {
     if account.is_unreachable(now, @timeout) { offices.push(office) }
@@ -202,6 +270,11 @@ fn recall_all(edit accounts: [Account], now: Duration) {
     account.may_follow(before)
       and account.held() == before.held()
       and account.serial == before.serial + if before.standing is :recalled(_, _) { 0 } else { 1 }
+  }
+
+  claim every office, account in accounts {
+    account.standing is :recalled(_, since)
+      and since == if (old accounts)[office].standing is :recalled(_, first) { first } else { now }
   }
 
   claim assumed_sum(accounts) == assumed_sum(old accounts)
@@ -245,7 +318,7 @@ pub fn Coordinator.take_orders(edit self, now: Duration) -> List<Order> {
   claim @target == old @target
     and @side == old @side
     and is_only_rescheduled(@accounts, old @accounts)
-  claim @check_began == old @check_began
+  claim @check_began == old @check_began and @is_assuming == old @is_assuming
   claim every order in result { is_latest(order, @accounts) }
 
   var orders = List<Order>()

@@ -170,3 +170,45 @@ test "an assumed crossing is checked when the office is back" {
   expect coordinator.decide(1h) == :confirmed(:above, 1h)
   expect not coordinator.is_assuming
 }
+
+test "an assumed alert names every office that's unreachable, and none that answered" {
+  var coordinator = Coordinator.new(4, 100, 1s)
+  expect coordinator.orders_at(0s) == "0:<=18 1:<=18 2:<=18 3:<=18"
+  coordinator.hear(100s, 1, 46)
+  expect coordinator.orders_at(100s) == "0:recall 1:recall 2:recall 3:recall"
+  coordinator.hear(100s, 1, 46)
+  expect coordinator.decide(107s) == :assumed(:above, [0, 2, 3])
+}
+
+// A rise was confirmed at 120. Now office 0 has fallen to 66, and office 1 is unreachable with a
+// floor of 33.
+fn assuming_a_fall() -> Coordinator {
+  var coordinator = checking()
+  for office, count in [80, 40] { coordinator.hear(102s, office, count) }
+  expect coordinator.decide(102s) == :confirmed(:above, 101s)
+  expect coordinator.describe_orders(102s) == "0:>=73 1:>=33"
+
+  coordinator.hear(200s, 0, 66)
+  expect coordinator.orders_at(200s) == "0:recall 1:recall"
+  coordinator.hear(200s, 0, 66)
+  expect coordinator.decide(206.9s) is none
+  expect coordinator.decide(207s) == :assumed(:below, [1])
+  expect coordinator.describe_orders(207s) == "1:recall"
+  expect coordinator.decide(208s) is none
+  coordinator
+}
+
+test "an assumed fall is withdrawn if the office had cancelled less" {
+  var coordinator = assuming_a_fall()
+  coordinator.hear(1h, 1, 34)
+  expect coordinator.decide(1h) == :withdrawn(:below)
+  expect coordinator.describe_orders(1h) == "0:>=66 1:>=34"
+}
+
+test "an assumed fall is checked when the office is back" {
+  var coordinator = assuming_a_fall()
+  coordinator.hear(1h, 1, 33)
+  expect coordinator.orders_at(1h) == "0:recall 1:recall"
+  for office, count in [66, 33] { coordinator.hear(1h, office, count) }
+  expect coordinator.decide(1h) == :confirmed(:below, 1h)
+}
