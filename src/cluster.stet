@@ -101,6 +101,13 @@ pub fn Cluster.is_quiet(self) -> Bool {
     is_on_side(@offices.sum(office => office.count), @coordinator.target, @coordinator.side)
   }
 
+  // No crossing stands as assumed then, either.
+  claim if result { not @coordinator.is_assuming }
+
+  // Otherwise, some office has a report scheduled. So the watch never falls silent on the wrong
+  // side.
+  claim result or any office in @offices { office.next_wake() is not none }
+
   @offices.all(office => office.allowance is not none)
 }
 
@@ -126,6 +133,7 @@ pub fn Cluster.wake_coordinator(edit self, now: Duration) -> Alert? {
   claim is_assumption_announced(result, old @coordinator.is_assuming, @coordinator.is_assuming)
   claim is_borne_out(result, old @snapshot, @coordinator.target)
   claim @snapshot == old @snapshot or @snapshot.at == now
+  claim @coordinator.has_acted(now)
 
   proof check_is_sound(self)
   spec may_begin_check = are_all_released(@coordinator.accounts)
@@ -148,6 +156,7 @@ pub fn Cluster.deliver(edit self, now: Duration, id: MessageId) -> Alert? {
   claim is_assumption_announced(result, old @coordinator.is_assuming, @coordinator.is_assuming)
   claim is_borne_out(result, old @snapshot, @coordinator.target)
   claim @snapshot == old @snapshot or @snapshot.at == now
+  claim if (old @in_flight)[id] is :report(_) { @coordinator.has_acted(now) }
 
   match @in_flight[id] {
     :order(order) => {

@@ -50,9 +50,15 @@ pub type Coordinator {
     is_on_side(assumed_sum(@accounts), @target, @side)
   }
 
-  // Nothing is granted while a crossing is assumed.
+  // Nothing is granted while a crossing is assumed, and some office has no allowance.
   claim if @is_assuming {
-    every account in @accounts { account.standing is not :granted(_) }
+    (every account in @accounts { account.standing is not :granted(_) })
+      and any account in @accounts { account.held() is none }
+  }
+
+  // A recall is repeated until it's answered.
+  claim every account in @accounts {
+    if account.standing is :recalled(_, _) { account.next_send is not none }
   }
 
 pub spec fn assumed_sum(accounts: [Account]) -> Int {
@@ -80,6 +86,17 @@ spec fn is_waiting(accounts: [Account], now: Duration, timeout: Timeout) -> Bool
   }
 }
 
+// Unless it's waiting for an answer, a crossing stands as assumed exactly when the total has
+// crossed with the unreachable at their allowances. That's so on either side of the target. If it
+// hasn't crossed, no office that has given up its allowance is left without a new one.
+pub spec fn Coordinator.has_acted(self, now: Duration) -> Bool {
+  has_crossed = not is_on_side(assumed_sum(@accounts), @target, @side)
+  if not is_waiting(@accounts, now, @timeout) {
+    @is_assuming == has_crossed
+      and (has_crossed or every account in @accounts { not account.is_released() })
+  }
+}
+
 // The list has each office whose answer is overdue, once and in order, and no other.
 spec fn lists_overdue(
   offices: [OfficeId],
@@ -92,6 +109,17 @@ spec fn lists_overdue(
     and every office, account in accounts {
       offices.has(office) == is_overdue(account, now, timeout)
     }
+}
+
+// Each new order is to be sent at once, and the others when they were going to be.
+spec fn are_new_orders_due(accounts: [Account], before: [Account], now: Duration) -> Bool {
+  accounts.size == before.size and every office, account in accounts {
+    if account.serial == before[office].serial {
+      account.next_send == before[office].next_send
+    } else {
+      account.next_send?.due == now
+    }
+  }
 }
 
 // An alert assumes a crossing only if none is assumed, and withdraws one only if one is. Nothing
@@ -137,7 +165,8 @@ pub fn Coordinator.receive(edit self, now: Duration, report: Report) {
     before = (old @accounts)[office]
     is_answer = office == report.office and report.serial == before.serial
     account.serial == before.serial
-      and account.standing == if is_answer { :released(report.span) } else { before.standing }
+      and account.standing == (if is_answer { :released(report.span) } else { before.standing })
+      and account.count == if is_answer { report.count } else { before.count }
   }
 
   @accounts[report.office].receive(now, report)
@@ -173,12 +202,8 @@ pub fn Coordinator.decide(edit self, now: Duration) -> Alert? {
     offices.size >= 1 and lists_overdue(offices, @accounts, now, @timeout)
   }
 
-  // Unless it's waiting for an answer, a crossing stands as assumed exactly when the total has
-  // crossed with the unreachable at their allowances. That's so on either side of the target.
-  claim if not is_waiting(@accounts, now, @timeout) {
-    @is_assuming == not is_on_side(assumed_sum(@accounts), @target, @side)
-  }
-
+  claim @has_acted(now)
+  claim are_new_orders_due(@accounts, old @accounts, now)
   claim is_assumption_announced(result, old @is_assuming, @is_assuming)
   claim if result is some(:withdrawn(side)) {
     side != @side and is_on_side(assumed_sum(@accounts), @target, @side)
@@ -196,6 +221,16 @@ pub fn Coordinator.decide(edit self, now: Duration) -> Alert? {
     old @check_began == as_of
       and are_all_released(old @accounts)
       and is_on_side(farthest_sum(old @accounts, old @side), @target, side)
+  }
+
+  // A check that bears out a crossing always confirms it.
+  claim if old @check_began is not none and are_all_released(old @accounts) {
+    is_on_side(farthest_sum(old @accounts, old @side), @target, old @side) or @side != old @side
+  }
+
+  // When every office has answered, and their counts have crossed, a check always begins.
+  claim if are_all_released(old @accounts) {
+    is_on_side(assumed_sum(old @accounts), @target, @side) or @check_began == now
   }
 
   // A check begins only when every office has answered its last order, and it asks them all again.
@@ -277,6 +312,7 @@ fn recall_all(edit accounts: [Account], now: Duration) {
       and since == if (old accounts)[office].standing is :recalled(_, first) { first } else { now }
   }
 
+  claim are_new_orders_due(accounts, old accounts, now)
   claim assumed_sum(accounts) == assumed_sum(old accounts)
 
   for edit account in accounts { account.recall(now) }
@@ -289,6 +325,7 @@ fn grant_released(edit accounts: [Account], now: Duration, side: Side, reserve: 
     is_granted_if_released(account, (old accounts)[office], side)
   }
 
+  claim are_new_orders_due(accounts, old accounts, now)
   claim toward(side, assumed_sum(accounts) - assumed_sum(old accounts)) <= reserve
 
   extras = shares.divide(reserve, accounts.map(account => account.pace), side)
@@ -320,6 +357,11 @@ pub fn Coordinator.take_orders(edit self, now: Duration) -> List<Order> {
     and is_only_rescheduled(@accounts, old @accounts)
   claim @check_began == old @check_began and @is_assuming == old @is_assuming
   claim every order in result { is_latest(order, @accounts) }
+  claim every office, before in old @accounts {
+    if before.next_send is some(retry) and retry.due <= now {
+      any order in result { order.office == office }
+    }
+  }
 
   var orders = List<Order>()
   for office in 0..@accounts.size {
@@ -345,5 +387,9 @@ pub spec fn is_latest(order: Order, accounts: [Account]) -> Bool {
 }
 
 pub fn Coordinator.next_wake(self) -> Duration? {
+  claim every account in @accounts {
+    if account.next_send is some(retry) { result is some(at) and at <= retry.due }
+  }
+
   @accounts.filter_map(account => account.next_send?.due).min()
 }

@@ -27,6 +27,13 @@ pub fn Office.new(id: OfficeId, timeout: Timeout) -> Office {
   Office { id, timeout, retry: Retry.after(0s, timeout) }
 }
 
+// A report gives the office's own count, as it is when the report is sent.
+pub spec fn Office.is_truthful(self, sent: Report?) -> Bool {
+  if sent is some(report) {
+    report.office == @id and report.serial == @serial and report.count == @count
+  }
+}
+
 // When `wake` next has something to do.
 pub fn Office.next_wake(self) -> Duration? {
   if @allowance is none { @retry.due } else { none }
@@ -39,6 +46,7 @@ pub fn Office.book(edit self, now: Duration, change: Int) -> Report? {
   // It speaks exactly when this change takes it outside its allowance.
   claim (result is not none) == (old @allowance is some(held) and not held.covers(@count))
   claim @allowance == if result is none { old @allowance } else { none }
+  claim @is_truthful(result)
 
   count = @count + change
   has_run_out = @allowance is some(held) and not held.covers(count)
@@ -67,6 +75,15 @@ pub fn Office.receive(edit self, now: Duration, order: Order) -> Report? {
   // An office that's left with an allowance says nothing.
   claim if @allowance is not none { result is none }
 
+  // One that's left without answers a new order, and the latest recall each time that it comes.
+  claim if @allowance is none {
+    (result is not none)
+      == (order.serial > old @serial
+        or (order.serial == old @serial and order.instruction is :recall))
+  }
+
+  claim @is_truthful(result)
+
   if order.serial <= @serial {
     // If the latest recall is repeated, the answer to it may have been lost.
     is_asked_again = order.serial == @serial and order.instruction is :recall and @allowance is none
@@ -93,6 +110,8 @@ pub fn Office.receive(edit self, now: Duration, order: Order) -> Report? {
 pub fn Office.wake(edit self, now: Duration) -> Report? {
   claim @count == old @count and @allowance == old @allowance
   claim if @allowance is not none { result is none }
+  claim (result is not none) == ((old self).next_wake() is some(due) and due <= now)
+  claim @is_truthful(result)
 
   if @allowance is not none or now < @retry.due { return none }
   @retry = @retry.next(now, @timeout)
