@@ -64,6 +64,10 @@ pub type Cluster {
 
   claim every method { @coordinator.target == old @coordinator.target }
 
+  // A message is in flight only if it was counted, so one can't be sent without a change to `sent`.
+  claim every id, _ in @in_flight { 0 <= id < @sent }
+  claim @sent >= 0
+
 // The coordinator changed sides exactly if the alert says so.
 pub spec fn is_announced(alert: Alert?, was: Side, side: Side) -> Bool {
   if alert is some(:confirmed(to, _)) { to == side and side != was } else { side == was }
@@ -78,9 +82,16 @@ pub spec fn is_borne_out(alert: Alert?, snapshot: Snapshot, target: Int) -> Bool
   }
 }
 
+// Every office's net bookings are as they were.
+pub spec fn has_same_counts(offices: [Office], before: [Office]) -> Bool {
+  offices.size == before.size and every id, office in offices { office.count == before[id].count }
+}
+
 pub fn Cluster.new(offices: Size, target: Target, timeout: Timeout) -> Cluster {
   require offices >= 1
   claim result.coordinator.target == target and result.coordinator.side == :below
+  claim result.coordinator.timeout == timeout and not result.coordinator.is_assuming
+  claim result.offices.size == offices and every office in result.offices { office.count == 0 }
 
   Cluster {
     coordinator: Coordinator.new(offices, target, timeout),
@@ -113,17 +124,24 @@ pub fn Cluster.is_quiet(self) -> Bool {
 
 pub fn Cluster.book(edit self, now: Duration, office: OfficeId, change: Int) {
   require office < @offices.size
-  claim @coordinator.side == old @coordinator.side
+  claim identical(@coordinator, old @coordinator)
   claim every id, after in @offices {
     after.count == (old @offices)[id].count + if id == office { change } else { 0 }
   }
+
+  // A change sends one message if it overruns the office's allowance, and otherwise none.
+  spec held = (old @offices)[office].allowance
+  claim @sent
+    == old @sent
+      + if held is some(allowance) and not allowance.covers(@offices[office].count) { 1 } else { 0 }
 
   if @offices[office].book(now, change) is some(report) { @send(:report(report)) }
 }
 
 pub fn Cluster.wake_office(edit self, now: Duration, office: OfficeId) {
   require office < @offices.size
-  claim @coordinator.side == old @coordinator.side
+  claim identical(@coordinator, old @coordinator) and has_same_counts(@offices, old @offices)
+  claim if @offices[office].allowance is not none { @sent == old @sent }
 
   if @offices[office].wake(now) is some(report) { @send(:report(report)) }
 }
@@ -134,6 +152,7 @@ pub fn Cluster.wake_coordinator(edit self, now: Duration) -> Alert? {
   claim is_borne_out(result, old @snapshot, @coordinator.target)
   claim @snapshot == old @snapshot or @snapshot.at == now
   claim @coordinator.has_acted(now)
+  claim @offices == old @offices
 
   proof check_is_sound(self)
   spec may_begin_check = are_all_released(@coordinator.accounts)
@@ -157,6 +176,12 @@ pub fn Cluster.deliver(edit self, now: Duration, id: MessageId) -> Alert? {
   claim is_borne_out(result, old @snapshot, @coordinator.target)
   claim @snapshot == old @snapshot or @snapshot.at == now
   claim if (old @in_flight)[id] is :report(_) { @coordinator.has_acted(now) }
+  claim has_same_counts(@offices, old @offices)
+
+  // An office that an order leaves with an allowance sends nothing.
+  claim if (old @in_flight)[id] is :order(order) and @offices[order.office].allowance is not none {
+    @sent == old @sent
+  }
 
   match @in_flight[id] {
     :order(order) => {
@@ -171,7 +196,9 @@ pub fn Cluster.deliver(edit self, now: Duration, id: MessageId) -> Alert? {
 }
 
 pub fn Cluster.forget(edit self, id: MessageId) {
-  claim @coordinator.side == old @coordinator.side
+  claim identical(@coordinator, old @coordinator)
+    and @offices == old @offices
+    and @sent == old @sent
 
   _ = @in_flight.swap_remove(id)
 }

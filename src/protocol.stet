@@ -33,6 +33,10 @@ pub fn Side.toward_target(self, change: Int) -> Int {
 pub data Allowance { side: Side, bound: Int }
 
 pub fn Allowance.covers(self, count: Int) -> Bool {
+  // Other claims use this function. The bound is covered, and so is all that's farther from the
+  // target.
+  claim result == (count == @bound or (count < @bound) == (@side == :below))
+
   match @side {
     :below => count <= @bound
     :above => count >= @bound
