@@ -1,7 +1,9 @@
+import ./audit { Step }
 import ./bookings { Percent }
 import ./network { Outage }
 import ./period { Period }
 import ./protocol { Side }
+import ./samples { random_scenario }
 
 const calm = Scenario {
   target: 3000,
@@ -99,4 +101,60 @@ test "with any faults, each confirmed crossing is real, and the last word is rig
   }
 
   expect is_above == (total_at(scenario, 10m) >= target)
+}
+
+// Plays the scenario an event at a time, for an hour longer than its bookings.
+fn record(scenario: Scenario) -> List<Step> {
+  var simulation = Simulation.new(scenario), steps = List<Step>()
+  while simulation.agenda.pop(is_earlier) is some(next) {
+    if next.at > scenario.demand.duration + 1h { break }
+
+    alerts = simulation.scorecard.entries.size
+    var sendings = List<Sending>()
+    simulation.step(next.at, next.event, sending => sendings.push(sending))
+    steps.push(Step {
+      at: next.at,
+      change: if next.event is :change(change) { change } else { none },
+      arrival: if next.event is :arrival(id, _) { id } else { none },
+      alert: simulation.scorecard.entries.get(alerts)?.alert,
+      sendings,
+    })
+  }
+
+  steps
+}
+
+// Runs the scenario as the command does, and checks that run against a record of its events.
+fn audited(scenario: Scenario) -> Scorecard {
+  var sendings = List<Sending>()
+  card = run(scenario, sending => sendings.push(sending))
+  steps = record(scenario)
+  expect steps.map(step => step.at).is_sorted()
+  expect steps.flat_map(step => step.sendings) == sendings
+  expect steps.filter_map(step => step.change)
+    == Stream.new(scenario.demand, random.stream(scenario.seed, 0)).list()
+
+  audit.check_score(scenario, steps, card)
+  card
+}
+
+test "a random run's results are what its bookings and messages add up to" (seed: Int) {
+  _ = audited(random_scenario(seed))
+}
+
+test "the audited runs have every kind of result, on both sides of the target" {
+  set_time_limit(120s)
+  cards = List.filled_by(400, seed => audited(random_scenario(seed)))
+  entries = cards.flat_map(card => card.entries)
+  for side in Side.all {
+    assumed = entries.filter(entry => entry.alert is :assumed(to, _) and to == side)
+    expect assumed.any(entry => entry.delay is none)
+    expect assumed.any(entry => entry.delay is not none)
+    expect assumed.any(entry => entry.alert is :assumed(_, offices) and offices.size > 1)
+    expect entries.any(entry => entry.alert == :withdrawn(side))
+    expect entries.any(entry => entry.alert is :confirmed(to, _) and to == side)
+    expect cards.any(card => card.standing_crossing()?.side == side)
+  }
+
+  expect cards.any(card => card.missed().size > 1)
 }

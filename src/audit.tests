@@ -1,0 +1,100 @@
+// Works out a run's results again, slowly, from its bookings and its messages. This is a model for
+// simulation.tests, so it must share no logic with the scorecard or the nodes.
+import ./bookings { Change }
+import ./cluster { MessageId }
+import ./coordinator { Alert }
+import ./protocol { Side }
+import ./scorecard { Crossing, Entry, Scorecard, Tally }
+import ./simulation { Scenario, Sending }
+
+// One event of a run: a change, an arrival or an alarm. Any alert comes before the messages.
+pub data Step {
+  at: Duration,
+  change: Change?,
+  arrival: MessageId?,
+  alert: Alert?,
+  sendings: List<Sending>,
+}
+
+// A time that the true total spent on one side of the target. The last one has no end.
+type Spell { side: Side, from: Duration, to: Duration? = none, is_confirmed: Bool = false }
+
+fn spells_of(changes: [Change], target: Int) -> List<Spell> {
+  var spells: List<Spell> = [Spell { side: :below, from: 0s }], total = 0
+  for change in changes {
+    total += change.net
+    side: Side = if total >= target { :above } else { :below }
+    if side != spells[spells.size - 1].side {
+      spells[spells.size - 1].to = change.at
+      spells.push(Spell { side, from: change.at })
+    }
+  }
+
+  spells
+}
+
+// Expects every number on the card to be what the steps add up to.
+pub fn check_score(scenario: Scenario, steps: [Step], card: Scorecard) {
+  changes = steps.filter_map(step => step.change)
+  sendings = steps.flat_map(step => step.sendings)
+  expect card.true_total == changes.sum(change => change.net)
+  expect card.changes() == changes.size and card.messages() == sendings.size
+  expect card.tallies == List.filled_by(scenario.demand.offices, office => Tally {
+    bookings: changes.count(change => change.office == office and change.net == 1),
+    cancellations: changes.count(change => change.office == office and change.net == -1),
+    messages: sendings.count(sending => sending.message.office() == office),
+  })
+
+  var spells = spells_of(changes, scenario.target), entries = List<Entry>()
+  for index, step in steps {
+    alert = step.alert else continue
+    entries.push(entry_for(alert, step.at, steps[..index], scenario.target))
+    if alert is :confirmed(_, as_of) { spells[spell_at(spells, as_of)].is_confirmed = true }
+  }
+
+  expect card.entries == entries
+
+  // The analysts never heard of a spell if it's unconfirmed, and they believed the opposite.
+  var believed = Side.below, missed = List<Duration>(), standing: Crossing? = none
+  for spell in spells {
+    if spell.is_confirmed { believed = spell.side }
+    if spell.side == believed { continue }
+    match spell.to {
+      some(to) => missed.push(to - spell.from)
+      none => standing = Crossing { at: spell.from, side: spell.side }
+    }
+  }
+
+  expect card.missed() == missed
+  expect card.standing_crossing() == standing
+}
+
+fn spell_at(spells: [Spell], at: Duration) -> Size {
+  spells.find_last_where(spell => spell.from <= at) else panic("the first spell begins at 0s")
+}
+
+fn entry_for(alert: Alert, now: Duration, earlier: [Step], target: Int) -> Entry {
+  changes = earlier.filter_map(step => step.change)
+  spells = spells_of(changes, target)
+  delay: Duration? = match alert {
+    :confirmed(side, as_of) => {
+      spell = spells[spell_at(spells, as_of)]
+      expect spell.side == side
+      now - spell.from
+    }
+    :assumed(side, _) => {
+      spell = spells[spells.size - 1]
+      if spell.side == side { now - spell.from } else { none }
+    }
+    :withdrawn(_) => none
+  }
+
+  Entry {
+    at: now,
+    alert,
+    delay,
+    true_total: changes.sum(change => change.net),
+    changes: changes.size,
+    messages: earlier.sum(step => step.sendings.size),
+  }
+}
