@@ -3,6 +3,7 @@ import ./bookings { Percent }
 import ./network { Outage }
 import ./period { Period }
 import ./protocol { Side }
+import ./referee
 import ./samples { random_scenario }
 
 const calm = Scenario {
@@ -135,10 +136,12 @@ fn audited(scenario: Scenario) -> Scorecard {
     == Stream.new(scenario.demand, random.stream(scenario.seed, 0)).list()
 
   audit.check_score(scenario, steps, card)
+  referee.check_nodes(scenario, steps)
+  referee.check_network(scenario, steps)
   card
 }
 
-test "a random run's results are what its bookings and messages add up to" (seed: Int) {
+test "a random run's alerts and results follow from its bookings and messages" (seed: Int) {
   _ = audited(random_scenario(seed))
 }
 
@@ -157,4 +160,12 @@ test "the audited runs have every kind of result, on both sides of the target" {
   }
 
   expect cards.any(card => card.missed().size > 1)
+}
+
+test "after any outages, the last word is right, and no crossing is left assumed" (seed: Int) {
+  sample = random_scenario(seed)
+  outages = sample.faults.outages.filter(outage => outage.period.to <= 1h)
+  card = audited(Scenario { ..sample, faults: Faults { ..sample.faults, loss: 0, outages } })
+  expect (confirmed_sides(card).last() == :above) == (card.true_total >= sample.target)
+  expect card.entries.last()?.alert is not some(:assumed(_, _))
 }

@@ -1,0 +1,178 @@
+// Follows a run's messages, and says from them alone when a crossing should stand as assumed, when
+// a node should have tried again, and what the network may do. The nodes' claims only hold if they
+// are woken on time and their alerts are passed on, and this checks that the simulation does so.
+import ./audit { Step }
+import ./cluster { Message }
+import ./coordinator { Alert }
+import ./protocol { Allowance, OfficeId, Order, Side }
+import ./simulation { Scenario, Sending }
+
+// What the messages have shown about one office.
+type Link {
+  serial: Int = 0,                // The latest order that was sent.
+  bound: Int? = none,             // Of a grant that hasn't been confirmed as given up.
+  recalled_at: Duration? = none,  // Of a recall that hasn't been answered.
+  reported: Int = 0,              // The count in the last answer to arrive.
+  ordered_at: Duration = 0s,      // When an order was last sent, or sent again.
+  obeyed: Int = 0,                // The latest order that arrived.
+  allowance: Allowance? = none,   // What the office really holds.
+  count: Int = 0,                 // Its true net bookings.
+  spoke_at: Duration = 0s,
+}
+
+type Referee {
+  target: Int,
+  timeout: Duration,
+  links: List<Link>,
+  sent: List<Message> = [],
+  announced: Side = :below,
+  is_assumed: Bool = false,
+}
+
+pub fn check_nodes(scenario: Scenario, steps: [Step]) {
+  var referee = Referee {
+    target: scenario.target,
+    timeout: scenario.faults.latency * 2 + 1s,
+    links: List.filled(scenario.demand.offices, Link {}),
+  }
+
+  for index, step in steps {
+    referee.follow(step)
+
+    // Things stay as they are until just before the next step.
+    until = steps.get(index + 1)?.at else (scenario.demand.duration + 1h)
+    if until > step.at { referee.check_nothing_is_late(until - 1us) }
+  }
+}
+
+fn Referee.follow(edit self, step: Step) {
+  if step.change is some(change) { @links[change.office].count += change.net }
+  if step.arrival is some(id) { @note_arrival(@sent[id]) }
+  for edit link in @links {
+    if link.allowance is some(held) and is_overrun(held, link.count) { link.allowance = none }
+  }
+
+  if step.alert is some(alert) { @note_alert(step.at, alert) }
+  for sending in step.sendings { @note_sending(step.at, sending.message) }
+}
+
+fn is_overrun(allowance: Allowance, count: Int) -> Bool {
+  if allowance.side == :below { count > allowance.bound } else { count < allowance.bound }
+}
+
+fn Referee.note_arrival(edit self, message: Message) {
+  edit link = @links[message.office()]
+  match message {
+    :order(order) => if order.serial > link.obeyed {
+      link.obeyed = order.serial
+      link.allowance = if order.instruction is :grant(granted) { granted } else { none }
+    }
+    :report(report) => if report.serial == link.serial {
+      link.bound = none
+      link.recalled_at = none
+      link.reported = report.count
+    }
+  }
+}
+
+fn Referee.note_sending(edit self, now: Duration, message: Message) {
+  @sent.push(message)
+  edit link = @links[message.office()]
+  match message {
+    :order(order) => link.note_order(now, order)
+    :report(report) => {
+      expect link.allowance is none and report.count == link.count
+      link.spoke_at = now
+    }
+  }
+}
+
+fn Link.note_order(edit self, now: Duration, order: Order) {
+  @ordered_at = now
+  if order.serial == @serial { return }
+
+  @serial = order.serial
+  match order.instruction {
+    :grant(allowance) => {
+      expect @bound is none and @recalled_at is none
+      @bound = allowance.bound
+    }
+    :recall => @recalled_at = now
+  }
+}
+
+fn Referee.note_alert(edit self, now: Duration, alert: Alert) {
+  match alert {
+    :confirmed(side, as_of) => {
+      expect side != @announced and as_of < now
+      expect @links.all(link => link.bound is none and link.recalled_at is none)
+      @announced = side
+    }
+    :assumed(side, offices) => {
+      expect side != @announced and not @is_assumed and @has_crossed() and not @is_waiting(now)
+      expect offices == @unreachable(now)
+    }
+    :withdrawn(side) => expect side != @announced and @is_assumed and not @has_crossed()
+  }
+
+  @is_assumed = alert is :assumed(_, _)
+}
+
+fn Referee.check_nothing_is_late(self, now: Duration) {
+  if not @is_waiting(now) { expect @is_assumed == @has_crossed() }
+  for link in @links {
+    if link.recalled_at is not none { expect now - link.ordered_at < @timeout * 32 }
+    if link.allowance is none { expect now - link.spoke_at < @timeout * 32 }
+  }
+}
+
+// Whether the total has crossed, if each office has used all that it hasn't given up.
+fn Referee.has_crossed(self) -> Bool {
+  (@links.sum(link => link.bound else link.reported) >= @target) == (@announced == :below)
+}
+
+fn Referee.unreachable(self, now: Duration) -> List<OfficeId> {
+  List
+    .filled_by(@links.size, office => OfficeId(office))
+    .filter(office => @links[office].recalled_at is some(at) and now >= at + @timeout * 7)
+}
+
+fn Referee.is_waiting(self, now: Duration) -> Bool {
+  @links.count(link => link.recalled_at is not none) > @unreachable(now).size
+}
+
+pub fn check_network(scenario: Scenario, steps: [Step]) {
+  sendings = steps.flat_map(step => step.sendings)
+  var arrivals = List.filled(sendings.size, List<Duration>())
+  for step in steps {
+    if step.arrival is some(id) { arrivals[id].push(step.at) }
+  }
+
+  for id, sending in sendings { check_fate(scenario, sending, arrivals[id]) }
+}
+
+fn check_fate(scenario: Scenario, sending: Sending, arrivals: [Duration]) {
+  faults = scenario.faults
+  earliest = sending.at + faults.latency / 10
+  latest = sending.at + faults.latency
+  outages = faults.outages
+    .filter(outage => outage.office == sending.message.office())
+    .map(outage => outage.period)
+
+  if latest <= scenario.demand.duration + 1h { expect arrivals.size == sending.copies }
+  for at in arrivals {
+    expect earliest <= at <= latest
+    expect not outages.any(outage => outage.from <= sending.at < outage.to)
+    expect not outages.any(outage => outage.from <= at < outage.to)
+  }
+
+  // Away from the outages, only chance loses or repeats a message.
+  if outages.all(outage => latest < outage.from or outage.to <= sending.at) {
+    expect match sending.copies {
+      0 => faults.loss > 0
+      1 => faults.loss < 100 and faults.duplicates < 100
+      2 => faults.loss < 100 and faults.duplicates > 0
+      else => false
+    }
+  }
+}
