@@ -1,0 +1,146 @@
+import ./bookings { Change }
+import ./network { Outage }
+import ./protocol { Allowance, Order, Report, Span }
+import ./samples { random_scenario }
+import ./simulation
+
+test describe_alert {
+  :confirmed(:above, 1h)      => "confirmed: reached the target"
+  :confirmed(:below, 1h)      => "confirmed: fell below the target"
+  :assumed(:above, [2])       => "assumed rise: office 3 unreachable"
+  :assumed(:below, [0, 1, 4]) => "assumed fall: offices 1, 2, 5 unreachable"
+  :withdrawn(:above)          => "assumed rise withdrawn"
+  :withdrawn(:below)          => "assumed fall withdrawn"
+}
+
+// With a target of 1, the total crosses at each of these times.
+fn crossing_at(times: [Duration]) -> Scorecard {
+  var card = Scorecard.new(1, 1)
+  for index, at in times {
+    card.note_change(Change { at, office: 0, net: if index % 2 == 0 { 1 } else { -1 } })
+  }
+
+  card
+}
+
+test "the line on missed crossings gives their number, and the longest" {
+  expect conclusion(crossing_at([10s, 13s, 20s, 29s, 30s, 35s])).lines()[1]
+    == "Missed 3 crossings that didn't last until a check (the longest lasted 9s)."
+}
+
+test "an unconfirmed crossing is called a rise or a fall" {
+  var card = crossing_at([10s])
+  expect conclusion(card).lines()[1]
+    == "The rise at 0:00:10 was still unconfirmed when the run ended."
+
+  card.note_alert(15s, :confirmed(:above, 12s))
+  card.note_change(Change { at: 70s, office: 0, net: -1 })
+  expect conclusion(card).lines()[1]
+    == "The fall at 0:01:10 was still unconfirmed when the run ended."
+}
+
+test "the heading lists every storm and every outage" {
+  early = Period { from: 1h, to: 90m }
+  late = Period { from: 25h, to: 26h }
+  outages = [Outage { office: 2, period: late }, Outage { office: 0, period: early }]
+  scenario = Scenario {
+    target: 1500,
+    demand: Demand {
+      offices: 4,
+      duration: 30h,
+      per_hour: 70,
+      cancellations: 9,
+      storms: [early, late],
+    },
+    faults: Faults { latency: 250ms, loss: 6, duplicates: 7, outages },
+    seed: 42,
+  }
+
+  expect describe_scenario(scenario).lines() == [
+    "Target:   1,500 net bookings",
+    "Demand:   4 offices for 30h, 70 changes an hour, 9% cancellations",
+    "Network:  up to 250ms a message, 6% lost, 7% repeated",
+    "Storm:    1:00:00 to 1:30:00",
+    "Storm:    25:00:00 to 26:00:00",
+    "Outage:   office 3, 25:00:00 to 26:00:00",
+    "Outage:   office 1, 1:00:00 to 1:30:00",
+    "Seed:     42",
+  ]
+}
+
+test "a line of the trace gives the time, the office, the message and its fate" {
+  report = Report { office: 2, serial: 7, count: 1234, span: Span.at(5) }
+  expect describe_sending(Sending { at: 1h + 2.045s, message: :report(report), copies: 0 })
+    == "1:00:02.045 from office 3: at 1,234, nothing kept after #7 (lost)"
+}
+
+// The rest of this file reads the printed results back, as an analyst would.
+
+fn read_number(text: Str) -> Int {
+  text.replace(",", "").to_int() else panic("{text} isn't a number")
+}
+
+fn read_clock(text: Str) -> Int {
+  [hours, minutes, seconds] = text.split(':').list() else panic("{text} isn't a time")
+  read_number(hours) * 3600 + read_number(minutes) * 60 + read_number(seconds)
+}
+
+// A length is rounded up, by less than a second and less than a tenth of itself or a millisecond.
+fn is_printed_as(real: Duration, text: Str) -> Bool {
+  printed = time.parse_duration(text) else return false
+  real <= printed < real + (real / 10).clamp(1ms, 1s)
+}
+
+fn text_between(text: Str, before: Str, after: Str) -> Str? {
+  rest = try text.cut_text(before).1
+  rest.cut_text(after).0
+}
+
+fn check_alert_row(row: Str, entry: Entry) {
+  [at, total, delay, saved, ..] = row.words().list() else panic("a column is missing")
+  expect read_clock(at) == entry.at.seconds() and read_number(total) == entry.true_total
+  expect if entry.delay is some(real) { is_printed_as(real, delay) } else { delay == "-" }
+  expect read_number(saved) == entry.changes - entry.messages
+  expect row.ends_with("  {describe_alert(entry.alert)}")
+}
+
+fn check_savings(ending: Str, messages: Int, changes: Int) {
+  expect text_between(ending, "Sent ", " message").map(read_number) == messages
+  expect text_between(ending, "against ", " to").map(read_number) == changes
+  expect text_between(ending, "saved, and ", " extra").map(read_number)
+    == if messages > changes { messages - changes } else { none }
+  if messages < changes {
+    expect text_between(ending, "change: ", " saved").map(read_number) == changes - messages
+    tenths = text_between(ending, "saved (", "%").map(text => read_number(text.replace(".", "")))
+      else panic("there's no percentage")
+    expect tenths * changes <= (changes - messages) * 1000 < (tenths + 1) * changes
+  }
+}
+
+// simulation.tests checks the cards of these same scenarios against their bookings and messages.
+test "a random run's printed numbers are those on its card" (seed: Int) {
+  card = simulation.run(random_scenario(seed), _ => {})
+  printed = describe_results(card)
+  [alerts, offices, ending] = printed.split_text("\n\n").list() else panic("a part is missing")
+
+  expect alerts.lines().size == card.entries.size + 1
+  for index, entry in card.entries { check_alert_row(alerts.lines()[index + 1], entry) }
+
+  expect offices.lines().size == card.tallies.size + 1
+  for office, tally in card.tallies {
+    expect offices.lines()[office + 1].words().map(read_number)
+      == [office + 1, tally.bookings, tally.cancellations, tally.messages]
+  }
+
+  expect text_between(ending, "ended at ", ", with").map(read_number) == card.true_total
+  expect text_between(ending, "with ", " crossing").map(read_number) == alerts.count("confirmed: ")
+
+  missed = card.missed().sorted()
+  expect (text_between(ending, "Missed ", " crossing").map(read_number) else 0) == missed.size
+  if missed.last() is some(longest) {
+    expect text_between(ending, "lasted ", ")") is some(text) and is_printed_as(longest, text)
+  }
+
+  expect ending.contains("still unconfirmed") == (card.standing_crossing() is not none)
+  check_savings(ending, card.messages(), card.changes())
+}
