@@ -28,6 +28,20 @@ test "net bookings fall during a storm" {
   expect day.filter(change => storm.has(change.at)).sum(change => change.net) < -1000
 }
 
+test "every storm takes effect, in any order, and only while it lasts" {
+  storms = [
+    Period { from: 18h, to: 19h },
+    Period { from: 6h, to: 7h },
+    Period { from: 12h, to: 13h },
+  ]
+  day = changes(Demand { ..one_day, storms })
+  for hour in 0..24 {
+    within = day.filter(change => change.at / 1h == hour)
+    percent = within.count(change => change.net == -1) * 100 / within.size
+    expect if hour is 6 | 12 | 18 { 80 <= percent <= 90 } else { 15 <= percent <= 25 }
+  }
+}
+
 test "changes come in order, and no office cancels more than it has booked" (
   offices: OfficeCount,
   per_hour: u8,

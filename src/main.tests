@@ -1,5 +1,6 @@
 // These tests run the real main on a simulated machine.
 import server/scenarios { CommandResult, run_command }
+import ./samples { random_scenario }
 
 fn with_tool(scene: fn()) { scenarios.run(main, autostart: false, scene) }
 
@@ -47,6 +48,56 @@ test "a trace has a line for each message, and leaves the results as they were" 
   })
 }
 
+fn arguments_for(scenario: Scenario) -> Text {
+  demand = scenario.demand
+  faults = scenario.faults
+  var text = "--target {scenario.target} --seed {scenario.seed} --offices {demand.offices}"
+  text += " --duration {demand.duration} --rate {demand.per_hour}"
+  text += " --cancellations {demand.cancellations} --latency {faults.latency}"
+  text += " --loss {faults.loss} --duplicates {faults.duplicates}"
+  for storm in demand.storms { text += " --storm {storm.from}..{storm.to}" }
+  for outage in faults.outages {
+    text += " --outage {outage.office + 1}:{outage.period.from}..{outage.period.to}"
+  }
+
+  text
+}
+
+fn expect_played(arguments: Str, scenario: Scenario) {
+  results = summary.describe_results(simulation.run(scenario, _ => {}))
+  stdout = "{summary.describe_scenario(scenario)}\n{results}"
+  with_tool(() => { expect run_command(arguments) == CommandResult { stdout } })
+}
+
+test "the command plays the scenario that its options describe" (seed: Int) with scenarios {
+  scenario = random_scenario(seed)
+  expect_played(arguments_for(scenario), scenario)
+}
+
+const standard = Scenario {
+  target: 10_000,
+  demand: Demand { offices: 8, duration: 48h, per_hour: 600, cancellations: 15 },
+  faults: Faults { latency: 2s, loss: 5, duplicates: 2 },
+  seed: 1,
+}
+
+test "the command needs no options" with scenarios { expect_played("", standard) }
+
+test "the seed, every storm and every outage reach the run" with scenarios {
+  early = Period { from: 1h, to: 2h }
+  late = Period { from: 20h, to: 30h }
+  outages = [Outage { office: 0, period: early }, Outage { office: 7, period: late }]
+  expect_played(
+    "--seed 7 --storm 1h..2h --storm 20h..30h --outage 1:1h..2h --outage 8:20h..30h",
+    Scenario {
+      ..standard,
+      demand: Demand { ..standard.demand, storms: [early, late] },
+      faults: Faults { ..standard.faults, outages },
+      seed: 7,
+    },
+  )
+}
+
 table Mistake | arguments: Str      | message: Str {
   no_offices  | "--offices 0"       | "--offices: must be at least 1"
   no_target   | "--target 0"        | "--target: must be at least 1"
@@ -62,5 +113,21 @@ test "a wrong option is refused with exit code 2" with scenarios {
   with_tool(() => {
     expect run_command(mistake.arguments)
       == CommandResult { exit_code: 2, stderr: "quietwatch: {mistake.message} (see --help)\n" }
+  })
+}
+
+test "each outage has to name an office that exists" with scenarios {
+  with_tool(() => {
+    expect run_command("--outage 1:1h..2h --outage 9:1h..2h") == CommandResult {
+      exit_code: 2,
+      stderr: "quietwatch: {Mistake.stranger.message} (see --help)\n",
+    }
+  })
+}
+
+test "a number that's too large for its option is refused" with scenarios {
+  arguments = each("--offices 65536", "--target 4294967296", "--rate 4294967296")
+  with_tool(() => {
+    expect run_command(arguments) is CommandResult { exit_code: 2, stdout: "", .. }
   })
 }

@@ -27,3 +27,14 @@ test "an outage stops that office's messages, even those that are on their way" 
 
   for now in [12h - 2s, 13h] { expect faults.arrivals(edit rng, now, 2).size == 1 }
 }
+
+test "every outage takes effect, for one office or for several" {
+  dinner = Period { from: 18h, to: 19h }
+  outages = [Outage { office: 2, period: dinner }, lunch, Outage { office: 0, period: dinner }]
+  faults = Faults { latency: 1s, outages }
+  var rng = random.new(1)
+  office = each(0..3)
+  hour = each(0..24)
+  is_cut_off = (office, hour) is (2, 12) | (2, 18) | (0, 18)
+  expect faults.arrivals(edit rng, hour * 1h + 30m, office).is_empty() == is_cut_off
+}

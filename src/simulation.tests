@@ -72,6 +72,21 @@ test "every message that's sent is counted, and the faults don't change the book
   expect card.true_total == total_at(calm, 12h) and card.changes() == play(calm).changes()
 }
 
+// With no bookings, only the network's luck can tell two runs apart.
+fn sendings_without_bookings(seed: Int) -> List<Sending> {
+  demand = Demand { ..calm.demand, per_hour: 0 }
+  var sendings = List<Sending>()
+  scenario = Scenario { ..calm, demand, faults: Faults { latency: 2s, loss: 50 }, seed }
+  _ = run(scenario, sending => sendings.push(sending))
+  sendings
+}
+
+test "the seed decides both the bookings and the network's luck" {
+  expect play(calm).changes() != play(Scenario { ..calm, seed: 2 }).changes()
+  expect sendings_without_bookings(1) == sendings_without_bookings(1)
+  expect sendings_without_bookings(1) != sendings_without_bookings(2)
+}
+
 type FewOffices = u16 where 1 <= it <= 6
 type SmallTarget = Int where 1 <= it <= 60
 
