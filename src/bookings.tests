@@ -22,6 +22,14 @@ test "the first office is the largest, but not at its midnight" {
   expect night.count(change => change.office == 0) < night.count(change => change.office == 1)
 }
 
+test "over a whole day, office k has 1/k of the first office's trade" {
+  day = changes(Demand { ..one_day, offices: 8, per_hour: 5000 })
+  first = day.count(change => change.office == 0)
+  for rank in 2..=8 {
+    expect 95 <= day.count(change => change.office == rank - 1) * rank * 100 / first <= 105
+  }
+}
+
 test "net bookings fall during a storm" {
   storm = Period { from: 12h, to: 14h }
   day = changes(Demand { ..one_day, storms: [storm] })

@@ -62,6 +62,19 @@ test "after a recall, the busy office gets most of the distance that's left" {
   expect coordinator.orders_at(100s) == "0:<=89 1:<=2"
 }
 
+test "an office that was busy loses its share to one that's busy now" {
+  var coordinator = Coordinator.new(2, 10_000, 1s)
+  _ = coordinator.orders_at(0s)
+  for hour, counts in [(4000, 0), (4000, 1000), (4000, 2000), (4000, 3000)] {
+    coordinator.hear((hour + 1) * 1h, 0, counts.0)
+    coordinator.hear((hour + 1) * 1h, 1, counts.1)
+  }
+
+  expect coordinator.decide(4h) is none
+  extras = coordinator.accounts.map(account => account.assumed_count() - account.count)
+  expect extras[1] > 2 * extras[0]
+}
+
 test "cancellations add to the distance that's divided" {
   var coordinator = recalling()
   coordinator.hear(100s, 1, -51)

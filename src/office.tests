@@ -70,3 +70,24 @@ test "a recall is answered with the span since the order before, each time it's 
   expect office.receive(4s, recall(2)) == Report { office: 0, serial: 2, count: 22, span }
   expect office.receive(5s, recall(3))?.span == Span { low: 2, high: 22 }
 }
+
+// The times of the office's next reports, in seconds, if it hears nothing more.
+fn Office.retry_times(edit self) -> List<Int> {
+  List.filled_by(7, _ => {
+    due = @next_wake() else panic("an office with no allowance has a report scheduled")
+    expect @wake(due) is not none
+    due.seconds()
+  })
+}
+
+test "the wait between an office's reports doubles, up to 32 timeouts" {
+  var ran_out = office_allowed(0), overtaken = office_allowed(9), recalled = office_allowed(9)
+  _ = ran_out.book(100s, 1)
+  expect ran_out.retry_times() == [101, 103, 107, 115, 131, 163, 195]
+
+  _ = overtaken.receive(100s, ceiling(2, -1))
+  expect overtaken.retry_times() == [101, 103, 107, 115, 131, 163, 195]
+
+  _ = recalled.receive(100s, recall(2))
+  expect recalled.retry_times() == [104, 112, 128, 160, 192, 224, 256]
+}

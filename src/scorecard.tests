@@ -32,6 +32,14 @@ test "a confirmation is about the time of its check, whatever has happened since
   expect card.missed() == [7s] and card.standing_crossing() is none
 }
 
+test "a crossing at the very time of a check counts, and one just after it doesn't" {
+  var in_time = crossing_at([10s, 11s, 12s]), too_late = crossing_at([10s, 12s + 1us, 12s + 2us])
+  in_time.note_alert(25s, :confirmed(:above, 12s))
+  too_late.note_alert(25s, :confirmed(:above, 12s))
+  expect in_time.entries[0].delay == 13s
+  expect too_late.entries[0].delay == 15s
+}
+
 test "an assumed crossing has a delay only if it's true" {
   var early = crossing_at([10s, 13s]), late = crossing_at([10s])
   early.note_alert(25s, :assumed(:above, [0]))
