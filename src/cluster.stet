@@ -63,6 +63,7 @@ pub type Cluster {
   }
 
   claim every method { @coordinator.target == old @coordinator.target }
+  claim every method { @coordinator.timeout == old @coordinator.timeout }
 
   // A message is in flight only if it was counted, so one can't be sent without a change to `sent`.
   claim every id, _ in @in_flight { 0 <= id < @sent }
@@ -149,6 +150,7 @@ pub fn Cluster.wake_office(edit self, now: Duration, office: OfficeId) {
 pub fn Cluster.wake_coordinator(edit self, now: Duration) -> Alert? {
   claim is_announced(result, old @coordinator.side, @coordinator.side)
   claim is_assumption_announced(result, old @coordinator.is_assuming, @coordinator.is_assuming)
+  claim @coordinator.has_grounds_for(result, now)
   claim is_borne_out(result, old @snapshot, @coordinator.target)
   claim @snapshot == old @snapshot or @snapshot.at == now
   claim @coordinator.has_acted(now)
@@ -173,6 +175,7 @@ pub fn Cluster.deliver(edit self, now: Duration, id: MessageId) -> Alert? {
   require @in_flight.has(id)
   claim is_announced(result, old @coordinator.side, @coordinator.side)
   claim is_assumption_announced(result, old @coordinator.is_assuming, @coordinator.is_assuming)
+  claim @coordinator.has_grounds_for(result, now)
   claim is_borne_out(result, old @snapshot, @coordinator.target)
   claim @snapshot == old @snapshot or @snapshot.at == now
   claim if (old @in_flight)[id] is :report(_) { @coordinator.has_acted(now) }

@@ -97,6 +97,19 @@ pub spec fn Coordinator.has_acted(self, now: Duration) -> Bool {
   }
 }
 
+// A crossing is assumed only if the total has crossed, with the unreachable at their allowances.
+// The alert names all of those, and there's at least one. It's withdrawn only if the total hasn't.
+pub spec fn Coordinator.has_grounds_for(self, alert: Alert?, now: Duration) -> Bool {
+  match alert {
+    some(:assumed(side, offices)) => side != @side
+      and is_on_side(assumed_sum(@accounts), @target, side)
+      and offices.size >= 1
+      and lists_overdue(offices, @accounts, now, @timeout)
+    some(:withdrawn(side)) => side != @side and is_on_side(assumed_sum(@accounts), @target, @side)
+    some(:confirmed(_, _)) | none => true
+  }
+}
+
 // The list has each office whose answer is overdue, once and in order, and no other.
 spec fn lists_overdue(
   offices: [OfficeId],
@@ -192,22 +205,10 @@ pub fn Coordinator.decide(edit self, now: Duration) -> Alert? {
     @side == old @side
   }
 
-  // A crossing is assumed only if the total has crossed, with the unreachable at their allowances.
-  claim if result is some(:assumed(side, _)) {
-    side != @side and is_on_side(assumed_sum(@accounts), @target, side)
-  }
-
-  // An assumed alert names all the offices that are unreachable, and there's at least one.
-  claim if result is some(:assumed(_, offices)) {
-    offices.size >= 1 and lists_overdue(offices, @accounts, now, @timeout)
-  }
-
+  claim @has_grounds_for(result, now)
   claim @has_acted(now)
   claim are_new_orders_due(@accounts, old @accounts, now)
   claim is_assumption_announced(result, old @is_assuming, @is_assuming)
-  claim if result is some(:withdrawn(side)) {
-    side != @side and is_on_side(assumed_sum(@accounts), @target, @side)
-  }
 
   // The wait for an answer counts from the recall, and is never started again.
   claim every office, account in @accounts {
