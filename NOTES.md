@@ -19,13 +19,19 @@
 4. An office says nothing while it's within its allowance, unless the coordinator asks.
 5. A crossing that's announced as confirmed really happened.
 6. A crossing that lasts is announced, once messages get through.
+7. When a rise or a fall depends on unreachable offices, it's announced as assumed as soon as no other
+   office's answer is awaited, and the alert names them all.
 
 ## Other rules
 - A total that equals the target has reached it.
 - A crossing is confirmed only if it lasts until a check, and every office answers that check. The
   last lines of the output count those that didn't last, and name one that's still unconfirmed.
 - If the total crosses several times before a check, the delay counts from the last of them.
+- "Saved so far" leaves out the orders that go out with that alert.
+- Printed lengths of time, even in the heading, are rounded up: to a millisecond if they're under a
+  second, to a tenth of a second if they're under a minute, and otherwise to a second.
 - A timeout is twice `--latency`, plus a second. The wait between retries doubles, up to 32 timeouts.
+  It starts at one timeout, or at four for an office that has answered a recall.
 - An office is unreachable when a recall has gone unanswered for three tries, which is 7 timeouts.
   There are no heartbeats, so an outage goes unnoticed until then.
 - Nothing is granted while a crossing is assumed. The offices that can be reached report at each

@@ -66,17 +66,33 @@ src/protocol.stet. src/cluster.stet joins them, and src/simulation.stet drives t
 These are proved for any number of offices and any bookings, however messages are lost, repeated,
 delayed or reordered. They assume that nodes keep their memory and that messages aren't corrupted.
 - While every office is within an allowance, the true total is below the target. Between a confirmed
-  rise and the next confirmed fall, it's at or above the target instead.
+  rise and the next confirmed fall, it's at or above the target instead. No crossing stands as
+  assumed at such a time.
 - The coordinator counts any allowance that an office holds as fully used, until that office confirms
   giving it up. Each grant leaves room for all such allowances, reachable or not.
 - An office sends nothing while it holds an allowance. It gives one up only when it runs out, or a
-  newer order replaces it.
+  newer order replaces it. A change that overruns an allowance is reported at once.
 - When a crossing is confirmed, the true total was on that side of the target when its check began.
+- Whenever the coordinator is woken or gets a report, and no office still has time to answer a recall,
+  a crossing is left standing as assumed exactly if the total has crossed. That total counts each
+  office at the allowance it may hold, or else at its last report. This holds for rises and falls,
+  and an assumption begins or ends only with an alert.
+- An assumed alert names every office that has left a recall unanswered for 7 timeouts, and no other.
+- While the true total isn't on the side that was last confirmed, some office has a report scheduled.
+- A recall stays scheduled until it's answered. Once every office has answered, a check begins if
+  their counts have crossed, and a check that bears out a crossing confirms it.
 
-These are only tested, by examples and by random runs on a hostile network:
+The proofs stop at the nodes and the cluster that joins them. They say what a node does when it's
+woken or gets a message, and not that it is woken, or that the steps ever add up to an alert.
+
+These are only tested, by examples and by random runs:
 - A crossing that lasts is announced once messages get through, and the nodes then fall silent.
-- An assumed crossing is announced, and later confirmed or withdrawn, when it should be.
+- The simulation wakes the nodes on time, passes on every alert, and applies every outage.
+  src/referee.tests checks that from each run's messages.
+- The delays, the missed crossings and the messages saved. src/audit.tests works them out again from
+  each run's bookings and messages, and src/summary.tests reads them back from what's printed.
 - Busy offices get more allowance, and messages are saved.
-- The made-up bookings and faults, and all that's printed, including delays and message counts.
+- The made-up bookings and faults, the wording of the output, and that the options take effect.
 
-Overflow and indexes are checked at run time where the compiler can't rule them out.
+Overflow and indexes are checked at run time where the compiler can't rule them out, and so are the
+few assumptions that the code states with `panic`. That the program never panics isn't proved.
