@@ -145,3 +145,22 @@ test "the booking that reaches the target is a crossing, and the one before it i
 
   expect trial.confirmations == 1
 }
+
+test "a report that was overtaken doesn't withdraw an assumed crossing" {
+  var trial = Trial.new(2, 100)
+  trial.settle()
+
+  // Office 0 runs out, and both are recalled. Office 1 is cut off, with an allowance of 37.
+  trial.book(0, 62)
+  trial.deliver(trial.cluster.sent - 1)
+  trial.deliver(trial.cluster.sent - 2)
+  says_62 = trial.cluster.sent - 1
+
+  trial.book(0, 1)
+  trial.now += 7s
+  trial.cluster.wake_office(trial.now, 0)
+  says_63 = trial.cluster.sent - 1
+
+  expect trial.cluster.deliver(trial.now, says_63) == :assumed(:above, [1])
+  expect trial.cluster.deliver(trial.now, says_62) is none
+}
