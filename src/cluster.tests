@@ -17,10 +17,14 @@ type Trial {
   announced: Side = :below,
   is_assumed: Bool = false,
   confirmations: Int = 0,
+  answers: List<Answer>,  // Of each office's answers that have arrived, the one that it sent last.
 }
 
+type Answer { id: MessageId = -1, count: Int = 0 }
+
 fn Trial.new(offices: Size, target: Target) -> Trial {
-  Trial { cluster: Cluster.new(offices, target, 1s), target }
+  answers = List.filled(offices, Answer {})
+  Trial { cluster: Cluster.new(offices, target, 1s), target, answers }
 }
 
 fn Trial.true_side(self) -> Side {
@@ -52,9 +56,9 @@ fn Trial.observe(edit self, alert: Alert?) {
   expect @cluster.true_total() == @total
   if @cluster.is_quiet() { expect @true_side() == @announced and not @is_assumed }
   for id, office in @cluster.offices {
-    if office.allowance is some(held) {
-      expect @cluster.coordinator.accounts[id].assumed_count() == held.bound
-    }
+    account = @cluster.coordinator.accounts[id]
+    expect account.count == @answers[id].count
+    if office.allowance is some(held) { expect account.assumed_count() == held.bound }
   }
 
   @now += 1ms
@@ -66,7 +70,16 @@ fn Trial.book(edit self, office: Size, change: Int) {
   @observe(none)
 }
 
-fn Trial.deliver(edit self, id: MessageId) { @observe(@cluster.deliver(@now, id)) }
+fn Trial.deliver(edit self, id: MessageId) {
+  if @cluster.in_flight[id] is :report(report) {
+    is_answer = report.serial == @cluster.coordinator.accounts[report.office].serial
+    if is_answer and id > @answers[report.office].id {
+      @answers[report.office] = Answer { id, count: report.count }
+    }
+  }
+
+  @observe(@cluster.deliver(@now, id))
+}
 
 fn Trial.take_random_step(edit self, edit rng: random.Rng) {
   office = rng.below(@cluster.offices.size)

@@ -2,7 +2,7 @@
 // a node should have tried again, and what the network may do. The nodes' claims only hold if they
 // are woken on time and their alerts are passed on, and this checks that the simulation does so.
 import ./audit { Step }
-import ./cluster { Message }
+import ./cluster { Message, MessageId }
 import ./coordinator { Alert }
 import ./protocol { Allowance, OfficeId, Order, Side }
 import ./simulation { Scenario, Sending }
@@ -12,7 +12,8 @@ type Link {
   serial: Int = 0,                // The latest order that was sent.
   bound: Int? = none,             // Of a grant that hasn't been confirmed as given up.
   recalled_at: Duration? = none,  // Of a recall that hasn't been answered.
-  reported: Int = 0,              // The count in the last answer to arrive.
+  answer: MessageId = -1,         // Of the answers that have arrived, the one that was sent last.
+  reported: Int = 0,              // The count in that answer.
   ordered_at: Duration = 0s,      // When an order was last sent, or sent again.
   obeyed: Int = 0,                // The latest order that arrived.
   allowance: Allowance? = none,   // What the office really holds.
@@ -47,7 +48,7 @@ pub fn check_nodes(scenario: Scenario, steps: [Step]) {
 
 fn Referee.follow(edit self, step: Step) {
   if step.change is some(change) { @links[change.office].count += change.net }
-  if step.arrival is some(id) { @note_arrival(@sent[id]) }
+  if step.arrival is some(id) { @note_arrival(id) }
   for edit link in @links {
     if link.allowance is some(held) and is_overrun(held, link.count) { link.allowance = none }
   }
@@ -60,16 +61,18 @@ fn is_overrun(allowance: Allowance, count: Int) -> Bool {
   if allowance.side == :below { count > allowance.bound } else { count < allowance.bound }
 }
 
-fn Referee.note_arrival(edit self, message: Message) {
+fn Referee.note_arrival(edit self, id: MessageId) {
+  message = @sent[id]
   edit link = @links[message.office()]
   match message {
     :order(order) => if order.serial > link.obeyed {
       link.obeyed = order.serial
       link.allowance = if order.instruction is :grant(granted) { granted } else { none }
     }
-    :report(report) => if report.serial == link.serial {
+    :report(report) => if report.serial == link.serial and id > link.answer {
       link.bound = none
       link.recalled_at = none
+      link.answer = id
       link.reported = report.count
     }
   }
