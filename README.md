@@ -75,7 +75,8 @@ delayed or reordered. They assume that nodes keep their memory and that messages
 - When a crossing is confirmed, the true total was on that side of the target when its check began.
 - Whenever the coordinator is woken or gets a report, and no office still has time to answer a recall,
   a crossing is left standing as assumed exactly if the total has crossed. That total counts each
-  office at the allowance it may hold, or else at its last report. This holds for rises and falls,
+  office at the allowance it may hold, or else at its newest answer, even if an older one
+  arrives after that. This holds for rises and falls,
   and an assumption begins or ends only with an alert.
 - An assumed alert names every office that has left a recall unanswered for 7 timeouts, and no other.
 - While the true total isn't on the side that was last confirmed, some office has a report scheduled.

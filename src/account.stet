@@ -16,7 +16,8 @@ pub data Account {
   standing: Standing = :released(Span.at(0)),
   serial: Int = 0,           // The latest order for the office.
   next_send: Retry? = none,  // When that order is to be sent, or sent again.
-  count: Int = 0,            // The net bookings that the office last reported.
+  count: Int = 0,            // The net bookings in the office's newest answer.
+  changes: Int = 0,          // How many changes had gone into that count.
   reported_at: Duration = 0s,
   pace: Pace = Pace {},
 }
@@ -73,10 +74,14 @@ pub fn Account.is_awaited(self, now: Duration, timeout: Timeout) -> Bool {
 
 pub fn Account.receive(edit self, now: Duration, report: Report) {
   if report.serial == @serial {
+    // An office may answer an order several times, and a later answer may have overtaken this one.
+    if @is_released() and report.changes < @changes { return }
+
     @standing = :released(report.span)
     @next_send = none
     @pace = @pace.after(report.count - @count, now - @reported_at)
     @count = report.count
+    @changes = report.changes
     @reported_at = now
   } else if @standing is :granted(_) {
     // The office hadn't seen its grant, which may be lost. A recall is only repeated by the clock,

@@ -174,12 +174,15 @@ pub fn Coordinator.receive(edit self, now: Duration, report: Report) {
   claim @check_began == old @check_began and @is_assuming == old @is_assuming
 
   // A report releases an office's allowance only if it's that office's answer to its latest order.
+  // Of several answers to that order, the one with the newest count stands.
   claim every office, account in @accounts {
     before = (old @accounts)[office]
     is_answer = office == report.office and report.serial == before.serial
+    is_news = is_answer and (not before.is_released() or report.changes >= before.changes)
     account.serial == before.serial
-      and account.standing == (if is_answer { :released(report.span) } else { before.standing })
-      and account.count == if is_answer { report.count } else { before.count }
+      and account.standing == (if is_news { :released(report.span) } else { before.standing })
+      and account.count == (if is_news { report.count } else { before.count })
+      and account.changes == if is_news { report.changes } else { before.changes }
   }
 
   @accounts[report.office].receive(now, report)

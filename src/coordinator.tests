@@ -18,7 +18,9 @@ fn Coordinator.describe_orders(edit self, now: Duration) -> Text {
 
 // The office reports, having obeyed its latest order.
 fn Coordinator.hear(edit self, now: Duration, office: Size, count: Int) {
-  @receive(now, Report { office, serial: @accounts[office].serial, count, span: Span.at(count) })
+  serial = @accounts[office].serial
+  changes = @accounts[office].changes + 1
+  @receive(now, Report { office, serial, count, changes, span: Span.at(count) })
 }
 
 // Two offices, which may each book 37 of the 99 that stay below the target.
@@ -83,7 +85,7 @@ test "cancellations add to the distance that's divided" {
 
 test "a report from before a grant doesn't release it, and the grant is sent again" {
   var coordinator = started()
-  coordinator.receive(1s, Report { office: 1, serial: 0, count: 2, span: Span.at(0) })
+  coordinator.receive(1s, Report { office: 1, serial: 0, count: 2, changes: 2, span: Span.at(0) })
   expect coordinator.assumed_total() == 74
   expect coordinator.orders_at(1s) == "1:<=37"
 }
@@ -132,7 +134,7 @@ test "counts that reach the target aren't a crossing if one dipped in between" {
   coordinator.hear(102s, 0, 70)
   dipped = Span { low: 29, high: 30 }
   serial = coordinator.accounts[1].serial
-  coordinator.receive(102s, Report { office: 1, serial, count: 30, span: dipped })
+  coordinator.receive(102s, Report { office: 1, serial, count: 30, changes: 32, span: dipped })
   expect coordinator.orders_at(102s) == "0:recall 1:recall"
   expect coordinator.side == :below
 }

@@ -12,6 +12,7 @@ pub type Office {
   pub readonly id: OfficeId,
   timeout: Timeout,
   pub readonly count: Int = 0,
+  pub readonly changes: Int = 0,  // How many changes have gone into the count.
   pub readonly allowance: Allowance? = none,
   pub readonly serial: Int = 0,  // The latest order that it has obeyed.
   pub readonly since_order: Span = Span.at(0),
@@ -30,7 +31,10 @@ pub fn Office.new(id: OfficeId, timeout: Timeout) -> Office {
 // A report gives the office's own count, as it is when the report is sent.
 pub spec fn Office.is_truthful(self, sent: Report?) -> Bool {
   if sent is some(report) {
-    report.office == @id and report.serial == @serial and report.count == @count
+    report.office == @id
+      and report.serial == @serial
+      and report.count == @count
+      and report.changes == @changes
   }
 }
 
@@ -41,7 +45,7 @@ pub fn Office.next_wake(self) -> Duration? {
 
 // Counts bookings, or cancellations if `change` is negative.
 pub fn Office.book(edit self, now: Duration, change: Int) -> Report? {
-  claim @count == old @count + change
+  claim @count == old @count + change and @changes == old @changes + 1
 
   // It speaks exactly when this change takes it outside its allowance.
   claim (result is not none) == (old @allowance is some(held) and not held.covers(@count))
@@ -51,6 +55,7 @@ pub fn Office.book(edit self, now: Duration, change: Int) -> Report? {
   count = @count + change
   has_run_out = @allowance is some(held) and not held.covers(count)
   @count = count
+  @changes += 1
   @since_order = @since_order.including(count)
   if not has_run_out { return none }
 
@@ -60,7 +65,7 @@ pub fn Office.book(edit self, now: Duration, change: Int) -> Report? {
 }
 
 pub fn Office.receive(edit self, now: Duration, order: Order) -> Report? {
-  claim @count == old @count
+  claim @count == old @count and @changes == old @changes
 
   // It keeps its allowance until a newer order comes, and takes any new one that covers its count.
   claim @allowance
@@ -108,7 +113,7 @@ pub fn Office.receive(edit self, now: Duration, order: Order) -> Report? {
 
 // Reports again if the office has waited too long for an allowance.
 pub fn Office.wake(edit self, now: Duration) -> Report? {
-  claim @count == old @count and @allowance == old @allowance
+  claim @count == old @count and @changes == old @changes and @allowance == old @allowance
   claim if @allowance is not none { result is none }
   claim (result is not none) == ((old self).next_wake() is some(due) and due <= now)
   claim @is_truthful(result)
@@ -119,5 +124,5 @@ pub fn Office.wake(edit self, now: Duration) -> Report? {
 }
 
 fn Office.report(self) -> Report {
-  Report { office: @id, serial: @serial, count: @count, span: @before_order }
+  Report { office: @id, serial: @serial, count: @count, changes: @changes, span: @before_order }
 }

@@ -65,9 +65,11 @@ test "a recall is answered with the span since the order before, each time it's 
   var office = office_allowed(10)
   for change in [8, -9, 3] { _ = office.book(1s, change) }
   span = Span { low: -1, high: 8 }
-  expect office.receive(2s, recall(2)) == Report { office: 0, serial: 2, count: 2, span }
+  expect office.receive(2s, recall(2))
+    == Report { office: 0, serial: 2, count: 2, changes: 3, span }
   _ = office.book(3s, 20)
-  expect office.receive(4s, recall(2)) == Report { office: 0, serial: 2, count: 22, span }
+  expect office.receive(4s, recall(2))
+    == Report { office: 0, serial: 2, count: 22, changes: 4, span }
   expect office.receive(5s, recall(3))?.span == Span { low: 2, high: 22 }
 }
 

@@ -70,8 +70,9 @@ pub data Order { office: OfficeId, serial: Int, instruction: Instruction }
 pub data Report {
   office: OfficeId,
   serial: Int,
-  count: Int,  // Its net bookings when it sent the report.
-  span: Span,  // Its net bookings from the order that it obeyed before that one, until that one.
+  count: Int,    // Its net bookings when it sent the report.
+  changes: Int,  // How many changes had gone into that count. The newer of two counts has more.
+  span: Span,    // Its net bookings from the order that it obeyed before that one, until that one.
 }
 
 expect side_of(9, 10) == :below and side_of(10, 10) == :above

@@ -69,7 +69,7 @@ test "the heading lists every storm and every outage" {
 }
 
 test "a line of the trace gives the time, the office, the message and its fate" {
-  report = Report { office: 2, serial: 7, count: 1234, span: Span.at(5) }
+  report = Report { office: 2, serial: 7, count: 1234, changes: 1500, span: Span.at(5) }
   expect describe_sending(Sending { at: 1h + 2.045s, message: :report(report), copies: 0 })
     == "1:00:02.045 from office 3: at 1,234, nothing kept after #7 (lost)"
 }
