@@ -30,6 +30,17 @@ test "crossings that were too brief to confirm are owned up to" with scenarios {
   })
 }
 
+test "a crossing that lasted for hours, and was announced as assumed, isn't called missed or brief"
+    with scenarios {
+  with_tool(() => {
+    run = run_command("--offices 3 --target 600 --duration 8h --storm 3h..8h --outage 2:1h..7h")
+    expect run.stdout.contains("52m35s         1,146  assumed rise: office 2 unreachable")
+    expect run.stdout.contains(
+      "1 crossing undone without being confirmed (the longest lasted 2h3m40s)"
+    )
+  })
+}
+
 test "a trace has a line for each message, and leaves the results as they were" with scenarios {
   with_tool(() => {
     scenario = "--offices 2 --target 12 --duration 5m --loss 15 --duplicates 10"
