@@ -104,6 +104,27 @@ fn check_alert_row(row: Str, entry: Entry) {
   expect row.ends_with("  {describe_alert(entry.alert)}")
 }
 
+// Between its first line and its last, the ending says just what audit.tests establishes: which
+// crossings were undone without being confirmed, and which still stands. It doesn't know why.
+fn check_unconfirmed(ending: [Str], card: Scorecard) {
+  var expected = List<Text>()
+  if card.missed().max() is some(longest) {
+    lasted = text_between(ending[1], "lasted ", ")") else panic("there's no length")
+    expect is_printed_as(longest, lasted)
+    undone = "{card.missed().size.with_noun("crossing")} undone without being confirmed"
+    expected.push("That leaves out {undone} (the longest lasted {lasted}).")
+  }
+
+  if card.standing_crossing() is some(crossing) {
+    at = text_between(ending[ending.size - 2], " at ", " ") else panic("there's no time")
+    expect read_clock(at) == crossing.at.seconds()
+    way = if crossing.side == :above { "rise" } else { "fall" }
+    expected.push("The {way} at {at} was still unconfirmed when the run ended.")
+  }
+
+  expect ending[1..ending.size - 1].join("\n") == expected.join("\n")
+}
+
 fn check_savings(ending: Str, messages: Int, changes: Int) {
   expect text_between(ending, "Sent ", " message").map(read_number) == messages
   expect text_between(ending, "against ", " to").map(read_number) == changes
@@ -135,12 +156,6 @@ test "a random run's printed numbers are those on its card" (seed: Int) {
   expect text_between(ending, "ended at ", ", with").map(read_number) == card.true_total
   expect text_between(ending, "with ", " crossing").map(read_number) == alerts.count("confirmed: ")
 
-  missed = card.missed().sorted()
-  expect (text_between(ending, "Missed ", " crossing").map(read_number) else 0) == missed.size
-  if missed.last() is some(longest) {
-    expect text_between(ending, "lasted ", ")") is some(text) and is_printed_as(longest, text)
-  }
-
-  expect ending.contains("still unconfirmed") == (card.standing_crossing() is not none)
+  check_unconfirmed(ending.lines(), card)
   check_savings(ending, card.messages(), card.changes())
 }
