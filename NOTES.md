@@ -25,7 +25,8 @@
 ## Other rules
 - A total that equals the target has reached it.
 - A crossing is confirmed only if it lasts until a check, and every office answers that check. The
-  last lines of the output count those that didn't last, and name one that's still unconfirmed.
+  last lines of the output count those that were undone first, even if they were announced as
+  assumed, and name one that's still unconfirmed.
 - If the total crosses several times before a check, the delay counts from the last of them.
 - "Saved so far" leaves out the orders that go out with that alert.
 - Printed lengths of time, even in the heading, are rounded up: to a millisecond if they're under a

@@ -90,7 +90,7 @@ These are only tested, by examples and by random runs:
 - A crossing that lasts is announced once messages get through, and the nodes then fall silent.
 - The simulation wakes the nodes on time, passes on every alert, and applies every outage.
   src/referee.tests checks that from each run's messages.
-- The delays, the missed crossings and the messages saved. src/audit.tests works them out again from
+- The delays, the undone crossings and the messages saved. src/audit.tests works them out again from
   each run's bookings and messages, and src/summary.tests reads them back from what's printed.
 - Busy offices get more allowance, and messages are saved.
 - The made-up bookings and faults, the wording of the output, and that the options take effect.

@@ -54,18 +54,18 @@ pub fn check_score(scenario: Scenario, steps: [Step], card: Scorecard) {
 
   expect card.entries == entries
 
-  // The analysts never heard of a spell if it's unconfirmed, and they believed the opposite.
-  var believed = Side.below, missed = List<Duration>(), standing: Crossing? = none
+  // A spell is left out if it's unconfirmed, and the last confirmation said the opposite.
+  var believed = Side.below, undone = List<Duration>(), standing: Crossing? = none
   for spell in spells {
     if spell.is_confirmed { believed = spell.side }
     if spell.side == believed { continue }
     match spell.to {
-      some(to) => missed.push(to - spell.from)
+      some(to) => undone.push(to - spell.from)
       none => standing = Crossing { at: spell.from, side: spell.side }
     }
   }
 
-  expect card.missed() == missed
+  expect card.undone() == undone
   expect card.standing_crossing() == standing
 }
 

@@ -26,7 +26,7 @@ test "a run says when nothing was detected, and whether something should have be
 test "crossings that were too brief to confirm are owned up to" with scenarios {
   with_tool(() => {
     run = run_command("--target 20 --duration 2h --cancellations 60")
-    expect run.stdout.contains("that didn't last until a check")
+    expect run.stdout.contains("undone without being confirmed")
   })
 }
 

@@ -25,7 +25,7 @@ pub type Scorecard {
   pub readonly tallies: List<Tally>,
   pub readonly entries: List<Entry> = [],
   unconfirmed: List<Crossing> = [],  // The true crossings since the last one that was confirmed.
-  passed_over: List<Duration> = [],  // How long each earlier missed crossing lasted.
+  passed_over: List<Duration> = [],  // How long each earlier undone crossing lasted.
 }
 
 pub fn Scorecard.new(offices: Size, target: Int) -> Scorecard {
@@ -68,7 +68,7 @@ pub fn Scorecard.note_alert(edit self, now: Duration, alert: Alert) {
   })
 }
 
-// Finds the crossing that had put the total on this side at that time. Any before it were missed.
+// Finds the crossing that had put the total on this side at that time. Any before it were undone.
 fn Scorecard.confirm(edit self, side: Side, as_of: Duration) -> Crossing {
   position = @unconfirmed.find_last_where(real => real.side == side and real.at <= as_of)
     else panic("a crossing is only confirmed if it really happened")
@@ -84,7 +84,7 @@ pub fn Scorecard.standing_crossing(self) -> Crossing? {
 }
 
 // How long each crossing lasted that was undone without being confirmed.
-pub fn Scorecard.missed(self) -> List<Duration> { @passed_over + excursions(@unconfirmed) }
+pub fn Scorecard.undone(self) -> List<Duration> { @passed_over + excursions(@unconfirmed) }
 
 // Every second crossing undoes the one before it.
 fn excursions(crossings: [Crossing]) -> List<Duration> {

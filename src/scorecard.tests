@@ -15,21 +15,21 @@ test "a delay counts from the true crossing" {
   card.note_alert(15s, alert)
   expect card.entries
     == [Entry { at: 15s, alert, delay: 5s, true_total: 1, changes: 1, messages: 1 }]
-  expect card.missed().is_empty() and card.standing_crossing() is none
+  expect card.undone().is_empty() and card.standing_crossing() is none
 }
 
-test "a crossing that was undone before the confirmed one is missed" {
+test "a crossing that was undone before the confirmed one is counted" {
   var card = crossing_at([10s, 13s, 20s])
   card.note_alert(25s, :confirmed(:above, 22s))
   expect card.entries[0].delay == 5s
-  expect card.missed() == [3s]
+  expect card.undone() == [3s]
 }
 
 test "a confirmation is about the time of its check, whatever has happened since" {
   var card = crossing_at([10s, 13s, 20s])
   card.note_alert(25s, :confirmed(:above, 12s))
   expect card.entries[0].delay == 15s
-  expect card.missed() == [7s] and card.standing_crossing() is none
+  expect card.undone() == [7s] and card.standing_crossing() is none
 }
 
 test "a crossing at the very time of a check counts, and one just after it doesn't" {

@@ -174,7 +174,7 @@ test "the audited runs have every kind of result, on both sides of the target" {
     expect cards.any(card => card.standing_crossing()?.side == side)
   }
 
-  expect cards.any(card => card.missed().size > 1)
+  expect cards.any(card => card.undone().size > 1)
 }
 
 test "after any outages, the last word is right, and no crossing is left assumed" (seed: Int) {

@@ -89,9 +89,9 @@ fn conclusion(card: Scorecard) -> Text {
   var text = "The total ended at {card.true_total.with_commas()}, "
   text += "with {confirmed.with_noun("crossing")} confirmed.\n"
 
-  missed = card.missed()
-  if missed.max() is some(longest) {
-    text += "Missed {missed.size.with_noun("crossing")} that didn't last until a check "
+  undone = card.undone()
+  if undone.max() is some(longest) {
+    text += "That leaves out {undone.size.with_noun("crossing")} undone without being confirmed "
     text += "(the longest lasted {length(longest)}).\n"
   }
 

@@ -23,9 +23,9 @@ fn crossing_at(times: [Duration]) -> Scorecard {
   card
 }
 
-test "the line on missed crossings gives their number, and the longest" {
+test "the line on undone crossings gives their number, and the longest" {
   expect conclusion(crossing_at([10s, 13s, 20s, 29s, 30s, 35s])).lines()[1]
-    == "Missed 3 crossings that didn't last until a check (the longest lasted 9s)."
+    == "That leaves out 3 crossings undone without being confirmed (the longest lasted 9s)."
 }
 
 test "an unconfirmed crossing is called a rise or a fall" {
@@ -108,10 +108,10 @@ fn check_alert_row(row: Str, entry: Entry) {
 // crossings were undone without being confirmed, and which still stands. It doesn't know why.
 fn check_unconfirmed(ending: [Str], card: Scorecard) {
   var expected = List<Text>()
-  if card.missed().max() is some(longest) {
+  if card.undone().max() is some(longest) {
     lasted = text_between(ending[1], "lasted ", ")") else panic("there's no length")
     expect is_printed_as(longest, lasted)
-    undone = "{card.missed().size.with_noun("crossing")} undone without being confirmed"
+    undone = "{card.undone().size.with_noun("crossing")} undone without being confirmed"
     expected.push("That leaves out {undone} (the longest lasted {lasted}).")
   }
 
