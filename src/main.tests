@@ -59,6 +59,18 @@ test "a trace has a line for each message, and leaves the results as they were" 
   })
 }
 
+test "the heading gives the times that were asked for" with scenarios {
+  with_tool(() => {
+    run = run_command("--duration 90.5s --latency 1250ms --storm 0.1s..0.9s --outage 1:1.2s..1.75s")
+    expect run.stdout.lines()[1..5] == [
+      "Demand:   8 offices for 1m30.5s, 600 changes an hour, 15% cancellations",
+      "Network:  up to 1.25s a message, 5% lost, 2% repeated",
+      "Storm:    0:00:00.1 to 0:00:00.9",
+      "Outage:   office 1, 0:00:01.2 to 0:00:01.75",
+    ]
+  })
+}
+
 fn arguments_for(scenario: Scenario) -> Text {
   demand = scenario.demand
   faults = scenario.faults
