@@ -1,5 +1,5 @@
 import ./bookings { Change }
-import ./network { Outage }
+import ./network { Latency, Outage }
 import ./protocol { Allowance, Order, Report, Span }
 import ./samples { random_scenario }
 import ./simulation
@@ -94,6 +94,33 @@ fn is_printed_as(real: Duration, text: Str) -> Bool {
 fn text_between(text: Str, before: Str, after: Str) -> Str? {
   rest = try text.cut_text(before).1
   rest.cut_text(after).0
+}
+
+// Reads a period such as "1:00:00 to 1:30:00.5".
+fn read_period(text: Str) -> Period? {
+  [h1, m1, s1, h2, m2, s2] = text.replace(" to ", ":").split(':').list() else return none
+  Period.read("{h1}h{m1}m{s1}s..{h2}h{m2}m{s2}s")
+}
+
+type RunLength = Duration where it > 0s
+
+test "every time in the heading reads back as it was given" (
+  duration: RunLength,
+  latency: Latency,
+  storm: Period,
+  period: Period,
+) {
+  heading = describe_scenario(Scenario {
+    target: 1,
+    demand: Demand { offices: 1, duration, per_hour: 0, cancellations: 0, storms: [storm] },
+    faults: Faults { latency, outages: [Outage { office: 0, period }] },
+    seed: 1,
+  })
+
+  expect time.parse_duration(text_between(heading, " for ", ",") else "") == duration
+  expect time.parse_duration(text_between(heading, "up to ", " ") else "") == latency
+  expect read_period(text_between(heading, "Storm:    ", "\n") else "") == storm
+  expect read_period(text_between(heading, "office 1, ", "\n") else "") == period
 }
 
 fn check_alert_row(row: Str, entry: Entry) {
