@@ -29,8 +29,9 @@
   assumed, and name one that's still unconfirmed.
 - If the total crosses several times before a check, the delay counts from the last of them.
 - "Saved so far" leaves out the orders that go out with that alert.
-- Printed lengths of time, even in the heading, are rounded up: to a millisecond if they're under a
-  second, to a tenth of a second if they're under a minute, and otherwise to a second.
+- The heading gives times exactly. Lengths of time in the results are rounded up: to a millisecond
+  if they're under a second, to a tenth of a second if they're under a minute, and otherwise to a
+  second.
 - A timeout is twice `--latency`, plus a second. The wait between retries doubles, up to 32 timeouts.
   It starts at one timeout, or at four for an office that has answered a recall.
 - An office is unreachable when a recall has gone unanswered for three tries, which is 7 timeouts.

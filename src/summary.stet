@@ -24,14 +24,17 @@ pub fn describe_scenario(scenario: Scenario) -> Text {
 fn describe_demand(demand: Demand) -> Text {
   offices = Int(demand.offices).with_noun("office")
   rate = "{Int(demand.per_hour).with_noun("change")} an hour"
-  "{offices} for {length(demand.duration)}, {rate}, {demand.cancellations}% cancellations"
+  "{offices} for {exact_length(demand.duration)}, {rate}, {demand.cancellations}% cancellations"
 }
 
 fn describe_faults(faults: Faults) -> Text {
-  "up to {length(faults.latency)} a message, {faults.loss}% lost, {faults.duplicates}% repeated"
+  latency = exact_length(faults.latency)
+  "up to {latency} a message, {faults.loss}% lost, {faults.duplicates}% repeated"
 }
 
-fn describe_period(period: Period) -> Text { "{clock(period.from)} to {clock(period.to)}" }
+fn describe_period(period: Period) -> Text {
+  "{exact_clock(period.from)} to {exact_clock(period.to)}"
+}
 
 pub fn describe_results(card: Scorecard) -> Text {
   [alert_table(card), office_table(card), conclusion(card)].join("\n")
@@ -149,9 +152,21 @@ fn clock(at: Duration) -> Text {
   "{seconds / 3600}:{(seconds / 60 % 60).zero_pad(2)}:{(seconds % 60).zero_pad(2)}"
 }
 
+// The same, with any fraction of a second.
+fn exact_clock(at: Duration) -> Text {
+  digits = (at.micros() % 1_000_000).zero_pad(6)
+  fraction = digits.trim_end_chars("0")
+  if fraction.is_empty() { clock(at) } else { "{clock(at)}.{fraction}" }
+}
+
+// A length of time that was measured, rounded up.
 fn length(duration: Duration) -> Text {
   unit = if duration < 1s { 1ms } else if duration < 1m { 100ms } else { 1s }
-  time.format_duration(duration.round_up(unit)).replace("m0s", "m").replace("h0m", "h")
+  exact_length(duration.round_up(unit))
+}
+
+fn exact_length(duration: Duration) -> Text {
+  time.format_duration(duration).replace("m0s", "m").replace("h0m", "h")
 }
 
 expect clock(0s) == "0:00:00" and clock(100h + 2m + 3.9s) == "100:02:03"
