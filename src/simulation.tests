@@ -61,6 +61,24 @@ test "a run ends even if an office never comes back" {
   expect confirmed_sides(card).is_empty() and card.standing_crossing()?.side == :above
 }
 
+// Arithmetic on times stops here, after about 36,000 years.
+const end_of_time = (1 << 60) * 1us
+
+// Plays a run in which one office has no bookings and hears nothing. Its reports are more than two
+// latencies apart, so no more than one message fits in each latency, beside the first grant.
+fn expect_deaf_run_ends(duration: Duration, latency: Duration) {
+  demand = Demand { offices: 1, duration, per_hour: 0, cancellations: 0 }
+  var sent = 0
+  _ = run(Scenario { ..calm, demand, faults: Faults { latency, loss: 100 } }, _ => {
+    sent += 1
+    expect sent <= 1 + (duration + 1h) / latency
+  })
+}
+
+test "a run that lasts as long as the clock does still ends" {
+  expect_deaf_run_ends(end_of_time, 100 * 365 * 24h)
+}
+
 test "every message that's sent is counted, and the faults don't change the bookings" {
   var sent = 0, lost = 0
   card = run(Scenario { ..calm, faults: Faults { latency: 2s, loss: 30 } }, sending => {
