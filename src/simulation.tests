@@ -79,6 +79,13 @@ test "a run that lasts as long as the clock does still ends" {
   expect_deaf_run_ends(end_of_time, 100 * 365 * 24h)
 }
 
+type RunLength = Duration where it > 0s
+type Latencies = Int where 1 <= it <= 1000
+
+test "a run of any length ends" (duration: RunLength, latencies: Latencies) {
+  expect_deaf_run_ends(duration, max(duration / latencies, 1ms))
+}
+
 test "every message that's sent is counted, and the faults don't change the bookings" {
   var sent = 0, lost = 0
   card = run(Scenario { ..calm, faults: Faults { latency: 2s, loss: 30 } }, sending => {
