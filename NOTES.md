@@ -38,7 +38,7 @@
   There are no heartbeats, so an outage goes unnoticed until then.
 - Nothing is granted while a crossing is assumed. The offices that can be reached report at each
   retry, so a long outage at the target costs messages.
-- The run goes on for at most an hour after the bookings end.
+- The run goes on for at most an hour after the bookings end. What is due just then is left out.
 - Office k is 1/k the size of office 1. Each has its own time zone, and is busiest at its noon.
 - A change is one booking or one cancellation. An office only cancels bookings that it made, so a
   cancellation is left out of the stream when it has none.

@@ -162,7 +162,7 @@ fn check_fate(scenario: Scenario, sending: Sending, arrivals: [Duration]) {
     .filter(outage => outage.office == sending.message.office())
     .map(outage => outage.period)
 
-  if latest <= scenario.demand.duration + 1h { expect arrivals.size == sending.copies }
+  if latest < scenario.demand.duration + 1h { expect arrivals.size == sending.copies }
   for at in arrivals {
     expect earliest <= at <= latest
     expect not outages.any(outage => outage.from <= sending.at < outage.to)

@@ -41,7 +41,8 @@ type Simulation {
 pub fn run(scenario: Scenario, on_send: fn(Sending)) -> Scorecard {
   var simulation = Simulation.new(scenario)
   while simulation.agenda.pop(is_earlier) is some(next) {
-    if next.at > scenario.demand.duration + overtime { break }
+    // The end itself is left out. It may be the clock's last instant, where later times pile up.
+    if next.at >= scenario.demand.duration + overtime { break }
 
     simulation.step(next.at, next.event, on_send)
   }

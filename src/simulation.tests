@@ -148,7 +148,7 @@ test "with any faults, each confirmed crossing is real, and the last word is rig
 fn record(scenario: Scenario) -> List<Step> {
   var simulation = Simulation.new(scenario), steps = List<Step>()
   while simulation.agenda.pop(is_earlier) is some(next) {
-    if next.at > scenario.demand.duration + 1h { break }
+    if next.at >= scenario.demand.duration + 1h { break }
 
     alerts = simulation.scorecard.entries.size
     var sendings = List<Sending>()
