@@ -56,10 +56,13 @@ pub fn Account.farthest_count(self, side: Side) -> Int {
 
 // What may happen to an account when no report has come: it's left as it was, or the office gets a
 // new order, which changes what it may hold only if it had confirmed that it held nothing.
+// Either way, its count stays as it was reported.
 pub spec fn Account.may_follow(self, before: Account) -> Bool {
   is_same = @serial == before.serial and @standing == before.standing
   is_new_order = @serial == before.serial + 1 and not @is_released()
-  is_same or (is_new_order and (before.is_released() or @held() == before.held()))
+  @count == before.count
+    and @changes == before.changes
+    and (is_same or (is_new_order and (before.is_released() or @held() == before.held())))
 }
 
 pub fn Account.is_released(self) -> Bool { @standing is :released(_) }

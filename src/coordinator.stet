@@ -237,6 +237,12 @@ pub fn Coordinator.decide(edit self, now: Duration) -> Alert? {
     is_on_side(assumed_sum(old @accounts), @target, @side) or @check_began == now
   }
 
+  // If their counts haven't crossed, every office gets an allowance, and none is asked again.
+  claim if are_all_released(old @accounts)
+      and is_on_side(assumed_sum(old @accounts), @target, @side) {
+    every account in @accounts { account.standing is :granted(_) }
+  }
+
   // A check begins only when every office has answered its last order, and it asks them all again.
   claim if @check_began is some(began) {
     if are_all_released(old @accounts) {
@@ -379,7 +385,10 @@ pub fn Coordinator.take_orders(edit self, now: Duration) -> List<Order> {
 
 pub spec fn is_only_rescheduled(accounts: [Account], before: [Account]) -> Bool {
   accounts.size == before.size and every office, account in accounts {
-    account.serial == before[office].serial and account.standing == before[office].standing
+    account.serial == before[office].serial
+      and account.standing == before[office].standing
+      and account.count == before[office].count
+      and account.changes == before[office].changes
   }
 }
 
