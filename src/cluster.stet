@@ -3,7 +3,7 @@
 // flight, at any time and any number of times, or forget it.
 import ./account { Account }
 import ./coordinator {
-  Alert, Coordinator, Target, are_all_released, farthest_sum, is_assumption_announced,
+  Alert, Coordinator, Target, are_all_released, farthest_sum, is_assumption_announced, is_latest,
 }
 import ./office { Office }
 import ./protocol { OfficeId, Order, Report, Side, is_on_side }
@@ -88,6 +88,20 @@ pub spec fn has_same_counts(offices: [Office], before: [Office]) -> Bool {
   offices.size == before.size and every id, office in offices { office.count == before[id].count }
 }
 
+// Message number `id` is a report from this office, and gives its count as it is now.
+pub spec fn Cluster.has_reported(self, office: OfficeId, id: MessageId) -> Bool {
+  @in_flight.get(id) is some(:report(report)) and @offices[office].is_truthful(report)
+}
+
+// The office's latest order is in flight, with a number of at least `first`.
+pub spec fn Cluster.has_ordered(self, office: OfficeId, first: MessageId) -> Bool {
+  any id in first..@sent {
+    @in_flight.get(id) is some(:order(order))
+      and order.office == office
+      and is_latest(order, @coordinator.accounts)
+  }
+}
+
 pub fn Cluster.new(offices: Size, target: Target, timeout: Timeout) -> Cluster {
   require offices >= 1
   claim result.coordinator.target == target and result.coordinator.side == :below
@@ -135,6 +149,7 @@ pub fn Cluster.book(edit self, now: Duration, office: OfficeId, change: Int) {
   claim @sent
     == old @sent
       + if held is some(allowance) and not allowance.covers(@offices[office].count) { 1 } else { 0 }
+  claim @sent == old @sent or @has_reported(office, old @sent)
 
   if @offices[office].book(now, change) is some(report) { @send(:report(report)) }
 }
@@ -143,6 +158,11 @@ pub fn Cluster.wake_office(edit self, now: Duration, office: OfficeId) {
   require office < @offices.size
   claim identical(@coordinator, old @coordinator) and has_same_counts(@offices, old @offices)
   claim if @offices[office].allowance is not none { @sent == old @sent }
+
+  // A report that's due is sent.
+  claim if (old @offices)[office].next_wake() is some(due) and due <= now {
+    @has_reported(office, old @sent)
+  }
 
   if @offices[office].wake(now) is some(report) { @send(:report(report)) }
 }
@@ -156,6 +176,13 @@ pub fn Cluster.wake_coordinator(edit self, now: Duration) -> Alert? {
   claim @coordinator.has_acted(now)
   claim @offices == old @offices
 
+  // Each new order is sent, and so is each old one that's due to be repeated.
+  claim every office, account in @coordinator.accounts {
+    before = (old @coordinator).accounts[office]
+    is_due = before.next_send is some(retry) and retry.due <= now
+    if account.serial != before.serial or is_due { @has_ordered(office, old @sent) }
+  }
+
   proof check_is_sound(self)
   spec may_begin_check = are_all_released(@coordinator.accounts)
   alert = @coordinator.decide(now)
@@ -166,7 +193,14 @@ pub fn Cluster.wake_coordinator(edit self, now: Duration) -> Alert? {
       @snapshot
     }
   )
-  for order in @coordinator.take_orders(now) { @send(:order(order)) }
+  orders = @coordinator.take_orders(now)
+  for at, order in orders {
+    invariant @sent == old @sent + at
+    invariant every done in 0..at { @in_flight.get(old @sent + done) == :order(orders[done]) }
+
+    @send(:order(order))
+  }
+
   alert
 }
 
@@ -184,6 +218,22 @@ pub fn Cluster.deliver(edit self, now: Duration, id: MessageId) -> Alert? {
   // An office that an order leaves with an allowance sends nothing.
   claim if (old @in_flight)[id] is :order(order) and @offices[order.office].allowance is not none {
     @sent == old @sent
+  }
+
+  // One that it leaves without answers a new order, and the latest recall each time that it comes.
+  claim if (old @in_flight)[id] is :order(order) and @offices[order.office].allowance is none {
+    obeyed = (old @offices)[order.office].serial
+    if order.serial > obeyed or (order.serial == obeyed and order.instruction is :recall) {
+      @offices[order.office].serial == order.serial and @has_reported(order.office, old @sent)
+    }
+  }
+
+  // The coordinator takes in the first answer to its latest order, and any with a newer count.
+  claim if (old @in_flight)[id] is :report(report) {
+    before = (old @coordinator).accounts[report.office]
+    is_news = report.serial == before.serial
+      and (not before.is_released() or report.changes >= before.changes)
+    @coordinator.accounts[report.office].count == if is_news { report.count } else { before.count }
   }
 
   match @in_flight[id] {

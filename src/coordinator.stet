@@ -392,11 +392,14 @@ pub spec fn is_only_rescheduled(accounts: [Account], before: [Account]) -> Bool 
   }
 }
 
-// The order has its office's latest number, and grants nothing that isn't on the books.
+// The order has its office's latest number. It's the grant that's on the books, or else a recall.
 pub spec fn is_latest(order: Order, accounts: [Account]) -> Bool {
   order.office < accounts.size
     and order.serial == accounts[order.office].serial
-    and if order.instruction is :grant(allowance) { accounts[order.office].held() == allowance }
+    and match order.instruction {
+      :grant(allowance) => accounts[order.office].standing == :granted(allowance)
+      :recall => accounts[order.office].standing is not :granted(_)
+    }
 }
 
 pub fn Coordinator.next_wake(self) -> Duration? {
