@@ -215,12 +215,17 @@ pub fn Cluster.deliver(edit self, now: Duration, id: MessageId) -> Alert? {
   claim if (old @in_flight)[id] is :report(_) { @coordinator.has_acted(now) }
   claim has_same_counts(@offices, old @offices)
 
+  // A new recall always takes the office's allowance.
+  claim if (old @in_flight)[id] is :order(order) and order.instruction is :recall {
+    order.serial <= (old @offices)[order.office].serial or @offices[order.office].allowance is none
+  }
+
   // An office that an order leaves with an allowance sends nothing.
   claim if (old @in_flight)[id] is :order(order) and @offices[order.office].allowance is not none {
     @sent == old @sent
   }
 
-  // One that it leaves without answers a new order, and the latest recall each time that it comes.
+  // One that's left without answers a new order, and the latest recall each time that it comes.
   claim if (old @in_flight)[id] is :order(order) and @offices[order.office].allowance is none {
     obeyed = (old @offices)[order.office].serial
     if order.serial > obeyed or (order.serial == obeyed and order.instruction is :recall) {
