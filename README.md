@@ -33,8 +33,9 @@ The total ended at 1,387, with 3 crossings confirmed.
 Sent 253 messages, against 2,981 to report every change: 2,728 saved (91.5%).
 ```
 
-- A **confirmed** crossing really happened. An **assumed** one depends on an unreachable office having
-  used its whole allowance, and stands until it's confirmed or **withdrawn**.
+- A **confirmed** crossing really happened. An **assumed** one can't be checked, because an office
+  is unreachable and counts as having used any allowance that it holds. It stands until it's
+  confirmed or **withdrawn**.
 - The **delay** counts from the true crossing, and is `-` if the alert doesn't match one.
 - Messages are **saved** against reporting each change once, over a perfect network. All of the
   watch's messages count, in both directions, including retries and those that were lost.
@@ -46,8 +47,9 @@ $ out/quietwatch --offices 2 --target 12 --duration 5m --trace
 ```
 
 The watch saves most when the target is far off, and can cost more than it saves while the total
-hovers at it. Ten million changes take about two seconds to simulate. The time also grows with the
-square of the number of offices: 1,000 take under a second, and 20,000 about a minute.
+hovers at it, or with very many offices. Ten million changes take about two seconds to simulate. The
+time also grows with the square of the number of offices: 1,000 take under a second, and 20,000
+about a minute.
 
 ## How it works
 1. Three quarters of the distance is shared out by each office's recent pace, net of cancellations.
@@ -73,21 +75,26 @@ delayed or reordered. They assume that nodes keep their memory and that messages
 - An office sends nothing while it holds an allowance. It gives one up only when it runs out, or a
   newer order replaces it. A change that overruns an allowance is reported at once.
 - When a crossing is confirmed, the true total was on that side of the target when its check began.
-- Whenever the coordinator is woken or gets a report, and no office still has time to answer a recall,
-  a crossing is left standing as assumed exactly if the total has crossed. That total counts each
-  office at the allowance it may hold, or else at its newest answer, even if an older one
-  arrives after that. This holds for rises and falls,
-  and an assumption begins or ends only with an alert.
+- Whenever the coordinator is woken or gets a report, and no office still has time to answer a
+  recall, a crossing is left standing as assumed exactly if the total has crossed. That total counts
+  each office at the allowance it may hold, or else at its newest answer, even if an older one
+  arrives after that. This holds for rises and falls, and an assumption begins or ends only with an
+  alert.
 - An assumed alert names every office that has left a recall unanswered for 7 timeouts, and no other.
 - While the true total isn't on the side that was last confirmed, some office has a report scheduled.
 - A recall stays scheduled until it's answered. Once every office has answered, a check begins if
-  their counts have crossed, and a check that bears out a crossing confirms it.
+  their counts have crossed, and otherwise each is granted an allowance, which may be empty. A check
+  that bears out a crossing confirms it.
+- A node that's woken sends each report or order that's due, and an office answers each new recall
+  that reaches it. A report gives the office's true count.
 
 The proofs stop at the nodes and the cluster that joins them. They say what a node does when it's
 woken or gets a message, and not that it is woken, or that the steps ever add up to an alert.
 
 These are only tested, by examples and by random runs:
-- A crossing that lasts is announced once messages get through, and the nodes then fall silent.
+- A crossing that lasts is announced once messages get through and the counts hold still, and the
+  nodes then fall silent. While counts swing by more than the total's margin, it may not be: see
+  NOTES.md.
 - The simulation wakes the nodes on time, passes on every alert, and applies every outage.
   src/referee.tests checks that from each run's messages.
 - The delays, the undone crossings and the messages saved. src/audit.tests works them out again from

@@ -177,3 +177,27 @@ test "a report that was overtaken doesn't withdraw an assumed crossing" {
   expect trial.cluster.deliver(trial.now, says_63) == :assumed(:above, [1])
   expect trial.cluster.deliver(trial.now, says_62) is none
 }
+
+// NOTES.md asks the owner about this. Each office dips by one in turn, so the total never falls
+// below the target, but a check can't tell that the two dips didn't coincide.
+test "while counts swing, a lasting crossing is confirmed only if its margin covers every dip" {
+  margin = each(1, 2)
+  var trial = Trial.new(2, 20)
+  trial.settle()
+  trial.book(0, 10)
+  trial.book(1, 10 + margin)
+  for _ in 0..50 {
+    for office in 0..2 {
+      for change in [-1, 1] { trial.book(office, change) }
+    }
+
+    for id in trial.cluster.in_flight.keys() {
+      trial.deliver(id)
+      trial.cluster.forget(id)
+    }
+  }
+
+  expect (trial.announced == :above) == (margin == 2)
+  trial.settle()
+  expect trial.announced == :above
+}
