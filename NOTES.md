@@ -1,43 +1,45 @@
 # Notes
 
 ## Open questions about the spec
-- **What happens after a crossing?** The spec doesn't say, but it asks for each crossing, and
-  cancellations can undo one. So the watch turns round: offices get allowances for net
-  cancellations, and a fall below the target is reported too. The rise after that is a new crossing.
-- **Is it a crossing if it depends on an unreachable office?** Counting that office at its full
-  allowance can reach the target when the true total hasn't. The analysts are told at once, but the
-  alert says "assumed". It's confirmed or withdrawn later.
-- **What if an unreachable office books more than it was allowed?** An allowance limits silence, not
-  sales, so it can. The coordinator assumes just the allowance, as the spec says, and so that
-  crossing may be seen only when the office is back. With `--outage 1:1h..47h`, the first alert is
-  over ten hours late. The alternative is to guess from the office's pace, and risk more false
-  alerts.
-- **May the offices share a clock?** They don't, so a check has to suppose that every office's dip
-  came at the same moment. While the dips add up to more than the total's margin over the target, a
-  lasting crossing gets no alert, even on a perfect network. It shows when offices are very busy:
-  `--offices 100 --rate 400000 --cancellations 60 --target 110 --latency 10s --loss 0 --duplicates 0`
-  is 42 minutes late. With a shared clock a check could be exact, but a confirmation would then be
-  only as good as the clocks. Another way is a third kind of alert, "probable".
-- **How many offices should it handle?** The spec says "several". The run time grows with the square
-  of their number, and at the default target 1,000 offices send more messages than they save.
+- **What if a missing office comes back in the middle of a check that began without it?** Its answer
+  is to an older recall, and says nothing of the moment when the check began. So that check counts
+  it as 0, and goes on. The alert names only the offices that are still missing, which may be none.
+  The alternative is to begin again, but on a lossy network someone is always coming back.
 
 ## Rules that must always hold
-1. While every office is within its allowance, the true total is below the target. After a confirmed
-   rise it's the other way round: the total is still at or above the target.
+1. While every office is within its allowance, old or new, the true total is on the side of the
+   target that was last confirmed. At first that's below.
 2. Allowance is reassigned only after its holder confirms giving it up.
-3. An unreachable office is always assumed to have used everything it was allowed.
+3. An unreachable office is always assumed to have used everything it was allowed. Once a rise is
+   confirmed without it, the worst case is a fall, so it counts as 0 until it answers. It keeps any
+   allowance that it held.
 4. An office says nothing while it's within its allowance, unless the coordinator asks.
-5. A crossing that's announced as confirmed really happened.
+5. A crossing that's announced as confirmed really happened, whatever the missing offices did.
 6. A crossing that lasts is announced, once messages get through and the offices' dips during a
    check add up to no more than its margin.
 7. When a rise or a fall depends on unreachable offices, it's announced as assumed as soon as no other
    office's answer is awaited, and the alert names them all.
+8. An office is unreachable exactly when its latest contact line says that it's lost.
+9. An office's net bookings are never below 0.
 
 ## Other rules
 - A total that equals the target has reached it.
-- A crossing is confirmed only if it lasts until a check, and every office answers that check. The
-  last lines of the output count those that were undone first, even if they were announced as
-  assumed, and name one that's still unconfirmed.
+- After a confirmed rise the watch turns round, and reports a fall. The rise after that is a new
+  crossing.
+- A crossing is confirmed only if it lasts until a check. The last lines of the output count those
+  that were undone first, even if they were announced as assumed, and name one that's still
+  unconfirmed.
+- A check confirms a rise when every office has answered it or is unreachable, and the lowest counts
+  of those that answered reach the target by themselves. On a network that loses nothing, that's
+  within 50 timeouts of their reaching it, unless their dips prevent it. If they then fall short,
+  that's an assumed fall. A fall is confirmed only when every office answers.
+- No check begins without an office until the others' counts alone reach the target. If the rise
+  isn't assumed by then, it's announced as assumed as that check begins.
+- The offices share no clock, so a check supposes that all their dips came at the same moment. While
+  the dips add up to more than the total's margin, a lasting crossing isn't confirmed.
+- Nothing is guessed beyond an allowance. If an unreachable office books more than it was allowed,
+  that crossing may be seen only when the office is back.
+- A thousand offices are enough. More are accepted, but are slow.
 - If the total crosses several times before a check, the delay counts from the last of them.
 - "Saved so far" leaves out the orders that go out with that alert.
 - The heading gives times exactly. Lengths of time in the results are rounded up: to a millisecond
@@ -45,13 +47,24 @@
   second.
 - A timeout is twice `--latency`, plus a second. The wait between retries doubles, up to 32 timeouts.
   It starts at one timeout, or at four for an office that has answered a recall.
-- An office is unreachable when a recall has gone unanswered for three tries, which is 7 timeouts.
-  There are no heartbeats, so an outage goes unnoticed until then.
-- An unreachable office that had already given up its allowance counts at its newest answer.
+- An office is unreachable once a recall or a roll call has gone unanswered for 7 timeouts, until it
+  answers. Without `--roll-call`, an outage goes unnoticed until a recall.
+- Each office has its own contact line. Those that one event brings come lowest office first, and
+  before its other alerts. The line before "Sent" names the offices that are missing at the end.
+- "No crossing was detected." appears only when the table would be empty.
+- `--roll-call TIME`, of at least 1m, calls the roll at each multiple of TIME, strictly before the
+  bookings end. It skips an office that owes an answer. An office answers each copy of a call.
+- A call is repeated as a recall is, until any message comes from that office. A recall takes its
+  place, and is sent at once, but its 7 timeouts count from the call. Only an answer to the recall
+  then ends the wait.
+- Calls and their answers change no allowance or count, and nothing waits for them. They meet the
+  same faults as other messages, and count in every figure for messages.
+- An unreachable office that had already given up its allowance counts at its newest answer, unless
+  a rise is confirmed without it.
 - An assumed alert names the offices that are unreachable when it's raised. It isn't raised again if
   others become unreachable while it stands.
 - Nothing is granted while a crossing is assumed. The offices that can be reached report at each
-  retry, so a long outage at the target costs messages.
+  retry, so an outage costs messages until the others reach the target by themselves.
 - The run goes on for at most an hour after the bookings end. What is due just then is left out.
 - Office k is 1/k the size of office 1. Each has its own time zone, and is busiest at its noon.
 - A change is one booking or one cancellation. An office only cancels bookings that it made, so a
