@@ -19,7 +19,9 @@ Outage:   office 3, 1:00:00 to 2:50:00
 Seed:     1
 
    time  true total   delay  saved so far  alert
+1:34:08         483       -           652  lost contact: office 3
 1:47:06         564       -           724  assumed rise: office 3 unreachable
+2:50:49         894       -         1,143  back in contact: office 3
 2:50:56         895  56m10s         1,137  confirmed: reached the target
 3:58:32         597    5.9s         1,622  confirmed: fell below the target
 4:01:49         601   11.5s         1,608  confirmed: reached the target
@@ -36,6 +38,8 @@ Sent 253 messages, against 2,981 to report every change: 2,728 saved (91.5%).
 - A **confirmed** crossing really happened. An **assumed** one can't be checked, because an office
   is unreachable and counts as having used any allowance that it holds. It stands until it's
   confirmed or **withdrawn**.
+- Contact is **lost** when an office leaves a recall unanswered for 7 timeouts, and is **back** when
+  it answers.
 - The **delay** counts from the true crossing, and is `-` if the alert doesn't match one.
 - Messages are **saved** against reporting each change once, over a perfect network. All of the
   watch's messages count, in both directions, including retries and those that were lost.

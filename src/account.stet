@@ -20,6 +20,7 @@ pub data Account {
   changes: Int = 0,          // How many changes had gone into that count.
   reported_at: Duration = 0s,
   pace: Pace = Pace {},
+  is_lost: Bool = false,  // Its latest contact line says that it's unreachable.
 }
 
 // The allowance that the office may be holding, for all that the coordinator knows.

@@ -3,16 +3,16 @@
 import ./bookings { Change }
 import ./cluster { MessageId }
 import ./coordinator { Alert }
-import ./protocol { Side }
+import ./protocol { OfficeId, Side }
 import ./scorecard { Crossing, Entry, Scorecard, Tally }
 import ./simulation { Scenario, Sending }
 
-// One event of a run: a change, an arrival or an alarm. Any alert comes before the messages.
+// One event of a run: a change, an arrival or an alarm. Any alerts come before the messages.
 pub data Step {
   at: Duration,
   change: Change?,
   arrival: MessageId?,
-  alert: Alert?,
+  alerts: List<Alert>,
   sendings: List<Sending>,
 }
 
@@ -47,12 +47,19 @@ pub fn check_score(scenario: Scenario, steps: [Step], card: Scorecard) {
 
   var spells = spells_of(changes, scenario.target), entries = List<Entry>()
   for index, step in steps {
-    alert = step.alert else continue
-    entries.push(entry_for(alert, step.at, steps[..index], scenario.target))
-    if alert is :confirmed(_, as_of) { spells[spell_at(spells, as_of)].is_confirmed = true }
+    for alert in step.alerts {
+      entries.push(entry_for(alert, step.at, steps[..index], scenario.target))
+      if alert is :confirmed(_, as_of) { spells[spell_at(spells, as_of)].is_confirmed = true }
+    }
   }
 
   expect card.entries == entries
+
+  alerts = steps.flat_map(step => step.alerts)
+  offices = List.filled_by(scenario.demand.offices, office => OfficeId(office))
+  expect card.unreachable() == offices.filter(office => {
+    alerts.count(alert => alert == :lost(office)) > alerts.count(alert => alert == :back(office))
+  })
 
   // A spell is left out if it's unconfirmed, and the last confirmation said the opposite.
   var believed = Side.below, undone = List<Duration>(), standing: Crossing? = none
@@ -86,7 +93,7 @@ fn entry_for(alert: Alert, now: Duration, earlier: [Step], target: Int) -> Entry
       spell = spells[spells.size - 1]
       if spell.side == side { now - spell.from } else { none }
     }
-    :withdrawn(_) => none
+    :withdrawn(_) | :lost(_) | :back(_) => none
   }
 
   Entry {

@@ -3,7 +3,8 @@
 // flight, at any time and any number of times, or forget it.
 import ./account { Account }
 import ./coordinator {
-  Alert, Coordinator, Target, are_all_released, farthest_sum, is_assumption_announced, is_latest,
+  Alert, Coordinator, News, Target, are_all_released, farthest_sum, is_assumption_announced,
+  is_contact_announced, is_latest,
 }
 import ./office { Office }
 import ./protocol { OfficeId, Order, Report, Side, is_on_side }
@@ -167,13 +168,14 @@ pub fn Cluster.wake_office(edit self, now: Duration, office: OfficeId) {
   if @offices[office].wake(now) is some(report) { @send(:report(report)) }
 }
 
-pub fn Cluster.wake_coordinator(edit self, now: Duration) -> Alert? {
-  claim is_announced(result, old @coordinator.side, @coordinator.side)
+pub fn Cluster.wake_coordinator(edit self, now: Duration) -> News {
+  claim is_announced(result.confirmation, old @coordinator.side, @coordinator.side)
   claim is_assumption_announced(result, old @coordinator.is_assuming, @coordinator.is_assuming)
-  claim @coordinator.has_grounds_for(result, now)
-  claim is_borne_out(result, old @snapshot, @coordinator.target)
+  claim is_contact_announced(result.contacts, old @coordinator.accounts, @coordinator.accounts)
+  claim @coordinator.has_grounds_for(result.assumption, now)
+  claim is_borne_out(result.confirmation, old @snapshot, @coordinator.target)
   claim @snapshot == old @snapshot or @snapshot.at == now
-  claim @coordinator.has_acted(now)
+  claim @coordinator.has_acted(now) and @coordinator.has_told_who_is_lost(now)
   claim @offices == old @offices
 
   // Each new order is sent, and so is each old one that's due to be repeated.
@@ -185,7 +187,7 @@ pub fn Cluster.wake_coordinator(edit self, now: Duration) -> Alert? {
 
   proof check_is_sound(self)
   spec may_begin_check = are_all_released(@coordinator.accounts)
-  alert = @coordinator.decide(now)
+  news = @coordinator.decide(now)
   @snapshot = proof_only(
     if may_begin_check {
       Snapshot { at: now, counts: @offices.map(office => office.count) }
@@ -201,18 +203,22 @@ pub fn Cluster.wake_coordinator(edit self, now: Duration) -> Alert? {
     @send(:order(order))
   }
 
-  alert
+  news
 }
 
 // Hands over a copy of the message, which stays in flight.
-pub fn Cluster.deliver(edit self, now: Duration, id: MessageId) -> Alert? {
+pub fn Cluster.deliver(edit self, now: Duration, id: MessageId) -> News {
   require @in_flight.has(id)
-  claim is_announced(result, old @coordinator.side, @coordinator.side)
+  claim is_announced(result.confirmation, old @coordinator.side, @coordinator.side)
   claim is_assumption_announced(result, old @coordinator.is_assuming, @coordinator.is_assuming)
-  claim @coordinator.has_grounds_for(result, now)
-  claim is_borne_out(result, old @snapshot, @coordinator.target)
+  claim is_contact_announced(result.contacts, old @coordinator.accounts, @coordinator.accounts)
+  claim @coordinator.has_grounds_for(result.assumption, now)
+  claim is_borne_out(result.confirmation, old @snapshot, @coordinator.target)
   claim @snapshot == old @snapshot or @snapshot.at == now
-  claim if (old @in_flight)[id] is :report(_) { @coordinator.has_acted(now) }
+  claim if (old @in_flight)[id] is :report(_) {
+    @coordinator.has_acted(now) and @coordinator.has_told_who_is_lost(now)
+  }
+
   claim has_same_counts(@offices, old @offices)
 
   // A new recall always takes the office's allowance.
@@ -244,7 +250,7 @@ pub fn Cluster.deliver(edit self, now: Duration, id: MessageId) -> Alert? {
   match @in_flight[id] {
     :order(order) => {
       if @offices[order.office].receive(now, order) is some(report) { @send(:report(report)) }
-      none
+      News {}
     }
     :report(report) => {
       @coordinator.receive(now, report)

@@ -17,6 +17,7 @@ type Trial {
   announced: Side = :below,
   is_assumed: Bool = false,
   confirmations: Int = 0,
+  lost: Set<OfficeId> = Set(),  // The offices whose latest contact line says so.
   answers: List<Answer>,  // Of each office's answers that have arrived, the one that it sent last.
 }
 
@@ -31,27 +32,39 @@ fn Trial.true_side(self) -> Side {
   if @total < @target { :below } else { :above }
 }
 
-// Checks the rules after a step, and moves the clock on.
-fn Trial.observe(edit self, alert: Alert?) {
-  @totals[@now] = @total
+fn Trial.note_alert(edit self, alert: Alert) {
   match alert {
-    some(:confirmed(side, as_of)) => {
+    :confirmed(side, as_of) => {
       expect side != @announced
       expect (@totals[as_of] >= @target) == (side == :above)
       @announced = side
       @is_assumed = false
       @confirmations += 1
     }
-    some(:assumed(side, unreachable)) => {
+    :assumed(side, unreachable) => {
       expect side != @announced and not @is_assumed and not unreachable.is_empty()
+      expect unreachable == @lost.keys().sorted()
       @is_assumed = true
     }
-    some(:withdrawn(side)) => {
+    :withdrawn(side) => {
       expect side != @announced and @is_assumed
       @is_assumed = false
     }
-    none => {}
+    :lost(office) => {
+      expect not @lost.has(office)
+      @lost.add(office)
+    }
+    :back(office) => {
+      expect @lost.has(office)
+      _ = @lost.swap_remove(office)
+    }
   }
+}
+
+// Checks the rules after a step, and moves the clock on.
+fn Trial.observe(edit self, news: News) {
+  @totals[@now] = @total
+  for alert in news.in_order() { @note_alert(alert) }
 
   expect @cluster.true_total() == @total
   if @cluster.is_quiet() { expect @true_side() == @announced and not @is_assumed }
@@ -67,7 +80,7 @@ fn Trial.observe(edit self, alert: Alert?) {
 fn Trial.book(edit self, office: Size, change: Int) {
   @cluster.book(@now, office, change)
   @total += change
-  @observe(none)
+  @observe(News {})
 }
 
 fn Trial.deliver(edit self, id: MessageId) {
@@ -115,7 +128,7 @@ fn Trial.settle(edit self) {
   }
 
   expect @cluster.is_quiet() and @cluster.in_flight.is_empty()
-  expect @cluster.coordinator.next_wake() is none
+  expect @cluster.coordinator.next_wake() is none and @lost.is_empty()
 }
 
 test "whatever the network does, the rules hold, and the watch ends up right" (
@@ -174,8 +187,8 @@ test "a report that was overtaken doesn't withdraw an assumed crossing" {
   trial.cluster.wake_office(trial.now, 0)
   says_63 = trial.cluster.sent - 1
 
-  expect trial.cluster.deliver(trial.now, says_63) == :assumed(:above, [1])
-  expect trial.cluster.deliver(trial.now, says_62) is none
+  expect trial.cluster.deliver(trial.now, says_63).in_order() == [:lost(1), :assumed(:above, [1])]
+  expect trial.cluster.deliver(trial.now, says_62) == News {}
 }
 
 // NOTES.md asks the owner about this. Each office dips by one in turn, so the total never falls

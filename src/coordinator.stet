@@ -25,6 +25,24 @@ pub type Alert =
   | assumed(side: Side, unreachable: List<OfficeId>)
   // The latest counts no longer bear out the assumed crossing to this side.
   | withdrawn(side: Side)
+  // The office has become unreachable.
+  | lost(OfficeId)
+  // It has answered since then.
+  | back(OfficeId)
+
+// The alerts that one event brings.
+pub data News {
+  contacts: List<Alert> = [],   // Offices that are lost or back, lowest first.
+  confirmation: Alert? = none,  // A crossing that's confirmed.
+  assumption: Alert? = none,    // A crossing that's assumed or withdrawn.
+}
+
+pub fn News.in_order(self) -> List<Alert> {
+  var alerts = @contacts
+  if @confirmation is some(alert) { alerts.push(alert) }
+  if @assumption is some(alert) { alerts.push(alert) }
+  alerts
+}
 
 pub type Coordinator {
   pub readonly target: Target,
@@ -106,7 +124,8 @@ pub spec fn Coordinator.has_grounds_for(self, alert: Alert?, now: Duration) -> B
       and offices.size >= 1
       and lists_overdue(offices, @accounts, now, @timeout)
     some(:withdrawn(side)) => side != @side and is_on_side(assumed_sum(@accounts), @target, @side)
-    some(:confirmed(_, _)) | none => true
+    some(_) => false
+    none => true
   }
 }
 
@@ -136,14 +155,35 @@ spec fn are_new_orders_due(accounts: [Account], before: [Account], now: Duration
 }
 
 // An alert assumes a crossing only if none is assumed, and withdraws one only if one is. Nothing
-// but an alert starts or ends an assumption.
-pub spec fn is_assumption_announced(alert: Alert?, was_assuming: Bool, is_assuming: Bool) -> Bool {
-  match alert {
-    some(:assumed(_, _)) => not was_assuming and is_assuming
-    some(:withdrawn(_)) => was_assuming and not is_assuming
-    some(:confirmed(_, _)) => not is_assuming
-    none => is_assuming == was_assuming
+// but an alert starts or ends an assumption, and a confirmation ends it.
+pub spec fn is_assumption_announced(news: News, was_assuming: Bool, is_assuming: Bool) -> Bool {
+  is_standing = was_assuming and news.confirmation is none
+  match news.assumption {
+    some(:assumed(_, _)) => not is_standing and is_assuming
+    some(:withdrawn(_)) => is_standing and not is_assuming
+    some(_) => false
+    none => is_assuming == is_standing
   }
+}
+
+// There's a contact line for each office that has been lost or is back, lowest first, and no other.
+pub spec fn is_contact_announced(lines: [Alert], before: [Account], accounts: [Account]) -> Bool {
+  accounts.size == before.size
+    and (every at in 1..lines.size { subject(lines[at - 1]) < subject(lines[at]) })
+    and (every line in lines { 0 <= subject(line) < accounts.size })
+    and every office, account in accounts {
+      lines.has(:lost(office)) == (account.is_lost and not before[office].is_lost)
+        and lines.has(:back(office)) == (before[office].is_lost and not account.is_lost)
+    }
+}
+
+spec fn subject(line: Alert) -> Int {
+  if line is :lost(office) | :back(office) { office } else { -1 }
+}
+
+// An office is unreachable exactly when its latest contact line says that it's lost.
+pub spec fn Coordinator.has_told_who_is_lost(self, now: Duration) -> Bool {
+  every account in @accounts { account.is_lost == is_overdue(account, now, @timeout) }
 }
 
 pub fn Coordinator.new(offices: Size, target: Target, timeout: Timeout) -> Coordinator {
@@ -151,7 +191,7 @@ pub fn Coordinator.new(offices: Size, target: Target, timeout: Timeout) -> Coord
   claim result.target == target and result.side == :below and result.accounts.size == offices
   claim result.check_began is none and not result.is_assuming and result.timeout == timeout
   claim every account in result.accounts {
-    account.serial == 0 and account.standing == :released(Span.at(0))
+    account.serial == 0 and account.standing == :released(Span.at(0)) and not account.is_lost
   }
 
   Coordinator { target, timeout, accounts: List.filled(offices, Account {}) }
@@ -180,6 +220,7 @@ pub fn Coordinator.receive(edit self, now: Duration, report: Report) {
     is_answer = office == report.office and report.serial == before.serial
     is_news = is_answer and (not before.is_released() or report.changes >= before.changes)
     account.serial == before.serial
+      and account.is_lost == before.is_lost
       and account.standing == (if is_news { :released(report.span) } else { before.standing })
       and account.count == (if is_news { report.count } else { before.count })
       and account.changes == if is_news { report.changes } else { before.changes }
@@ -188,7 +229,7 @@ pub fn Coordinator.receive(edit self, now: Duration, report: Report) {
   @accounts[report.office].receive(now, report)
 }
 
-pub fn Coordinator.decide(edit self, now: Duration) -> Alert? {
+pub fn Coordinator.decide(edit self, now: Duration) -> News {
   claim @target == old @target and @accounts.size == (old @accounts).size
 
   // However long an office has been silent, it keeps what it was allowed.
@@ -202,16 +243,18 @@ pub fn Coordinator.decide(edit self, now: Duration) -> Alert? {
   }
 
   // The side changes when a crossing is confirmed, and at no other time.
-  claim if result is some(:confirmed(side, _)) {
-    @side == side and side != old @side
+  claim if result.confirmation is some(alert) {
+    alert is :confirmed(side, _) and @side == side and side != old @side
   } else {
     @side == old @side
   }
 
-  claim @has_grounds_for(result, now)
+  claim @has_grounds_for(result.assumption, now)
   claim @has_acted(now)
   claim are_new_orders_due(@accounts, old @accounts, now)
   claim is_assumption_announced(result, old @is_assuming, @is_assuming)
+  claim @has_told_who_is_lost(now)
+  claim is_contact_announced(result.contacts, old @accounts, @accounts)
 
   // The wait for an answer counts from the recall, and is never started again.
   claim every office, account in @accounts {
@@ -221,7 +264,7 @@ pub fn Coordinator.decide(edit self, now: Duration) -> Alert? {
   }
 
   // A crossing is confirmed only by a check that every office has answered.
-  claim if result is some(:confirmed(side, as_of)) {
+  claim if result.confirmation is some(:confirmed(side, as_of)) {
     old @check_began == as_of
       and are_all_released(old @accounts)
       and is_on_side(farthest_sum(old @accounts, old @side), @target, side)
@@ -254,9 +297,36 @@ pub fn Coordinator.decide(edit self, now: Duration) -> Alert? {
     }
   }
 
-  if @accounts.any(account => account.is_awaited(now, @timeout)) { return none }
+  contacts = note_contacts(edit @accounts, now, @timeout)
+  if @accounts.any(account => account.is_awaited(now, @timeout)) { return News { contacts } }
 
   confirmation = @conclude_check()
+  assumption = @rebalance(now)
+  News { contacts, confirmation, assumption }
+}
+
+fn note_contacts(edit accounts: [Account], now: Duration, timeout: Timeout) -> List<Alert> {
+  claim is_contact_announced(result, old accounts, accounts)
+  claim every office, account in accounts {
+    before = (old accounts)[office]
+    identical(account, Account { ..before, is_lost: is_overdue(before, now, timeout) })
+  }
+
+  var lines = List<Alert>()
+  for office in 0..accounts.size {
+    is_lost = accounts[office].is_unreachable(now, timeout)
+    if is_lost == accounts[office].is_lost { continue }
+
+    accounts[office].is_lost = is_lost
+    lines.push(if is_lost { :lost(office) } else { :back(office) })
+  }
+
+  lines
+}
+
+// Grants, recalls or begins a check, once no answer is awaited. It may assume a crossing, or
+// withdraw one.
+fn Coordinator.rebalance(edit self, now: Duration) -> Alert? {
   reserve = room(@assumed_total(), @target, @side)
   if reserve >= 0 and not @is_worth_recalling(reserve) {
     grant_released(edit @accounts, now, @side, reserve)
@@ -274,7 +344,7 @@ pub fn Coordinator.decide(edit self, now: Duration) -> Alert? {
     return :assumed(@side.opposite(), @unreachable_offices(now))
   }
 
-  confirmation
+  none
 }
 
 // Whether some office needs an allowance, and the others may be holding far more than the reserve.
@@ -366,6 +436,7 @@ pub fn Coordinator.take_orders(edit self, now: Duration) -> List<Order> {
     and @side == old @side
     and is_only_rescheduled(@accounts, old @accounts)
   claim @check_began == old @check_began and @is_assuming == old @is_assuming
+  claim is_contact_announced([], old @accounts, @accounts)
   claim every order in result { is_latest(order, @accounts) }
   claim every office, before in old @accounts {
     if before.next_send is some(retry) and retry.due <= now {

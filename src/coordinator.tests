@@ -2,9 +2,11 @@ import ./protocol { Span }
 
 // Decides, expects no alert, and describes the orders that follow, as in "0:<=37 1:recall".
 fn Coordinator.orders_at(edit self, now: Duration) -> Text {
-  expect @decide(now) is none
+  expect @alerts_at(now) == []
   @describe_orders(now)
 }
+
+fn Coordinator.alerts_at(edit self, now: Duration) -> List<Alert> { @decide(now).in_order() }
 
 fn Coordinator.describe_orders(edit self, now: Duration) -> Text {
   @take_orders(now)
@@ -72,7 +74,7 @@ test "an office that was busy loses its share to one that's busy now" {
     coordinator.hear((hour + 1) * 1h, 1, counts.1)
   }
 
-  expect coordinator.decide(4h) is none
+  expect coordinator.alerts_at(4h) == []
   extras = coordinator.accounts.map(account => account.assumed_count() - account.count)
   expect extras[1] > 2 * extras[0]
 }
@@ -104,7 +106,8 @@ test "an unreachable office keeps its whole allowance, and the others share the 
   expect coordinator.orders_at(100s) == "0:recall 1:recall"
   coordinator.hear(100s, 0, 50)
   expect coordinator.orders_at(106s) == "1:recall"
-  expect coordinator.orders_at(107s) == "0:<=58"
+  expect coordinator.alerts_at(107s) == [:lost(1)]
+  expect coordinator.describe_orders(107s) == "0:<=58"
   expect coordinator.assumed_total() == 58 + 37
 
   // What it hadn't used comes back only when it answers.
@@ -123,9 +126,9 @@ fn checking() -> Coordinator {
 test "a crossing is confirmed by a second round, and then offices get floors" {
   var coordinator = checking()
   coordinator.hear(102s, 0, 80)
-  expect coordinator.decide(102s) is none
+  expect coordinator.alerts_at(102s) == []
   coordinator.hear(102s, 1, 30)
-  expect coordinator.decide(102s) == :confirmed(:above, 101s)
+  expect coordinator.alerts_at(102s) == [:confirmed(:above, 101s)]
   expect coordinator.describe_orders(102s) == "0:>=76 1:>=26"
 }
 
@@ -142,7 +145,7 @@ test "counts that reach the target aren't a crossing if one dipped in between" {
 test "a fall is confirmed in the same way" {
   var coordinator = checking()
   for office, count in [70, 30] { coordinator.hear(102s, office, count) }
-  expect coordinator.decide(102s) is not none
+  expect coordinator.alerts_at(102s) == [:confirmed(:above, 101s)]
   expect coordinator.describe_orders(102s) == "0:>=70 1:>=30"
 
   coordinator.hear(200s, 1, 29)
@@ -151,38 +154,39 @@ test "a fall is confirmed in the same way" {
     for office, count in [70, 29] { coordinator.hear(now + 1s, office, count) }
   }
 
-  expect coordinator.decide(202s) == :confirmed(:below, 201s)
+  expect coordinator.alerts_at(202s) == [:confirmed(:below, 201s)]
 }
 
 // Office 0 has 70, and office 1 is unreachable with an allowance of 37.
 fn assuming() -> Coordinator {
   var coordinator = recalling()
-  expect coordinator.decide(106.9s) is none
-  expect coordinator.decide(107s) == :assumed(:above, [1])
+  expect coordinator.alerts_at(106.9s) == []
+  expect coordinator.alerts_at(107s) == [:lost(1), :assumed(:above, [1])]
   expect coordinator.describe_orders(107s) == "1:recall"
-  expect coordinator.decide(108s) is none
+  expect coordinator.alerts_at(108s) == []
   coordinator
 }
 
 test "an assumed crossing is withdrawn if the office had used less" {
   var coordinator = assuming()
   coordinator.hear(1h, 1, 29)
-  expect coordinator.decide(1h) == :withdrawn(:above)
+  expect coordinator.alerts_at(1h) == [:back(1), :withdrawn(:above)]
   expect coordinator.describe_orders(1h) == "0:<=70 1:<=29"
 }
 
 test "an assumed crossing is withdrawn if the others have cancellations" {
   var coordinator = assuming()
   coordinator.hear(108s, 0, 62)
-  expect coordinator.decide(108s) == :withdrawn(:above)
+  expect coordinator.alerts_at(108s) == [:withdrawn(:above)]
 }
 
 test "an assumed crossing is checked when the office is back" {
   var coordinator = assuming()
   coordinator.hear(1h, 1, 30)
-  expect coordinator.orders_at(1h) == "0:recall 1:recall"
+  expect coordinator.alerts_at(1h) == [:back(1)]
+  expect coordinator.describe_orders(1h) == "0:recall 1:recall"
   for office, count in [70, 30] { coordinator.hear(1h, office, count) }
-  expect coordinator.decide(1h) == :confirmed(:above, 1h)
+  expect coordinator.alerts_at(1h) == [:confirmed(:above, 1h)]
   expect not coordinator.is_assuming
 }
 
@@ -192,7 +196,7 @@ test "an assumed alert names every office that's unreachable, and none that answ
   coordinator.hear(100s, 1, 46)
   expect coordinator.orders_at(100s) == "0:recall 1:recall 2:recall 3:recall"
   coordinator.hear(100s, 1, 46)
-  expect coordinator.decide(107s) == :assumed(:above, [0, 2, 3])
+  expect coordinator.alerts_at(107s) == [:lost(0), :lost(2), :lost(3), :assumed(:above, [0, 2, 3])]
 }
 
 // A rise was confirmed at 120. Now office 0 has fallen to 66, and office 1 is unreachable with a
@@ -200,30 +204,37 @@ test "an assumed alert names every office that's unreachable, and none that answ
 fn assuming_a_fall() -> Coordinator {
   var coordinator = checking()
   for office, count in [80, 40] { coordinator.hear(102s, office, count) }
-  expect coordinator.decide(102s) == :confirmed(:above, 101s)
+  expect coordinator.alerts_at(102s) == [:confirmed(:above, 101s)]
   expect coordinator.describe_orders(102s) == "0:>=73 1:>=33"
 
   coordinator.hear(200s, 0, 66)
   expect coordinator.orders_at(200s) == "0:recall 1:recall"
   coordinator.hear(200s, 0, 66)
-  expect coordinator.decide(206.9s) is none
-  expect coordinator.decide(207s) == :assumed(:below, [1])
+  expect coordinator.alerts_at(206.9s) == []
+  expect coordinator.alerts_at(207s) == [:lost(1), :assumed(:below, [1])]
   expect coordinator.describe_orders(207s) == "1:recall"
-  expect coordinator.decide(208s) is none
+  expect coordinator.alerts_at(208s) == []
   coordinator
 }
 
 test "an assumed fall is withdrawn if the office had cancelled less" {
   var coordinator = assuming_a_fall()
   coordinator.hear(1h, 1, 34)
-  expect coordinator.decide(1h) == :withdrawn(:below)
+  expect coordinator.alerts_at(1h) == [:back(1), :withdrawn(:below)]
   expect coordinator.describe_orders(1h) == "0:>=66 1:>=34"
 }
 
 test "an assumed fall is checked when the office is back" {
   var coordinator = assuming_a_fall()
   coordinator.hear(1h, 1, 33)
-  expect coordinator.orders_at(1h) == "0:recall 1:recall"
+  expect coordinator.alerts_at(1h) == [:back(1)]
+  expect coordinator.describe_orders(1h) == "0:recall 1:recall"
   for office, count in [66, 33] { coordinator.hear(1h, office, count) }
-  expect coordinator.decide(1h) == :confirmed(:below, 1h)
+  expect coordinator.alerts_at(1h) == [:confirmed(:below, 1h)]
+}
+
+test "an office stays lost until it answers the recall, whatever else it says" {
+  var coordinator = assuming()
+  coordinator.receive(1h, Report { office: 1, serial: 1, count: 38, changes: 38, span: Span.at(0) })
+  expect coordinator.alerts_at(1h) == []
 }

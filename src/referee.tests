@@ -19,6 +19,7 @@ type Link {
   allowance: Allowance? = none,   // What the office really holds.
   count: Int = 0,                 // Its true net bookings.
   spoke_at: Duration = 0s,
+  is_lost: Bool = false,  // By its latest contact line.
 }
 
 type Referee {
@@ -53,8 +54,14 @@ fn Referee.follow(edit self, step: Step) {
     if link.allowance is some(held) and is_overrun(held, link.count) { link.allowance = none }
   }
 
-  if step.alert is some(alert) { @note_alert(step.at, alert) }
+  expect step.alerts.map(alert => @place_of(alert)).is_sorted()
+  for alert in step.alerts { @note_alert(step.at, alert) }
   for sending in step.sendings { @note_sending(step.at, sending.message) }
+}
+
+// Contact lines come lowest office first, and before any other alert.
+fn Referee.place_of(self, alert: Alert) -> Int {
+  if alert is :lost(office) | :back(office) { office } else { @links.size }
 }
 
 fn is_overrun(allowance: Allowance, count: Int) -> Bool {
@@ -110,20 +117,33 @@ fn Referee.note_alert(edit self, now: Duration, alert: Alert) {
       expect side != @announced and as_of < now
       expect @links.all(link => link.bound is none and link.recalled_at is none)
       @announced = side
+      @is_assumed = false
     }
     :assumed(side, offices) => {
       expect side != @announced and not @is_assumed and @has_crossed() and not @is_waiting(now)
       expect offices == @unreachable(now)
+      @is_assumed = true
     }
-    :withdrawn(side) => expect side != @announced and @is_assumed and not @has_crossed()
+    :withdrawn(side) => {
+      expect side != @announced and @is_assumed and not @has_crossed()
+      @is_assumed = false
+    }
+    :lost(office) => {
+      expect not @links[office].is_lost and @unreachable(now).has(office)
+      @links[office].is_lost = true
+    }
+    :back(office) => {
+      expect @links[office].is_lost and not @unreachable(now).has(office)
+      @links[office].is_lost = false
+    }
   }
-
-  @is_assumed = alert is :assumed(_, _)
 }
 
 fn Referee.check_nothing_is_late(self, now: Duration) {
   if not @is_waiting(now) { expect @is_assumed == @has_crossed() }
-  for link in @links {
+  unreachable = @unreachable(now)
+  for office, link in @links {
+    expect link.is_lost == unreachable.has(office)
     if link.recalled_at is not none { expect now - link.ordered_at < @timeout * 32 }
     if link.allowance is none { expect now - link.spoke_at < @timeout * 32 }
   }

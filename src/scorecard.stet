@@ -55,7 +55,7 @@ pub fn Scorecard.note_alert(edit self, now: Duration, alert: Alert) {
   crossing: Crossing? = match alert {
     :confirmed(side, as_of) => @confirm(side, as_of)
     :assumed(_, _) => @standing_crossing()
-    :withdrawn(_) => none
+    :withdrawn(_) | :lost(_) | :back(_) => none
   }
 
   @entries.push(Entry {
@@ -85,6 +85,17 @@ pub fn Scorecard.standing_crossing(self) -> Crossing? {
 
 // How long each crossing lasted that was undone without being confirmed.
 pub fn Scorecard.undone(self) -> List<Duration> { @passed_over + excursions(@unconfirmed) }
+
+// The offices whose latest contact line says that they're lost, lowest first.
+pub fn Scorecard.unreachable(self) -> List<OfficeId> {
+  var offices = Set<OfficeId>()
+  for entry in @entries {
+    if entry.alert is :lost(office) { offices.add(office) }
+    if entry.alert is :back(office) { _ = offices.swap_remove(office) }
+  }
+
+  offices.keys().sorted()
+}
 
 // Every second crossing undoes the one before it.
 fn excursions(crossings: [Crossing]) -> List<Duration> {

@@ -2,7 +2,7 @@
 import random
 import ./bookings { Change, Demand, Stream }
 import ./cluster { Cluster, Message, MessageId }
-import ./coordinator { Alert, Target }
+import ./coordinator { News, Target }
 import ./network { Faults }
 import ./protocol { OfficeId }
 import ./scorecard { Scorecard }
@@ -70,36 +70,35 @@ fn Simulation.new(scenario: Scenario) -> Simulation {
 
 fn Simulation.step(edit self, now: Duration, event: Event, on_send: fn(Sending)) {
   first_new = @cluster.sent
-  alert = @handle(now, event)
-  if alert is some(raised) { @scorecard.note_alert(now, raised) }
+  for alert in @handle(now, event).in_order() { @scorecard.note_alert(now, alert) }
   for id in first_new..@cluster.sent { on_send(@route(now, id)) }
 }
 
-fn Simulation.handle(edit self, now: Duration, event: Event) -> Alert? {
+fn Simulation.handle(edit self, now: Duration, event: Event) -> News {
   match event {
     :change(change) => {
       @cluster.book(now, change.office, change.net)
       @scorecard.note_change(change)
       @schedule_next_change()
-      none
+      News {}
     }
     :arrival(id, is_last_copy) => {
       is_for_coordinator = @cluster.in_flight[id] is :report(_)
-      alert = @cluster.deliver(now, id)
+      news = @cluster.deliver(now, id)
       if is_last_copy { @cluster.forget(id) }
       if is_for_coordinator { @set_coordinator_alarm() }
-      alert
+      news
     }
     :wake_office(office) => {
       @cluster.wake_office(now, office)
-      none
+      News {}
     }
     :wake_coordinator => {
       // An alarm that has been replaced doesn't ring.
-      if @coordinator_alarm != now { return none }
-      alert = @cluster.wake_coordinator(now)
+      if @coordinator_alarm != now { return News {} }
+      news = @cluster.wake_coordinator(now)
       @set_coordinator_alarm()
-      alert
+      news
     }
   }
 }

@@ -51,7 +51,7 @@ test "a storm of cancellations takes the total back, and it crosses again" {
 
 test "an outage gives an assumed crossing, which is confirmed when the office is back" {
   card = play(with_outage(calm, 0, 2h, 11h))
-  expect card.entries[0].alert == :assumed(:above, [0])
+  expect card.entries[..2].map(entry => entry.alert) == [:lost(0), :assumed(:above, [0])]
   last = card.entries[card.entries.size - 1]
   expect last.alert is :confirmed(:above, _) and 11h < last.at < 11h + 3m
 }
@@ -157,7 +157,7 @@ fn record(scenario: Scenario) -> List<Step> {
       at: next.at,
       change: if next.event is :change(change) { change } else { none },
       arrival: if next.event is :arrival(id, _) { id } else { none },
-      alert: simulation.scorecard.entries.get(alerts)?.alert,
+      alerts: simulation.scorecard.entries[alerts..].map(entry => entry.alert),
       sendings,
     })
   }
@@ -200,6 +200,8 @@ test "the audited runs have every kind of result, on both sides of the target" {
   }
 
   expect cards.any(card => card.undone().size > 1)
+  expect entries.any(entry => entry.alert is :back(_))
+  expect cards.any(card => card.unreachable().size > 1)
 }
 
 test "after any outages, the last word is right, and no crossing is left assumed" (seed: Int) {
@@ -207,5 +209,7 @@ test "after any outages, the last word is right, and no crossing is left assumed
   outages = sample.faults.outages.filter(outage => outage.period.to <= 1h)
   card = audited(Scenario { ..sample, faults: Faults { ..sample.faults, loss: 0, outages } })
   expect (confirmed_sides(card).last() == :above) == (card.true_total >= sample.target)
-  expect card.entries.last()?.alert is not some(:assumed(_, _))
+  last_word = card.entries.last_where(entry => entry.alert is not :lost(_) | :back(_))
+  expect last_word?.alert is not some(:assumed(_, _))
+  expect card.unreachable().is_empty()
 }

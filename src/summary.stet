@@ -64,6 +64,8 @@ fn describe_alert(alert: Alert) -> Text {
     :confirmed(:below, _) => "confirmed: fell below the target"
     :assumed(side, offices) => "assumed {movement(side)}: {name_offices(offices)} unreachable"
     :withdrawn(side) => "assumed {movement(side)} withdrawn"
+    :lost(office) => "lost contact: {name_offices([office])}"
+    :back(office) => "back in contact: {name_offices([office])}"
   }
 }
 
@@ -101,6 +103,11 @@ fn conclusion(card: Scorecard) -> Text {
   if card.standing_crossing() is some(crossing) {
     text += "The {movement(crossing.side)} at {clock(crossing.at)} was still unconfirmed "
     text += "when the run ended.\n"
+  }
+
+  unreachable = card.unreachable()
+  if not unreachable.is_empty() {
+    text += "Still unreachable when the run ended: {name_offices(unreachable)}.\n"
   }
 
   text + describe_savings(card.messages(), card.changes())

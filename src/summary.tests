@@ -11,6 +11,8 @@ test describe_alert {
   :assumed(:below, [0, 1, 4]) => "assumed fall: offices 1, 2, 5 unreachable"
   :withdrawn(:above)          => "assumed rise withdrawn"
   :withdrawn(:below)          => "assumed fall withdrawn"
+  :lost(2)                    => "lost contact: office 3"
+  :back(2)                    => "back in contact: office 3"
 }
 
 // With a target of 1, the total crosses at each of these times.
@@ -37,6 +39,13 @@ test "an unconfirmed crossing is called a rise or a fall" {
   card.note_change(Change { at: 70s, office: 0, net: -1 })
   expect conclusion(card).lines()[1]
     == "The fall at 0:01:10 was still unconfirmed when the run ended."
+}
+
+test "the line before the last names the offices that are still unreachable, lowest first" {
+  var card = Scorecard.new(5, 1)
+  for alert in [Alert.lost(4), :lost(0), :lost(1), :back(0)] { card.note_alert(1s, alert) }
+  expect conclusion(card).lines()[1] == "Still unreachable when the run ended: offices 2, 5."
+  expect not describe_results(card).contains("No crossing was detected.")
 }
 
 test "the heading lists every storm and every outage" {
@@ -132,7 +141,8 @@ fn check_alert_row(row: Str, entry: Entry) {
 }
 
 // Between its first line and its last, the ending says just what audit.tests establishes: which
-// crossings were undone without being confirmed, and which still stands. It doesn't know why.
+// crossings were undone without being confirmed, which still stands, and who is missing. It doesn't
+// know why.
 fn check_unconfirmed(ending: [Str], card: Scorecard) {
   var expected = List<Text>()
   if card.undone().max() is some(longest) {
@@ -143,10 +153,14 @@ fn check_unconfirmed(ending: [Str], card: Scorecard) {
   }
 
   if card.standing_crossing() is some(crossing) {
-    at = text_between(ending[ending.size - 2], " at ", " ") else panic("there's no time")
+    at = text_between(ending[expected.size + 1], " at ", " ") else panic("there's no time")
     expect read_clock(at) == crossing.at.seconds()
     way = if crossing.side == :above { "rise" } else { "fall" }
     expected.push("The {way} at {at} was still unconfirmed when the run ended.")
+  }
+
+  if not card.unreachable().is_empty() {
+    expected.push("Still unreachable when the run ended: {name_offices(card.unreachable())}.")
   }
 
   expect ending[1..ending.size - 1].join("\n") == expected.join("\n")

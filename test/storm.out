@@ -6,7 +6,9 @@ Outage:   office 3, 1:00:00 to 2:50:00
 Seed:     1
 
    time  true total   delay  saved so far  alert
+1:34:08         483       -           652  lost contact: office 3
 1:47:06         564       -           724  assumed rise: office 3 unreachable
+2:50:49         894       -         1,143  back in contact: office 3
 2:50:56         895  56m10s         1,137  confirmed: reached the target
 3:58:32         597    5.9s         1,622  confirmed: fell below the target
 4:01:49         601   11.5s         1,608  confirmed: reached the target
