@@ -139,7 +139,7 @@ pub fn Cluster.is_quiet(self) -> Bool {
 }
 
 pub fn Cluster.book(edit self, now: Duration, office: OfficeId, change: Int) {
-  require office < @offices.size
+  require office < @offices.size and change >= -@offices[office].count
   claim identical(@coordinator, old @coordinator)
   claim every id, after in @offices {
     after.count == (old @offices)[id].count + if id == office { change } else { 0 }

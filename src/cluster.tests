@@ -77,7 +77,9 @@ fn Trial.observe(edit self, news: News) {
   @now += 1ms
 }
 
-fn Trial.book(edit self, office: Size, change: Int) {
+// An office cancels no more bookings than it has.
+fn Trial.book(edit self, office: Size, wanted: Int) {
+  change = max(wanted, -@cluster.offices[office].count)
   @cluster.book(@now, office, change)
   @total += change
   @observe(News {})

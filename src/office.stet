@@ -22,6 +22,7 @@ pub type Office {
   // An office never keeps an allowance that it has overrun.
   claim if @allowance is some(held) { held.covers(@count) }
   claim @since_order.has(@count)
+  claim @count >= 0
 
 // A new office has no allowance. It expects one, and asks if that doesn't come.
 pub fn Office.new(id: OfficeId, timeout: Timeout) -> Office {
@@ -43,8 +44,10 @@ pub fn Office.next_wake(self) -> Duration? {
   if @allowance is none { @retry.due } else { none }
 }
 
-// Counts bookings, or cancellations if `change` is negative.
+// Counts bookings, or cancellations if `change` is negative. An office only cancels bookings that
+// it has made, and a rise that's confirmed without it depends on that.
 pub fn Office.book(edit self, now: Duration, change: Int) -> Report? {
+  require change >= -@count
   claim @count == old @count + change and @changes == old @changes + 1
 
   // It speaks exactly when this change takes it outside its allowance.

@@ -62,14 +62,16 @@ test "a late recall doesn't take a newer allowance" {
 }
 
 test "a recall is answered with the span since the order before, each time it's asked" {
-  var office = office_allowed(10)
-  for change in [8, -9, 3] { _ = office.book(1s, change) }
-  span = Span { low: -1, high: 8 }
+  var office = Office.new(0, 1s)
+  _ = office.book(0s, 2)
+  expect office.receive(0s, ceiling(1, 10)) is none
+  for change in [6, -7, 1] { _ = office.book(1s, change) }
+  span = Span { low: 1, high: 8 }
   expect office.receive(2s, recall(2))
-    == Report { office: 0, serial: 2, count: 2, changes: 3, span }
+    == Report { office: 0, serial: 2, count: 2, changes: 4, span }
   _ = office.book(3s, 20)
   expect office.receive(4s, recall(2))
-    == Report { office: 0, serial: 2, count: 22, changes: 4, span }
+    == Report { office: 0, serial: 2, count: 22, changes: 5, span }
   expect office.receive(5s, recall(3))?.span == Span { low: 2, high: 22 }
 }
 
