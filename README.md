@@ -21,23 +21,24 @@ Seed:     1
    time  true total   delay  saved so far  alert
 1:34:08         483       -           652  lost contact: office 3
 1:47:06         564       -           724  assumed rise: office 3 unreachable
-2:50:49         894       -         1,143  back in contact: office 3
-2:50:56         895  56m10s         1,137  confirmed: reached the target
-3:58:32         597    5.9s         1,622  confirmed: fell below the target
-4:01:49         601   11.5s         1,608  confirmed: reached the target
+2:24:12         744  29m26s           946  confirmed: reached the target without office 3
+2:50:51         894       -         1,151  back in contact: office 3
+3:58:37         595   11.1s         1,655  confirmed: fell below the target
+4:01:44         601    6.4s         1,641  confirmed: reached the target
 
 office  bookings  cancellations  messages
-     1       727            276        88
-     2     1,220            462        94
-     3       237             59        71
+     1       727            276        67
+     2     1,220            462        85
+     3       237             59        66
 
 The total ended at 1,387, with 3 crossings confirmed.
-Sent 253 messages, against 2,981 to report every change: 2,728 saved (91.5%).
+Sent 218 messages, against 2,981 to report every change: 2,763 saved (92.6%).
 ```
 
-- A **confirmed** crossing really happened. An **assumed** one can't be checked, because an office
-  is unreachable and counts as having used any allowance that it holds. It stands until it's
-  confirmed or **withdrawn**.
+- A **confirmed** crossing really happened. A rise is confirmed **without** unreachable offices if
+  the others reach the target by themselves. The missing then count as 0 until they answer.
+- An **assumed** crossing depends on an office that's unreachable, and counts as having used any
+  allowance that it holds. It stands until it's confirmed or **withdrawn**.
 - Contact is **lost** when an office leaves a recall unanswered for 7 timeouts, and is **back** when
   it answers.
 - The **delay** counts from the true crossing, and is `-` if the alert doesn't match one.
@@ -62,8 +63,10 @@ about a minute.
 3. When the reserve is low, the coordinator recalls every allowance and divides what's left. An office
    that doesn't answer keeps its allowance, and counts as having used it.
 4. When the counts reach the target, it asks everyone for their lowest count since they last answered.
-   If those reach the target too, the crossing is confirmed.
-5. Then the same rules watch for a fall, with floors in place of ceilings.
+   If those reach the target too, the crossing is confirmed. No count is below 0, so an unreachable
+   office isn't waited for if the others are enough.
+5. Then the same rules watch for a fall, with floors in place of ceilings. A fall is confirmed only
+   when every office answers.
 
 The nodes' rules are in src/office.stet and src/coordinator.stet, and their messages in
 src/protocol.stet. src/cluster.stet joins them, and src/simulation.stet drives that.

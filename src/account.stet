@@ -20,7 +20,8 @@ pub data Account {
   changes: Int = 0,          // How many changes had gone into that count.
   reported_at: Duration = 0s,
   pace: Pace = Pace {},
-  is_lost: Bool = false,  // Its latest contact line says that it's unreachable.
+  is_lost: Bool = false,      // Its latest contact line says that it's unreachable.
+  is_left_out: Bool = false,  // A rise was confirmed without it, and it hasn't answered since.
 }
 
 // The allowance that the office may be holding, for all that the coordinator knows.
@@ -33,9 +34,17 @@ pub fn Account.held(self) -> Allowance? {
 }
 
 // An office counts as having used its whole allowance, until it confirms that it has given it up.
+// But a ceiling says nothing about a fall, so one that was left out of a rise counts as 0.
 pub fn Account.assumed_count(self) -> Int {
-  claim if @held() is some(allowance) { result == allowance.bound } else { result == @count }
+  claim if @is_left_out {
+    result == 0
+  } else if @held() is some(allowance) {
+    result == allowance.bound
+  } else {
+    result == @count
+  }
 
+  if @is_left_out { return 0 }
   @held()?.bound else @count
 }
 
@@ -47,12 +56,6 @@ pub fn Account.recallable(self) -> Int {
   } else {
     0
   }
-}
-
-// Of the counts that a released office's span allows, the one that's farthest from a crossing.
-pub fn Account.farthest_count(self, side: Side) -> Int {
-  :released(span) = @standing else panic("only a released office has reported a span")
-  span.farthest(side)
 }
 
 // What may happen to an account when no report has come: it's left as it was, or the office gets a
@@ -82,6 +85,7 @@ pub fn Account.receive(edit self, now: Duration, report: Report) {
     if @is_released() and report.changes < @changes { return }
 
     @standing = :released(report.span)
+    @is_left_out = false
     @next_send = none
     @pace = @pace.after(report.count - @count, now - @reported_at)
     @count = report.count

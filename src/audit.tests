@@ -49,7 +49,7 @@ pub fn check_score(scenario: Scenario, steps: [Step], card: Scorecard) {
   for index, step in steps {
     for alert in step.alerts {
       entries.push(entry_for(alert, step.at, steps[..index], scenario.target))
-      if alert is :confirmed(_, as_of) { spells[spell_at(spells, as_of)].is_confirmed = true }
+      if alert is :confirmed(_, as_of, _) { spells[spell_at(spells, as_of)].is_confirmed = true }
     }
   }
 
@@ -84,7 +84,10 @@ fn entry_for(alert: Alert, now: Duration, earlier: [Step], target: Int) -> Entry
   changes = earlier.filter_map(step => step.change)
   spells = spells_of(changes, target)
   delay: Duration? = match alert {
-    :confirmed(side, as_of) => {
+    :confirmed(side, as_of, without) => {
+      others = changes.filter(change => change.at <= as_of and not without.has(change.office))
+      expect (others.sum(change => change.net) >= target) == (side == :above)
+
       spell = spells[spell_at(spells, as_of)]
       expect spell.side == side
       now - spell.from

@@ -2,9 +2,9 @@
 // each other only by messages. The caller plays the network: it may deliver any message that's in
 // flight, at any time and any number of times, or forget it.
 import ./account { Account }
+import ./check { Answer, Check }
 import ./coordinator {
-  Alert, Coordinator, News, Target, are_all_released, farthest_sum, is_assumption_announced,
-  is_contact_announced, is_latest,
+  Alert, Coordinator, News, Target, is_assumption_announced, is_contact_announced, is_latest,
 }
 import ./office { Office }
 import ./protocol { OfficeId, Order, Report, Side, is_on_side }
@@ -33,14 +33,22 @@ pub type Cluster {
   pub readonly offices: List<Office>,
   pub readonly in_flight: Map<MessageId, Message> = Map(),
   pub readonly sent: Int = 0,
-  pub readonly snapshot: ProofOnly<Snapshot> = proof_only(Snapshot { at: 0s, counts: [] }),
+  pub readonly snapshots: ProofOnly<List<Snapshot>> = proof_only([]),
 }
   claim @offices.size == @coordinator.accounts.size
 
   // Whatever allowance an office holds, the coordinator is counting it as used in full. So none is
-  // ever reassigned while it's held, however long its holder has been unreachable.
+  // ever reassigned while it's held, however long its holder has been unreachable. A ceiling from
+  // before a confirmed rise counts as 0, and only floors are granted until it's given up.
   claim every id, office in @offices {
-    if office.allowance is some(held) { @coordinator.accounts[id].assumed_count() == held.bound }
+    if office.allowance is some(held) {
+      counted = @coordinator.accounts[id].assumed_count()
+      if held.side == @coordinator.side {
+        counted == held.bound
+      } else {
+        counted == 0 and @coordinator.side == :above
+      }
+    }
   }
 
   // These make that so, whichever message arrives next.
@@ -49,18 +57,18 @@ pub type Cluster {
   }
   claim every _, message in @in_flight { is_harmless(message, @offices, @coordinator.accounts) }
 
-  // The snapshot is of the moment when the check began, and each answer's span will include it.
-  claim if @coordinator.check_began is some(began) {
-    @snapshot.at == began
-      and @snapshot.counts.size == @offices.size
-      and every id, office in @offices {
-        will_testify(office, @coordinator.accounts[id], @snapshot.counts[id])
-      }
+  // Each check has a snapshot of the moment when it began, which its answers' spans will include.
+  claim @snapshots.size == @coordinator.checks_begun
+  claim every check in @coordinator.checks {
+    is_faithful(check, @snapshots[check.number], @offices, @coordinator.accounts)
   }
 
-  // A snapshot is never changed, except to the true counts.
+  // A snapshot is never changed, and any new one is of the true counts.
   claim every method {
-    @snapshot == old @snapshot or @snapshot.counts == @offices.map(office => office.count)
+    @snapshots == old @snapshots
+      or (@snapshots.size == (old @snapshots).size + 1
+        and @snapshots[..(old @snapshots).size] == old @snapshots
+        and @snapshots[(old @snapshots).size].counts == @offices.map(office => office.count))
   }
 
   claim every method { @coordinator.target == old @coordinator.target }
@@ -72,13 +80,15 @@ pub type Cluster {
 
 // The coordinator changed sides exactly if the alert says so.
 pub spec fn is_announced(alert: Alert?, was: Side, side: Side) -> Bool {
-  if alert is some(:confirmed(to, _)) { to == side and side != was } else { side == was }
+  if alert is some(:confirmed(to, _, _)) { to == side and side != was } else { side == was }
 }
 
 // If the alert confirms a crossing, the true total was on that side at the time that it gives.
-pub spec fn is_borne_out(alert: Alert?, snapshot: Snapshot, target: Int) -> Bool {
-  if alert is some(:confirmed(side, as_of)) {
-    snapshot.at == as_of and is_on_side(snapshot.counts.sum(), target, side)
+pub spec fn is_borne_out(alert: Alert?, snapshots: [Snapshot], target: Int) -> Bool {
+  if alert is some(:confirmed(side, as_of, _)) {
+    any snapshot in snapshots {
+      snapshot.at == as_of and is_on_side(snapshot.counts.sum(), target, side)
+    }
   } else {
     true
   }
@@ -173,8 +183,8 @@ pub fn Cluster.wake_coordinator(edit self, now: Duration) -> News {
   claim is_assumption_announced(result, old @coordinator.is_assuming, @coordinator.is_assuming)
   claim is_contact_announced(result.contacts, old @coordinator.accounts, @coordinator.accounts)
   claim @coordinator.has_grounds_for(result.assumption, now)
-  claim is_borne_out(result.confirmation, old @snapshot, @coordinator.target)
-  claim @snapshot == old @snapshot or @snapshot.at == now
+  claim is_borne_out(result.confirmation, old @snapshots, @coordinator.target)
+  claim @snapshots == old @snapshots or @snapshots.last()?.at == now
   claim @coordinator.has_acted(now) and @coordinator.has_told_who_is_lost(now)
   claim @offices == old @offices
 
@@ -185,14 +195,13 @@ pub fn Cluster.wake_coordinator(edit self, now: Duration) -> News {
     if account.serial != before.serial or is_due { @has_ordered(office, old @sent) }
   }
 
-  proof check_is_sound(self)
-  spec may_begin_check = are_all_released(@coordinator.accounts)
+  proof checks_are_sound(self)
   news = @coordinator.decide(now)
-  @snapshot = proof_only(
-    if may_begin_check {
-      Snapshot { at: now, counts: @offices.map(office => office.count) }
+  @snapshots = proof_only(
+    if @coordinator.checks_begun > @snapshots.size {
+      @snapshots + [Snapshot { at: now, counts: @offices.map(office => office.count) }]
     } else {
-      @snapshot
+      @snapshots
     }
   )
   orders = @coordinator.take_orders(now)
@@ -213,8 +222,8 @@ pub fn Cluster.deliver(edit self, now: Duration, id: MessageId) -> News {
   claim is_assumption_announced(result, old @coordinator.is_assuming, @coordinator.is_assuming)
   claim is_contact_announced(result.contacts, old @coordinator.accounts, @coordinator.accounts)
   claim @coordinator.has_grounds_for(result.assumption, now)
-  claim is_borne_out(result.confirmation, old @snapshot, @coordinator.target)
-  claim @snapshot == old @snapshot or @snapshot.at == now
+  claim is_borne_out(result.confirmation, old @snapshots, @coordinator.target)
+  claim @snapshots == old @snapshots or @snapshots.last()?.at == now
   claim if (old @in_flight)[id] is :report(_) {
     @coordinator.has_acted(now) and @coordinator.has_told_who_is_lost(now)
   }

@@ -13,18 +13,19 @@ type Trial {
   target: Int,
   now: Duration = 0s,
   total: Int = 0,
-  totals: Map<Duration, Int> = Map(),  // The true total after each step.
+  counts: Map<Duration, List<Int>> = Map(),  // Each office's true count after each step.
   announced: Side = :below,
   is_assumed: Bool = false,
   confirmations: Int = 0,
+  partial_confirmations: Int = 0,
   lost: Set<OfficeId> = Set(),  // The offices whose latest contact line says so.
-  answers: List<Answer>,  // Of each office's answers that have arrived, the one that it sent last.
+  answers: List<Newest>,  // Of each office's answers that have arrived, the one that it sent last.
 }
 
-type Answer { id: MessageId = -1, count: Int = 0 }
+type Newest { id: MessageId = -1, count: Int = 0 }
 
 fn Trial.new(offices: Size, target: Target) -> Trial {
-  answers = List.filled(offices, Answer {})
+  answers = List.filled(offices, Newest {})
   Trial { cluster: Cluster.new(offices, target, 1s), target, answers }
 }
 
@@ -34,9 +35,15 @@ fn Trial.true_side(self) -> Side {
 
 fn Trial.note_alert(edit self, alert: Alert) {
   match alert {
-    :confirmed(side, as_of) => {
-      expect side != @announced
-      expect (@totals[as_of] >= @target) == (side == :above)
+    :confirmed(side, as_of, without) => {
+      expect side != @announced and without.all(office => @lost.has(office))
+      others = @counts[as_of].sum() - without.sum(office => @counts[as_of][office])
+      expect (others >= @target) == (side == :above)
+      if not without.is_empty() {
+        expect side == :above
+        @partial_confirmations += 1
+      }
+
       @announced = side
       @is_assumed = false
       @confirmations += 1
@@ -63,7 +70,7 @@ fn Trial.note_alert(edit self, alert: Alert) {
 
 // Checks the rules after a step, and moves the clock on.
 fn Trial.observe(edit self, news: News) {
-  @totals[@now] = @total
+  @counts[@now] = @cluster.offices.map(office => office.count)
   for alert in news.in_order() { @note_alert(alert) }
 
   expect @cluster.true_total() == @total
@@ -71,7 +78,9 @@ fn Trial.observe(edit self, news: News) {
   for id, office in @cluster.offices {
     account = @cluster.coordinator.accounts[id]
     expect account.count == @answers[id].count
-    if office.allowance is some(held) { expect account.assumed_count() == held.bound }
+    if office.allowance is some(held) {
+      expect account.assumed_count() == if held.side == @announced { held.bound } else { 0 }
+    }
   }
 
   @now += 1ms
@@ -89,7 +98,7 @@ fn Trial.deliver(edit self, id: MessageId) {
   if @cluster.in_flight[id] is :report(report) {
     is_answer = report.serial == @cluster.coordinator.accounts[report.office].serial
     if is_answer and id > @answers[report.office].id {
-      @answers[report.office] = Answer { id, count: report.count }
+      @answers[report.office] = Newest { id, count: report.count }
     }
   }
 
@@ -147,7 +156,7 @@ test "whatever the network does, the rules hold, and the watch ends up right" (
 test "a long random run sees many crossings" {
   var trial = Trial.new(3, 10), rng = random.new(1)
   for _ in 0..50_000 { trial.take_random_step(edit rng) }
-  expect trial.confirmations >= 20
+  expect trial.confirmations >= 20 and trial.partial_confirmations >= 5
 }
 
 test "each crossing is announced, if the network settles in between" (
@@ -193,8 +202,8 @@ test "a report that was overtaken doesn't withdraw an assumed crossing" {
   expect trial.cluster.deliver(trial.now, says_62) == News {}
 }
 
-// NOTES.md asks the owner about this. Each office dips by one in turn, so the total never falls
-// below the target, but a check can't tell that the two dips didn't coincide.
+// The offices share no clock. Each dips by one in turn, so the total never falls below the target,
+// but a check can't tell that the two dips didn't coincide.
 test "while counts swing, a lasting crossing is confirmed only if its margin covers every dip" {
   margin = each(1, 2)
   var trial = Trial.new(2, 20)

@@ -3,12 +3,13 @@
 // the coordinator recalls every allowance, and divides the distance that's left.
 //
 // Counts that were reported at different times can add up to a total that never was. So when they
-// seem to have crossed, the coordinator checks: it asks every office again, for the span of its
-// count since it last answered. All those spans include the moment when the check began.
+// seem to have crossed, the coordinator checks: it asks every office again. It checks a rise
+// without the unreachable offices if the others' counts alone reach the target.
 //
 // Its driver calls `decide` and then `take_orders`: at the start, after each `receive`, and at
 // `next_wake`.
 import ./account { Account }
+import ./check { Answer, Check }
 import ./protocol { OfficeId, Order, Report, Side, Span, is_on_side }
 import ./retry { Timeout }
 import ./shares
@@ -19,8 +20,8 @@ const recall_ratio = 16
 pub type Target = Int where it >= 1
 
 pub type Alert =
-  // The true total was on this side of the target at that time.
-  | confirmed(side: Side, as_of: Duration)
+  // The true total was on this side of the target at that time, whatever these offices had.
+  | confirmed(side: Side, as_of: Duration, without: List<OfficeId>)
   // The total is on this side, if these offices have used all that they were allowed.
   | assumed(side: Side, unreachable: List<OfficeId>)
   // The latest counts no longer bear out the assumed crossing to this side.
@@ -48,20 +49,26 @@ pub type Coordinator {
   pub readonly target: Target,
   pub readonly timeout: Timeout,
   pub readonly accounts: List<Account>,
-  pub readonly side: Side = :below,            // Where the total was last confirmed to be.
-  pub readonly check_began: Duration? = none,  // Set while the latest recall is a check.
+  pub readonly side: Side = :below,  // Where the total was last confirmed to be.
+  // A new check doesn't replace one that's still open. On a lossy network some answer is always
+  // late, and each check would be replaced just before it could confirm anything.
+  pub readonly checks: List<Check> = [],
+  pub readonly checks_begun: Int = 0,
   // An assumed crossing is neither confirmed nor withdrawn.
   pub readonly is_assuming: Bool = false,
 }
   claim @accounts.size >= 1
+
+  // Only an office that was left out of a rise may hold an allowance from before it, and it's still
+  // being asked to give that up.
   claim every account in @accounts {
-    if account.held() is some(held) { held.side == @side }
+    (if account.held() is some(held) { (held.side == @side) != account.is_left_out })
+      and if account.is_left_out { @side == :above and account.standing is :recalled(_, _) }
   }
 
-  // A check is over as soon as anything is granted.
-  claim if @check_began is not none {
-    every account in @accounts { account.held() is none }
-  }
+  // Every check is over as soon as anything is granted.
+  claim every check in @checks { 0 <= check.number < @checks_begun and fits(check, @accounts) }
+  claim @checks_begun >= 0
 
   // If every office may be holding an allowance, then using them all up doesn't cross the target.
   claim if (every account in @accounts { account.held() is not none }) {
@@ -87,8 +94,33 @@ pub spec fn are_all_released(accounts: [Account]) -> Bool {
   every account in accounts { account.is_released() }
 }
 
-pub spec fn farthest_sum(accounts: [Account], side: Side) -> Int {
-  accounts.sum(account => if account.standing is :released(span) { span.farthest(side) } else { 0 })
+// An office that a check asked holds nothing, and is recalled until it answers.
+spec fn fits(check: Check, accounts: [Account]) -> Bool {
+  check.answers.size == accounts.size and every office, account in accounts {
+    match check.answers[office] {
+      :not_asked => account.standing is not :granted(_)
+      :awaited => account.standing is :recalled(none, _)
+      :given(_) => account.held() is none
+    }
+  }
+}
+
+// The counts of the offices that have answered their latest order.
+spec fn released_sum(accounts: [Account]) -> Int {
+  accounts.sum(account => if account.is_released() { account.count } else { 0 })
+}
+
+// The check began now. It has asked each office that had answered its last order, and no other.
+pub spec fn is_new(check: Check, now: Duration, accounts: [Account], before: [Account]) -> Bool {
+  check.began == now
+    and check.answers.size == accounts.size == before.size
+    and every office, account in accounts {
+      if before[office].is_released() {
+        check.answers[office] == :awaited and account.serial == before[office].serial + 1
+      } else {
+        check.answers[office] == :not_asked
+      }
+    }
 }
 
 // A recall has gone unanswered for 7 timeouts. This repeats the rule in NOTES.md, and doesn't use
@@ -136,11 +168,23 @@ spec fn lists_overdue(
   now: Duration,
   timeout: Timeout,
 ) -> Bool {
-  (every at in 1..offices.size { offices[at - 1] < offices[at] })
-    and (every office in offices { office < accounts.size })
+  is_roster(offices, accounts.size) and every office, account in accounts {
+    offices.has(office) == is_overdue(account, now, timeout)
+  }
+}
+
+// The same, for the offices that have answered neither this check nor their latest order.
+spec fn lists_missing(offices: [OfficeId], check: Check, accounts: [Account]) -> Bool {
+  check.answers.size == accounts.size
+    and is_roster(offices, accounts.size)
     and every office, account in accounts {
-      offices.has(office) == is_overdue(account, now, timeout)
+      offices.has(office) == (check.answers[office] is not :given(_) and not account.is_released())
     }
+}
+
+spec fn is_roster(offices: [OfficeId], size: Int) -> Bool {
+  (every at in 1..offices.size { offices[at - 1] < offices[at] })
+    and every office in offices { office < size }
 }
 
 // Each new order is to be sent at once, and the others when they were going to be.
@@ -189,7 +233,7 @@ pub spec fn Coordinator.has_told_who_is_lost(self, now: Duration) -> Bool {
 pub fn Coordinator.new(offices: Size, target: Target, timeout: Timeout) -> Coordinator {
   require offices >= 1
   claim result.target == target and result.side == :below and result.accounts.size == offices
-  claim result.check_began is none and not result.is_assuming and result.timeout == timeout
+  claim result.checks_begun == 0 and not result.is_assuming and result.timeout == timeout
   claim every account in result.accounts {
     account.serial == 0 and account.standing == :released(Span.at(0)) and not account.is_lost
   }
@@ -211,7 +255,7 @@ fn room(total: Int, target: Target, side: Side) -> Int {
 pub fn Coordinator.receive(edit self, now: Duration, report: Report) {
   require report.office < @accounts.size
   claim @target == old @target and @side == old @side and @accounts.size == (old @accounts).size
-  claim @check_began == old @check_began and @is_assuming == old @is_assuming
+  claim @checks_begun == old @checks_begun and @is_assuming == old @is_assuming
 
   // A report releases an office's allowance only if it's that office's answer to its latest order.
   // Of several answers to that order, the one with the newest count stands.
@@ -221,9 +265,26 @@ pub fn Coordinator.receive(edit self, now: Duration, report: Report) {
     is_news = is_answer and (not before.is_released() or report.changes >= before.changes)
     account.serial == before.serial
       and account.is_lost == before.is_lost
+      and account.is_left_out == (before.is_left_out and not is_news)
       and account.standing == (if is_news { :released(report.span) } else { before.standing })
       and account.count == (if is_news { report.count } else { before.count })
       and account.changes == if is_news { report.changes } else { before.changes }
+  }
+
+  // Such an answer goes to the check that's waiting for it, however late it is.
+  claim @checks.size == (old @checks).size and every at, check in @checks {
+    before = (old @checks)[at]
+    check.number == before.number
+      and check.began == before.began
+      and every office, answer in before.answers {
+        is_answer = office == report.office and report.serial == @accounts[office].serial
+        check.answers[office]
+          == if is_answer and answer is :awaited { :given(report.span) } else { answer }
+      }
+  }
+
+  if report.serial == @accounts[report.office].serial {
+    for edit check in @checks { check.receive(report.office, report.span) }
   }
 
   @accounts[report.office].receive(now, report)
@@ -244,7 +305,7 @@ pub fn Coordinator.decide(edit self, now: Duration) -> News {
 
   // The side changes when a crossing is confirmed, and at no other time.
   claim if result.confirmation is some(alert) {
-    alert is :confirmed(side, _) and @side == side and side != old @side
+    alert is :confirmed(side, _, _) and @side == side and side != old @side
   } else {
     @side == old @side
   }
@@ -263,21 +324,40 @@ pub fn Coordinator.decide(edit self, now: Duration) -> News {
     }
   }
 
-  // A crossing is confirmed only by a check that every office has answered.
-  claim if result.confirmation is some(:confirmed(side, as_of)) {
-    old @check_began == as_of
-      and are_all_released(old @accounts)
-      and is_on_side(farthest_sum(old @accounts, old @side), @target, side)
+  // A crossing is confirmed exactly when a check bears it out, and any answer that's still owed is
+  // an unreachable office's. The alert names those that the check did without.
+  claim (result.confirmation is not none)
+    == (not is_waiting(old @accounts, now, @timeout)
+      and any check in old @checks { check.is_proof(old @side, @target) })
+  claim if result.confirmation is some(:confirmed(_, as_of, without)) {
+    any check in old @checks {
+      check.began == as_of
+        and check.is_proof(old @side, @target)
+        and lists_missing(without, check, old @accounts)
+    }
   }
 
-  // A check that bears out a crossing always confirms it.
-  claim if old @check_began is not none and are_all_released(old @accounts) {
-    is_on_side(farthest_sum(old @accounts, old @side), @target, old @side) or @side != old @side
+  // An office comes to count as 0 when a rise is confirmed without it, and at no other time.
+  claim every office, account in @accounts {
+    account.is_left_out
+      == if result.confirmation is some(:confirmed(_, _, without)) {
+        without.has(office)
+      } else {
+        (old @accounts)[office].is_left_out
+      }
   }
 
   // When every office has answered, and their counts have crossed, a check always begins.
   claim if are_all_released(old @accounts) {
-    is_on_side(assumed_sum(old @accounts), @target, @side) or @check_began == now
+    is_on_side(assumed_sum(old @accounts), @target, @side) or @checks_begun > old @checks_begun
+  }
+
+  // So it does when the rest are unreachable, and those that answered reach the target alone.
+  claim if @side == :below
+      and not is_waiting(old @accounts, now, @timeout)
+      and (every account in old @accounts { account.standing is not :granted(_) })
+      and min(released_sum(old @accounts), assumed_sum(old @accounts)) >= @target {
+    @checks_begun > old @checks_begun
   }
 
   // If their counts haven't crossed, every office gets an allowance, and none is asked again.
@@ -286,15 +366,13 @@ pub fn Coordinator.decide(edit self, now: Duration) -> News {
     every account in @accounts { account.standing is :granted(_) }
   }
 
-  // A check begins only when every office has answered its last order, and it asks them all again.
-  claim if @check_began is some(began) {
-    if are_all_released(old @accounts) {
-      began == now and every office, account in @accounts {
-        account.serial == (old @accounts)[office].serial + 1
-      }
-    } else {
-      old @check_began == began and is_only_rescheduled(@accounts, old @accounts)
-    }
+  // A check begins at no other time.
+  claim @checks_begun == old @checks_begun
+    or (@checks_begun == old @checks_begun + 1
+      and (are_all_released(old @accounts) or released_sum(old @accounts) >= @target))
+  claim every check in @checks {
+    (old @checks).has(check)
+      or (check.number == old @checks_begun and is_new(check, now, @accounts, old @accounts))
   }
 
   contacts = note_contacts(edit @accounts, now, @timeout)
@@ -330,21 +408,38 @@ fn Coordinator.rebalance(edit self, now: Duration) -> Alert? {
   reserve = room(@assumed_total(), @target, @side)
   if reserve >= 0 and not @is_worth_recalling(reserve) {
     grant_released(edit @accounts, now, @side, reserve)
-    @check_began = none
+    @checks.clear()
     if replace(edit @is_assuming, false) { return :withdrawn(@side.opposite()) }
   } else if @accounts.all(account => account.is_released()) {
-    recall_all(edit @accounts, now)
-    @check_began = now
+    @begin_check(now)
   } else if @accounts.any(account => account.standing is :granted(_)) {
     recall_all(edit @accounts, now)
-  } else if not @is_assuming {
+  } else {
     // There's nothing left to grant or to recall. The offices that can be reached go on reporting,
-    // so this is looked at again until the others answer.
-    @is_assuming = true
-    return :assumed(@side.opposite(), @unreachable_offices(now))
+    // so this is looked at again until the others answer, or aren't needed.
+    if @can_rise_without_the_missing() { @begin_check(now) }
+
+    // That check may fail again and again, so it doesn't hold this alert back.
+    if not replace(edit @is_assuming, true) {
+      return :assumed(@side.opposite(), @unreachable_offices(now))
+    }
   }
 
   none
+}
+
+fn Coordinator.can_rise_without_the_missing(self) -> Bool {
+  @side == :below
+    and @accounts.sum(account => if account.is_released() { account.count } else { 0 }) >= @target
+}
+
+fn Coordinator.begin_check(edit self, now: Duration) {
+  answers: List<Answer> =
+    @accounts.map(account => if account.is_released() { :awaited } else { :not_asked })
+  @checks.retain(check => check.is_open())
+  @checks.push(Check { number: @checks_begun, began: now, answers })
+  @checks_begun += 1
+  recall_all(edit @accounts, now)
 }
 
 // Whether some office needs an allowance, and the others may be holding far more than the reserve.
@@ -353,19 +448,32 @@ fn Coordinator.is_worth_recalling(self, reserve: Int) -> Bool {
     and @accounts.sum(account => account.recallable()) > reserve * recall_ratio
 }
 
-// Changes sides if every office has answered a check, and the total had crossed even with each of
-// them at the far end of its span.
+// Changes sides if a check has shown a crossing.
 fn Coordinator.conclude_check(edit self) -> Alert? {
-  began = try @check_began
-  if not @accounts.all(account => account.is_released()) { return none }
-
-  @check_began = none
-  certain_total = @accounts.sum(account => account.farthest_count(@side))
-  if room(certain_total, @target, @side) >= 0 { return none }
-
+  check = try @checks.last_where(each => each.shows_crossing(@side, @target))
+  missing = leave_out_the_missing(edit @accounts, check)
+  began = check.began
+  @checks.clear()
   @side = @side.opposite()
   @is_assuming = false
-  :confirmed(@side, began)
+  :confirmed(@side, began, missing)
+}
+
+fn leave_out_the_missing(edit accounts: [Account], check: Check) -> List<OfficeId> {
+  require check.answers.size == accounts.size
+  claim lists_missing(result, check, old accounts)
+  claim every office, account in accounts {
+    identical(account, Account { ..(old accounts)[office], is_left_out: result.has(office) })
+  }
+
+  var missing = List<OfficeId>()
+  for office in 0..accounts.size {
+    is_missing = check.answers[office] is not :given(_) and not accounts[office].is_released()
+    accounts[office].is_left_out = is_missing
+    if is_missing { missing.push(office) }
+  }
+
+  missing
 }
 
 fn Coordinator.unreachable_offices(self, now: Duration) -> List<OfficeId> {
@@ -435,7 +543,8 @@ pub fn Coordinator.take_orders(edit self, now: Duration) -> List<Order> {
   claim @target == old @target
     and @side == old @side
     and is_only_rescheduled(@accounts, old @accounts)
-  claim @check_began == old @check_began and @is_assuming == old @is_assuming
+  claim @checks == old @checks and @checks_begun == old @checks_begun
+  claim @is_assuming == old @is_assuming
   claim is_contact_announced([], old @accounts, @accounts)
   claim every order in result { is_latest(order, @accounts) }
   claim every office, before in old @accounts {
@@ -460,6 +569,7 @@ pub spec fn is_only_rescheduled(accounts: [Account], before: [Account]) -> Bool 
       and account.standing == before[office].standing
       and account.count == before[office].count
       and account.changes == before[office].changes
+      and account.is_left_out == before[office].is_left_out
   }
 }
 

@@ -128,7 +128,7 @@ test "a crossing is confirmed by a second round, and then offices get floors" {
   coordinator.hear(102s, 0, 80)
   expect coordinator.alerts_at(102s) == []
   coordinator.hear(102s, 1, 30)
-  expect coordinator.alerts_at(102s) == [:confirmed(:above, 101s)]
+  expect coordinator.alerts_at(102s) == [:confirmed(:above, 101s, [])]
   expect coordinator.describe_orders(102s) == "0:>=76 1:>=26"
 }
 
@@ -145,7 +145,7 @@ test "counts that reach the target aren't a crossing if one dipped in between" {
 test "a fall is confirmed in the same way" {
   var coordinator = checking()
   for office, count in [70, 30] { coordinator.hear(102s, office, count) }
-  expect coordinator.alerts_at(102s) == [:confirmed(:above, 101s)]
+  expect coordinator.alerts_at(102s) == [:confirmed(:above, 101s, [])]
   expect coordinator.describe_orders(102s) == "0:>=70 1:>=30"
 
   coordinator.hear(200s, 1, 29)
@@ -154,7 +154,7 @@ test "a fall is confirmed in the same way" {
     for office, count in [70, 29] { coordinator.hear(now + 1s, office, count) }
   }
 
-  expect coordinator.alerts_at(202s) == [:confirmed(:below, 201s)]
+  expect coordinator.alerts_at(202s) == [:confirmed(:below, 201s, [])]
 }
 
 // Office 0 has 70, and office 1 is unreachable with an allowance of 37.
@@ -186,7 +186,7 @@ test "an assumed crossing is checked when the office is back" {
   expect coordinator.alerts_at(1h) == [:back(1)]
   expect coordinator.describe_orders(1h) == "0:recall 1:recall"
   for office, count in [70, 30] { coordinator.hear(1h, office, count) }
-  expect coordinator.alerts_at(1h) == [:confirmed(:above, 1h)]
+  expect coordinator.alerts_at(1h) == [:confirmed(:above, 1h, [])]
   expect not coordinator.is_assuming
 }
 
@@ -204,7 +204,7 @@ test "an assumed alert names every office that's unreachable, and none that answ
 fn assuming_a_fall() -> Coordinator {
   var coordinator = checking()
   for office, count in [80, 40] { coordinator.hear(102s, office, count) }
-  expect coordinator.alerts_at(102s) == [:confirmed(:above, 101s)]
+  expect coordinator.alerts_at(102s) == [:confirmed(:above, 101s, [])]
   expect coordinator.describe_orders(102s) == "0:>=73 1:>=33"
 
   coordinator.hear(200s, 0, 66)
@@ -230,11 +230,108 @@ test "an assumed fall is checked when the office is back" {
   expect coordinator.alerts_at(1h) == [:back(1)]
   expect coordinator.describe_orders(1h) == "0:recall 1:recall"
   for office, count in [66, 33] { coordinator.hear(1h, office, count) }
-  expect coordinator.alerts_at(1h) == [:confirmed(:below, 1h)]
+  expect coordinator.alerts_at(1h) == [:confirmed(:below, 1h, [])]
 }
 
 test "an office stays lost until it answers the recall, whatever else it says" {
   var coordinator = assuming()
   coordinator.receive(1h, Report { office: 1, serial: 1, count: 38, changes: 38, span: Span.at(0) })
   expect coordinator.alerts_at(1h) == []
+}
+
+// Office 1 is unreachable with a ceiling of 37. Office 0 has 100, and a check began at 200s.
+fn checking_without_one() -> Coordinator {
+  var coordinator = assuming()
+  coordinator.hear(150s, 0, 99)
+  expect coordinator.orders_at(150s) == "1:recall"
+  coordinator.hear(200s, 0, 100)
+  expect coordinator.orders_at(200s) == "0:recall 1:recall"
+  coordinator
+}
+
+// The office answers its latest order with this count, having been as low as `low`.
+fn Coordinator.hear_dip(edit self, now: Duration, office: Size, count: Int, low: Int) {
+  serial = @accounts[office].serial
+  changes = @accounts[office].changes + 1
+  @receive(now, Report {
+    office,
+    serial,
+    count,
+    changes,
+    span: Span { low, high: max(count, low) },
+  })
+}
+
+fn risen_without_one() -> Coordinator {
+  var coordinator = checking_without_one()
+  coordinator.hear_dip(201s, 0, 108, low: 100)
+  expect coordinator.alerts_at(201s) == [:confirmed(:above, 200s, [1])]
+  expect coordinator.describe_orders(201s) == "0:>=105"
+  coordinator
+}
+
+test "an office that a rise was confirmed without keeps its ceiling, and counts as 0" {
+  coordinator = risen_without_one()
+  expect coordinator.accounts[1].held()?.bound == 37 and coordinator.assumed_total() == 105
+}
+
+test "it gets a floor when it's back" {
+  var coordinator = risen_without_one()
+  coordinator.hear(1h, 1, 50)
+  expect coordinator.alerts_at(1h) == [:back(1)]
+  expect coordinator.accounts[1].held()?.side == :above
+}
+
+test "if the others fall short, the fall is only assumed until it's back" {
+  var coordinator = risen_without_one()
+  coordinator.hear(300s, 0, 10)
+  expect coordinator.alerts_at(300s) == [:assumed(:below, [1])]
+  expect coordinator.describe_orders(300s) == "1:recall"
+
+  coordinator.hear(1h, 1, 50)
+  expect coordinator.alerts_at(1h) == [:back(1)]
+  for office, count in [10, 50] { coordinator.hear(1h, office, count) }
+  expect coordinator.alerts_at(1h) == [:confirmed(:below, 1h, [])]
+}
+
+test "one answer can confirm a rise, and give grounds to assume a fall" {
+  var coordinator = checking_without_one()
+  coordinator.hear_dip(201s, 0, 99, low: 100)
+  expect coordinator.alerts_at(201s) == [:confirmed(:above, 200s, [1]), :assumed(:below, [1])]
+}
+
+test "a dip below the target keeps a rise from being confirmed without the missing" {
+  var coordinator = checking_without_one()
+  coordinator.hear_dip(201s, 0, 100, low: 99)
+  expect coordinator.orders_at(201s) == "0:recall"
+}
+
+test "an office that comes back during a check that didn't ask it adds nothing to that check" {
+  low = each(99, 100)
+  var coordinator = checking_without_one()
+  coordinator.hear(201s, 1, 30)
+  expect coordinator.alerts_at(201s) == [:back(1)]
+  coordinator.hear_dip(202s, 0, 100, low)
+  expect coordinator.decide(202s).confirmation
+    == if low == 100 { :confirmed(:above, 200s, []) } else { none }
+  expect coordinator.accounts[1].assumed_count() > 0
+}
+
+test "an office that's lost during a check is done without, if the others are enough" {
+  var coordinator = checking()
+  coordinator.hear(102s, 0, 100)
+  expect coordinator.alerts_at(107.9s) == []
+  expect coordinator.alerts_at(108s) == [:lost(1), :confirmed(:above, 101s, [1])]
+  expect coordinator.assumed_total() == 100
+}
+
+test "a late answer completes its check, though a newer one has begun" {
+  var coordinator = checking()
+  coordinator.hear_dip(102s, 0, 100, low: 70)
+  expect coordinator.alerts_at(108s) == [:lost(1), :assumed(:above, [1])]
+  expect coordinator.describe_orders(108s) == "0:recall 1:recall"
+
+  // Office 0 is lost in turn. It answered the first check, so that one doesn't do without it.
+  coordinator.hear(109s, 1, 30)
+  expect coordinator.alerts_at(115s) == [:lost(0), :back(1), :confirmed(:above, 101s, [])]
 }

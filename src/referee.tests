@@ -19,7 +19,8 @@ type Link {
   allowance: Allowance? = none,   // What the office really holds.
   count: Int = 0,                 // Its true net bookings.
   spoke_at: Duration = 0s,
-  is_lost: Bool = false,  // By its latest contact line.
+  is_lost: Bool = false,      // By its latest contact line.
+  is_left_out: Bool = false,  // Of a confirmed rise, with no answer since.
 }
 
 type Referee {
@@ -79,6 +80,7 @@ fn Referee.note_arrival(edit self, id: MessageId) {
     :report(report) => if report.serial == link.serial and id > link.answer {
       link.bound = none
       link.recalled_at = none
+      link.is_left_out = false
       link.answer = id
       link.reported = report.count
     }
@@ -113,9 +115,16 @@ fn Link.note_order(edit self, now: Duration, order: Order) {
 
 fn Referee.note_alert(edit self, now: Duration, alert: Alert) {
   match alert {
-    :confirmed(side, as_of) => {
-      expect side != @announced and as_of < now
-      expect @links.all(link => link.bound is none and link.recalled_at is none)
+    :confirmed(side, as_of, without) => {
+      expect side != @announced and as_of < now and not @is_waiting(now)
+      if side == :below { expect without.is_empty() and @unreachable(now).is_empty() }
+      for office, link in @links {
+        // An office that has owed an answer since the check began can't have answered it.
+        if link.recalled_at is some(at) and at <= as_of { expect without.has(office) }
+        expect if without.has(office) { link.is_lost } else { link.bound is none }
+      }
+
+      for office in without { @links[office].is_left_out = true }
       @announced = side
       @is_assumed = false
     }
@@ -149,9 +158,11 @@ fn Referee.check_nothing_is_late(self, now: Duration) {
   }
 }
 
-// Whether the total has crossed, if each office has used all that it hasn't given up.
+// Whether the total has crossed, if each office has used all that it hasn't given up, and those
+// that a rise was confirmed without are at 0.
 fn Referee.has_crossed(self) -> Bool {
-  (@links.sum(link => link.bound else link.reported) >= @target) == (@announced == :below)
+  total = @links.sum(link => if link.is_left_out { 0 } else { link.bound else link.reported })
+  (total >= @target) == (@announced == :below)
 }
 
 fn Referee.unreachable(self, now: Duration) -> List<OfficeId> {
@@ -162,6 +173,44 @@ fn Referee.unreachable(self, now: Duration) -> List<OfficeId> {
 
 fn Referee.is_waiting(self, now: Duration) -> Bool {
   @links.count(link => link.recalled_at is not none) > @unreachable(now).size
+}
+
+// On a network that loses nothing, no rise stays unconfirmed for 50 timeouts while the offices that
+// aren't cut off have the target between them, even with each at its lowest.
+pub fn check_rises_are_prompt(scenario: Scenario, steps: [Step]) {
+  if scenario.faults.loss > 0 { return }
+
+  var counts = List.filled(scenario.demand.offices, 0), announced = Side.below
+  for index, step in steps {
+    if step.change is some(change) { counts[change.office] += change.net }
+    for alert in step.alerts {
+      if alert is :confirmed(side, _, _) { announced = side }
+    }
+
+    if announced == :below and counts.sum() >= scenario.target {
+      check_rise_is_prompt(scenario, step.at, counts, steps[index + 1..])
+    }
+  }
+}
+
+fn check_rise_is_prompt(scenario: Scenario, from: Duration, start: [Int], later: [Step]) {
+  deadline = from + (scenario.faults.latency * 2 + 1s) * 50
+  if deadline >= scenario.demand.duration + 1h { return }
+
+  var counts = copy start, lows = copy start
+  for outage in scenario.faults.outages {
+    if outage.period.from <= deadline and from < outage.period.to { lows[outage.office] = 0 }
+  }
+
+  for step in later {
+    if step.at > deadline or lows.sum() < scenario.target { break }
+    if step.alerts.any(alert => alert is :confirmed(_, _, _)) { return }
+    change = step.change else continue
+    counts[change.office] += change.net
+    lows[change.office] = min(lows[change.office], counts[change.office])
+  }
+
+  expect lows.sum() < scenario.target
 }
 
 pub fn check_network(scenario: Scenario, steps: [Step]) {

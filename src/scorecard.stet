@@ -53,7 +53,7 @@ pub fn Scorecard.note_change(edit self, change: Change) {
 
 pub fn Scorecard.note_alert(edit self, now: Duration, alert: Alert) {
   crossing: Crossing? = match alert {
-    :confirmed(side, as_of) => @confirm(side, as_of)
+    :confirmed(side, as_of, _) => @confirm(side, as_of)
     :assumed(_, _) => @standing_crossing()
     :withdrawn(_) | :lost(_) | :back(_) => none
   }

@@ -11,7 +11,7 @@ fn crossing_at(times: [Duration]) -> Scorecard {
 test "a delay counts from the true crossing" {
   var card = crossing_at([10s])
   card.note_message(0)
-  alert = Alert.confirmed(:above, 12s)
+  alert = Alert.confirmed(:above, 12s, [])
   card.note_alert(15s, alert)
   expect card.entries
     == [Entry { at: 15s, alert, delay: 5s, true_total: 1, changes: 1, messages: 1 }]
@@ -20,22 +20,22 @@ test "a delay counts from the true crossing" {
 
 test "a crossing that was undone before the confirmed one is counted" {
   var card = crossing_at([10s, 13s, 20s])
-  card.note_alert(25s, :confirmed(:above, 22s))
+  card.note_alert(25s, :confirmed(:above, 22s, []))
   expect card.entries[0].delay == 5s
   expect card.undone() == [3s]
 }
 
 test "a confirmation is about the time of its check, whatever has happened since" {
   var card = crossing_at([10s, 13s, 20s])
-  card.note_alert(25s, :confirmed(:above, 12s))
+  card.note_alert(25s, :confirmed(:above, 12s, []))
   expect card.entries[0].delay == 15s
   expect card.undone() == [7s] and card.standing_crossing() is none
 }
 
 test "a crossing at the very time of a check counts, and one just after it doesn't" {
   var in_time = crossing_at([10s, 11s, 12s]), too_late = crossing_at([10s, 12s + 1us, 12s + 2us])
-  in_time.note_alert(25s, :confirmed(:above, 12s))
-  too_late.note_alert(25s, :confirmed(:above, 12s))
+  in_time.note_alert(25s, :confirmed(:above, 12s, []))
+  too_late.note_alert(25s, :confirmed(:above, 12s, []))
   expect in_time.entries[0].delay == 13s
   expect too_late.entries[0].delay == 15s
 }

@@ -18,7 +18,7 @@ fn play(scenario: Scenario) -> Scorecard {
 }
 
 fn confirmed_sides(card: Scorecard) -> List<Side> {
-  card.entries.filter_map(entry => if entry.alert is :confirmed(side, _) { side } else { none })
+  card.entries.filter_map(entry => if entry.alert is :confirmed(side, _, _) { side } else { none })
 }
 
 // The true total at a time, worked out again from the stream.
@@ -53,7 +53,26 @@ test "an outage gives an assumed crossing, which is confirmed when the office is
   card = play(with_outage(calm, 0, 2h, 11h))
   expect card.entries[..2].map(entry => entry.alert) == [:lost(0), :assumed(:above, [0])]
   last = card.entries[card.entries.size - 1]
-  expect last.alert is :confirmed(:above, _) and 11h < last.at < 11h + 3m
+  expect last.alert is :confirmed(:above, _, []) and 11h < last.at < 11h + 3m
+}
+
+test "a rise is confirmed without an office that stays cut off, at little cost" {
+  demand = Demand { ..calm.demand, offices: 8, duration: 48h }
+  faults = Faults { latency: 2s, loss: 5, duplicates: 2 }
+  card = play(with_outage(Scenario { ..calm, target: 10_000, demand, faults }, 7, 1h, 47h))
+  entry = card.entries.first_where(each => each.alert is :confirmed(_, _, _))
+    else panic("nothing was confirmed")
+  expect entry.alert is :confirmed(:above, _, [7]) and 25h + 54s < entry.at <= 25h + 10m
+  expect card.messages() < 2500 and card.entries.last()?.alert == :back(7)
+}
+
+// If each check replaced the one before, this would take over four hours.
+test "a rise is confirmed even though some of many offices are always unreachable" {
+  demand = Demand { ..calm.demand, offices: 100, duration: 30h }
+  faults = Faults { latency: 2s, loss: 70, duplicates: 2 }
+  card = play(Scenario { target: 10_000, demand, faults, seed: 3 })
+  entry = card.entries.first_where(each => each.alert is :confirmed(_, _, _))
+  expect entry?.delay is some(delay) and delay < 2h
 }
 
 test "a run ends even if an office never comes back" {
@@ -136,7 +155,7 @@ test "with any faults, each confirmed crossing is real, and the last word is rig
 
   var is_above = false
   for entry in play(scenario).entries {
-    :confirmed(side, as_of) = entry.alert else continue
+    :confirmed(side, as_of, _) = entry.alert else continue
     is_above = not is_above
     expect (side == :above) == is_above and (total_at(scenario, as_of) >= target) == is_above
   }
@@ -177,6 +196,7 @@ fn audited(scenario: Scenario) -> Scorecard {
 
   audit.check_score(scenario, steps, card)
   referee.check_nodes(scenario, steps)
+  referee.check_rises_are_prompt(scenario, steps)
   referee.check_network(scenario, steps)
   card
 }
@@ -187,7 +207,10 @@ test "a random run's alerts and results follow from its bookings and messages" (
 
 test "the audited runs have every kind of result, on both sides of the target" {
   set_time_limit(120s)
-  cards = List.filled_by(400, seed => audited(random_scenario(seed)))
+
+  // Few samples have two outages that outlast the run, but number 719 does.
+  seeds = List.filled_by(400, seed => Int(seed)) + [719]
+  cards = seeds.map(seed => audited(random_scenario(seed)))
   entries = cards.flat_map(card => card.entries)
   for side in Side.all {
     assumed = entries.filter(entry => entry.alert is :assumed(to, _) and to == side)
@@ -195,12 +218,13 @@ test "the audited runs have every kind of result, on both sides of the target" {
     expect assumed.any(entry => entry.delay is not none)
     expect assumed.any(entry => entry.alert is :assumed(_, offices) and offices.size > 1)
     expect entries.any(entry => entry.alert == :withdrawn(side))
-    expect entries.any(entry => entry.alert is :confirmed(to, _) and to == side)
+    expect entries.any(entry => entry.alert is :confirmed(to, _, _) and to == side)
     expect cards.any(card => card.standing_crossing()?.side == side)
   }
 
   expect cards.any(card => card.undone().size > 1)
   expect entries.any(entry => entry.alert is :back(_))
+  expect entries.any(entry => entry.alert is :confirmed(_, _, without) and without.size > 1)
   expect cards.any(card => card.unreachable().size > 1)
 }
 

@@ -60,8 +60,10 @@ fn alert_row(entry: Entry) -> List<Text> {
 
 fn describe_alert(alert: Alert) -> Text {
   match alert {
-    :confirmed(:above, _) => "confirmed: reached the target"
-    :confirmed(:below, _) => "confirmed: fell below the target"
+    :confirmed(:above, _, []) => "confirmed: reached the target"
+    :confirmed(:above, _, missing) =>
+      "confirmed: reached the target without {name_offices(missing)}"
+    :confirmed(:below, _, _) => "confirmed: fell below the target"
     :assumed(side, offices) => "assumed {movement(side)}: {name_offices(offices)} unreachable"
     :withdrawn(side) => "assumed {movement(side)} withdrawn"
     :lost(office) => "lost contact: {name_offices([office])}"
@@ -90,7 +92,7 @@ fn office_table(card: Scorecard) -> Text {
 }
 
 fn conclusion(card: Scorecard) -> Text {
-  confirmed = card.entries.count(entry => entry.alert is :confirmed(_, _))
+  confirmed = card.entries.count(entry => entry.alert is :confirmed(_, _, _))
   var text = "The total ended at {card.true_total.with_commas()}, "
   text += "with {confirmed.with_noun("crossing")} confirmed.\n"
 

@@ -5,14 +5,16 @@ import ./samples { random_scenario }
 import ./simulation
 
 test describe_alert {
-  :confirmed(:above, 1h)      => "confirmed: reached the target"
-  :confirmed(:below, 1h)      => "confirmed: fell below the target"
-  :assumed(:above, [2])       => "assumed rise: office 3 unreachable"
-  :assumed(:below, [0, 1, 4]) => "assumed fall: offices 1, 2, 5 unreachable"
-  :withdrawn(:above)          => "assumed rise withdrawn"
-  :withdrawn(:below)          => "assumed fall withdrawn"
-  :lost(2)                    => "lost contact: office 3"
-  :back(2)                    => "back in contact: office 3"
+  :confirmed(:above, 1h, [])     => "confirmed: reached the target"
+  :confirmed(:below, 1h, [])     => "confirmed: fell below the target"
+  :confirmed(:above, 1h, [7])    => "confirmed: reached the target without office 8"
+  :confirmed(:above, 1h, [1, 4]) => "confirmed: reached the target without offices 2, 5"
+  :assumed(:above, [2])          => "assumed rise: office 3 unreachable"
+  :assumed(:below, [0, 1, 4])    => "assumed fall: offices 1, 2, 5 unreachable"
+  :withdrawn(:above)             => "assumed rise withdrawn"
+  :withdrawn(:below)             => "assumed fall withdrawn"
+  :lost(2)                       => "lost contact: office 3"
+  :back(2)                       => "back in contact: office 3"
 }
 
 // With a target of 1, the total crosses at each of these times.
@@ -35,7 +37,7 @@ test "an unconfirmed crossing is called a rise or a fall" {
   expect conclusion(card).lines()[1]
     == "The rise at 0:00:10 was still unconfirmed when the run ended."
 
-  card.note_alert(15s, :confirmed(:above, 12s))
+  card.note_alert(15s, :confirmed(:above, 12s, []))
   card.note_change(Change { at: 70s, office: 0, net: -1 })
   expect conclusion(card).lines()[1]
     == "The fall at 0:01:10 was still unconfirmed when the run ended."

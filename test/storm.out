@@ -8,15 +8,15 @@ Seed:     1
    time  true total   delay  saved so far  alert
 1:34:08         483       -           652  lost contact: office 3
 1:47:06         564       -           724  assumed rise: office 3 unreachable
-2:50:49         894       -         1,143  back in contact: office 3
-2:50:56         895  56m10s         1,137  confirmed: reached the target
-3:58:32         597    5.9s         1,622  confirmed: fell below the target
-4:01:49         601   11.5s         1,608  confirmed: reached the target
+2:24:12         744  29m26s           946  confirmed: reached the target without office 3
+2:50:51         894       -         1,151  back in contact: office 3
+3:58:37         595   11.1s         1,655  confirmed: fell below the target
+4:01:44         601    6.4s         1,641  confirmed: reached the target
 
 office  bookings  cancellations  messages
-     1       727            276        88
-     2     1,220            462        94
-     3       237             59        71
+     1       727            276        67
+     2     1,220            462        85
+     3       237             59        66
 
 The total ended at 1,387, with 3 crossings confirmed.
-Sent 253 messages, against 2,981 to report every change: 2,728 saved (91.5%).
+Sent 218 messages, against 2,981 to report every change: 2,763 saved (92.6%).

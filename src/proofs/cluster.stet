@@ -35,21 +35,40 @@ spec fn is_report_true(report: Report, office: Office) -> Bool {
     }
 }
 
+// The snapshot is of the moment when the check began, and no answer will contradict it.
+spec fn is_faithful(
+  check: Check,
+  snapshot: Snapshot,
+  offices: [Office],
+  accounts: [Account],
+) -> Bool {
+  snapshot.at == check.began
+    and snapshot.counts.size == check.answers.size == offices.size == accounts.size
+    and every id, office in offices {
+      will_testify(check.answers[id], office, accounts[id], snapshot.counts[id])
+    }
+}
+
 // The span that the office has reported for the check, or will report, includes this count.
-spec fn will_testify(office: Office, account: Account, count: Int) -> Bool {
-  if office.serial == account.serial {
-    office.before_order.has(count)
-  } else {
-    office.serial + 1 == account.serial and office.since_order.has(count)
+spec fn will_testify(answer: Answer, office: Office, account: Account, count: Int) -> Bool {
+  count >= 0 and match answer {
+    :not_asked => true
+    :given(span) => span.has(count)
+    :awaited => if office.serial == account.serial {
+      office.before_order.has(count)
+    } else {
+      office.serial + 1 == account.serial and office.since_order.has(count)
+    }
   }
 }
 
-// When every office has answered a check, the spans' far ends bound the total in the snapshot.
-proof fn check_is_sound(cluster: Cluster) {
-  spec accounts = cluster.coordinator.accounts
-  claim if cluster.coordinator.check_began is not none and are_all_released(accounts) {
-    farthest_sum(accounts, :below)
-      <= cluster.snapshot.counts.sum()
-      <= farthest_sum(accounts, :above)
+// A check shows a crossing only if the total in its snapshot had crossed.
+proof fn checks_are_sound(cluster: Cluster) {
+  spec side = cluster.coordinator.side
+  spec target = cluster.coordinator.target
+  claim every check in cluster.coordinator.checks {
+    if check.is_proof(side, target) {
+      not is_on_side(cluster.snapshots[check.number].counts.sum(), target, side)
+    }
   }
 }

@@ -1,0 +1,38 @@
+// A check of whether the total has crossed. Each office that it asks answers with the span of its
+// count since it last answered, and all those spans include the moment when the check began.
+import ./protocol { OfficeId, Side, Span, is_on_side, side_of }
+
+pub type Answer =
+  // The office still owed an answer to an earlier recall, whose span may miss this check's moment.
+  | not_asked
+  | awaited
+  | given(Span)
+
+// Checks are numbered from 0. There's an answer for each office.
+pub data Check { number: Int, began: Duration, answers: List<Answer> }
+
+pub fn Check.receive(edit self, office: OfficeId, span: Span) {
+  if @answers[office] is :awaited { @answers[office] = :given(span) }
+}
+
+pub fn Check.is_open(self) -> Bool { @answers.has(:awaited) }
+
+pub spec fn Check.farthest_sum(self, side: Side) -> Int {
+  @answers.sum(answer => if answer is :given(span) { span.farthest(side) } else { 0 })
+}
+
+// The total had left this side of the target, even with each office at the far end of its span. No
+// count is below 0, so a rise needs only some of the answers, but a fall needs them all.
+pub spec fn Check.is_proof(self, side: Side, target: Int) -> Bool {
+  (side == :below or every answer in @answers { answer is :given(_) })
+    and not is_on_side(@farthest_sum(side), target, side)
+}
+
+pub fn Check.shows_crossing(self, side: Side, target: Int) -> Bool {
+  claim result == @is_proof(side, target)
+
+  if side == :above and @answers.any(answer => answer is not :given(_)) { return false }
+
+  total = @answers.sum(answer => if answer is :given(span) { span.farthest(side) } else { 0 })
+  side_of(total, target) != side
+}
