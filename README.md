@@ -39,8 +39,9 @@ Sent 218 messages, against 2,981 to report every change: 2,763 saved (92.6%).
   the others reach the target by themselves. The missing then count as 0 until they answer.
 - An **assumed** crossing depends on an office that's unreachable, and counts as having used any
   allowance that it holds. It stands until it's confirmed or **withdrawn**.
-- Contact is **lost** when an office leaves a recall unanswered for 7 timeouts, and is **back** when
-  it answers.
+- Contact is **lost** when an office leaves a recall or a roll call unanswered for 7 timeouts, and
+  is **back** when it answers. Recalls are rare far from the target, so to hear of an outage sooner,
+  add `--roll-call 1h`. Each roll call costs two messages an office.
 - The **delay** counts from the true crossing, and is `-` if the alert doesn't match one.
 - Messages are **saved** against reporting each change once, over a perfect network. All of the
   watch's messages count, in both directions, including retries and those that were lost.

@@ -3,14 +3,17 @@ import ./protocol { Allowance, Instruction, Report, Side, Span }
 import ./retry { Retry, Timeout }
 import ./shares { Pace }
 
-// An office is unreachable once a recall has gone unanswered for this many timeouts, which is three
-// tries.
+// An office is unreachable once a recall or a roll call has gone unanswered for this many timeouts,
+// which is three tries.
 const patience = 7
 
 pub type Standing =
   | granted(Allowance)                           // It may hold this allowance.
   | recalled(held: Allowance?, since: Duration)  // It may still hold this, until it answers.
   | released(Span)                               // It has confirmed that it holds nothing.
+
+// A roll call that hasn't been answered.
+pub data Call { since: Duration, next_send: Retry }
 
 pub data Account {
   standing: Standing = :released(Span.at(0)),
@@ -20,6 +23,7 @@ pub data Account {
   changes: Int = 0,          // How many changes had gone into that count.
   reported_at: Duration = 0s,
   pace: Pace = Pace {},
+  call: Call? = none,
   is_lost: Bool = false,      // Its latest contact line says that it's unreachable.
   is_left_out: Bool = false,  // A rise was confirmed without it, and it hasn't answered since.
 }
@@ -71,8 +75,26 @@ pub spec fn Account.may_follow(self, before: Account) -> Bool {
 
 pub fn Account.is_released(self) -> Bool { @standing is :released(_) }
 
+// When the office was asked for the answer that it owes, if it owes one.
+pub fn Account.asked_at(self) -> Duration? {
+  if @standing is :recalled(_, since) { since } else { @call?.since }
+}
+
 pub fn Account.is_unreachable(self, now: Duration, timeout: Timeout) -> Bool {
-  @standing is :recalled(_, since) and now - since >= timeout * patience
+  @asked_at() is some(since) and now - since >= timeout * patience
+}
+
+// When there's next something to send to the office, or to say about it.
+pub fn Account.next_wake(self, timeout: Timeout) -> Duration? {
+  next_send = earlier(@next_send?.due, @call?.next_send.due)
+  if @is_lost { return next_send }
+
+  // A recall that took a call's place may run out of time between two tries.
+  earlier(next_send, @asked_at().map(since => since + timeout * patience))
+}
+
+fn earlier(a: Duration?, b: Duration?) -> Duration? {
+  if a is some(first) and b is some(second) { min(first, second) } else { a else b }
 }
 
 pub fn Account.is_awaited(self, now: Duration, timeout: Timeout) -> Bool {
@@ -80,6 +102,7 @@ pub fn Account.is_awaited(self, now: Duration, timeout: Timeout) -> Bool {
 }
 
 pub fn Account.receive(edit self, now: Duration, report: Report) {
+  @call = none  // Any message answers a roll call.
   if report.serial == @serial {
     // An office may answer an order several times, and a later answer may have overtaken this one.
     if @is_released() and report.changes < @changes { return }
@@ -109,7 +132,8 @@ pub fn Account.grant(edit self, now: Duration, side: Side, extra: Int) {
 
 pub fn Account.recall(edit self, now: Duration) {
   if @standing is :recalled(_, _) { return }
-  @standing = :recalled(@held(), now)
+  @standing = :recalled(@held(), @call?.since else now)
+  @call = none
   @serial += 1
   @next_send = Retry.after(now, 0s)
 }
@@ -124,6 +148,18 @@ pub fn Account.take_due(edit self, now: Duration, timeout: Timeout) -> Instructi
     return :grant(allowance)
   }
 
-  @next_send = if retry.wait == 0s { Retry.after(now, timeout) } else { retry.next(now, timeout) }
+  @next_send = retry.next(now, timeout)
   :recall
+}
+
+pub fn Account.call_roll(edit self, now: Duration) {
+  if @asked_at() is none { @call = Call { since: now, next_send: Retry.after(now, 0s) } }
+}
+
+// Returns whether it's time to send the roll call, or to send it again.
+pub fn Account.take_due_call(edit self, now: Duration, timeout: Timeout) -> Bool {
+  call = @call else return false
+  if now < call.next_send.due { return false }
+  @call = Call { since: call.since, next_send: call.next_send.next(now, timeout) }
+  true
 }

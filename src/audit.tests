@@ -7,11 +7,13 @@ import ./protocol { OfficeId, Side }
 import ./scorecard { Crossing, Entry, Scorecard, Tally }
 import ./simulation { Scenario, Sending }
 
-// One event of a run: a change, an arrival or an alarm. Any alerts come before the messages.
+// One event of a run: a change, an arrival, an alarm or a roll call. Any alerts come before the
+// messages.
 pub data Step {
   at: Duration,
   change: Change?,
   arrival: MessageId?,
+  is_roll_call: Bool,
   alerts: List<Alert>,
   sendings: List<Sending>,
 }

@@ -5,6 +5,7 @@ import ./account { Account }
 import ./check { Answer, Check }
 import ./coordinator {
   Alert, Coordinator, News, Target, is_assumption_announced, is_contact_announced, is_latest,
+  is_only_about_calls,
 }
 import ./office { Office }
 import ./protocol { OfficeId, Order, Report, Side, is_on_side }
@@ -12,15 +13,22 @@ import ./retry { Timeout }
 
 part proofs/cluster
 
-pub type Message = order(Order) | report(Report)
+pub type Message =
+  | order(Order)
+  | report(Report)
+  | roll_call(OfficeId)
+  | here(OfficeId)  // The answer to a roll call.
 
 // The office that the message is to or from.
 pub fn Message.office(self) -> OfficeId {
   match self {
     :order(order) => order.office
     :report(report) => report.office
+    :roll_call(office) | :here(office) => office
   }
 }
+
+pub fn Message.is_for_coordinator(self) -> Bool { self is :report(_) | :here(_) }
 
 // Messages are numbered from 0, in the order they're sent.
 pub type MessageId = Int
@@ -178,6 +186,14 @@ pub fn Cluster.wake_office(edit self, now: Duration, office: OfficeId) {
   if @offices[office].wake(now) is some(report) { @send(:report(report)) }
 }
 
+// The calls go out when the coordinator is next woken.
+pub fn Cluster.call_roll(edit self, now: Duration) {
+  claim is_only_about_calls(@coordinator, old @coordinator) and @offices == old @offices
+  claim every account in @coordinator.accounts { account.asked_at() is not none }
+
+  @coordinator.call_roll(now)
+}
+
 pub fn Cluster.wake_coordinator(edit self, now: Duration) -> News {
   claim is_announced(result.confirmation, old @coordinator.side, @coordinator.side)
   claim is_assumption_announced(result, old @coordinator.is_assuming, @coordinator.is_assuming)
@@ -193,6 +209,14 @@ pub fn Cluster.wake_coordinator(edit self, now: Duration) -> News {
     before = (old @coordinator).accounts[office]
     is_due = before.next_send is some(retry) and retry.due <= now
     if account.serial != before.serial or is_due { @has_ordered(office, old @sent) }
+  }
+
+  // So is each roll call that's due, unless a recall has taken its place.
+  claim every office, account in @coordinator.accounts {
+    before = (old @coordinator).accounts[office]
+    if account.call is not none and before.call is some(call) and call.next_send.due <= now {
+      any id in old @sent..@sent { @in_flight.get(id) == :roll_call(office) }
+    }
   }
 
   proof checks_are_sound(self)
@@ -212,6 +236,7 @@ pub fn Cluster.wake_coordinator(edit self, now: Duration) -> News {
     @send(:order(order))
   }
 
+  for office in @coordinator.take_calls(now) { @send(:roll_call(office)) }
   news
 }
 
@@ -224,7 +249,7 @@ pub fn Cluster.deliver(edit self, now: Duration, id: MessageId) -> News {
   claim @coordinator.has_grounds_for(result.assumption, now)
   claim is_borne_out(result.confirmation, old @snapshots, @coordinator.target)
   claim @snapshots == old @snapshots or @snapshots.last()?.at == now
-  claim if (old @in_flight)[id] is :report(_) {
+  claim if (old @in_flight)[id] is :report(_) | :here(_) {
     @coordinator.has_acted(now) and @coordinator.has_told_who_is_lost(now)
   }
 
@@ -256,6 +281,19 @@ pub fn Cluster.deliver(edit self, now: Duration, id: MessageId) -> News {
     @coordinator.accounts[report.office].count == if is_news { report.count } else { before.count }
   }
 
+  // An office answers each copy of a roll call with one message, and nothing else changes.
+  claim if (old @in_flight)[id] is :roll_call(office) {
+    @sent == old @sent + 1
+      and @in_flight.get(old @sent) == :here(office)
+      and @offices == old @offices
+      and identical(@coordinator, old @coordinator)
+  }
+
+  // Any message from an office answers its roll call.
+  claim if (old @in_flight)[id] is :report(_) | :here(_) {
+    @coordinator.accounts[(old @in_flight)[id].office()].call is none
+  }
+
   match @in_flight[id] {
     :order(order) => {
       if @offices[order.office].receive(now, order) is some(report) { @send(:report(report)) }
@@ -263,6 +301,14 @@ pub fn Cluster.deliver(edit self, now: Duration, id: MessageId) -> News {
     }
     :report(report) => {
       @coordinator.receive(now, report)
+      @wake_coordinator(now)
+    }
+    :roll_call(office) => {
+      @send(:here(office))
+      News {}
+    }
+    :here(office) => {
+      @coordinator.receive_here(office)
       @wake_coordinator(now)
     }
   }

@@ -108,12 +108,13 @@ fn Trial.deliver(edit self, id: MessageId) {
 fn Trial.take_random_step(edit self, edit rng: random.Rng) {
   office = rng.below(@cluster.offices.size)
   message = rng.choice(@cluster.in_flight.keys())
-  match (rng.below(40), message) {
+  match (rng.below(41), message) {
     (0..=4, _) => {
       drift = if @total < @target { 1 } else { -1 }
       @book(office, rng.between(-3, 3) + drift)
     }
     (5, _) => @now += rng.below(9) * 1s
+    (40, _) => if rng.chance(0.3) { @cluster.call_roll(@now) }
     (6..=7, _) => @cluster.wake_office(@now, office)
     (8..=10, _) | (_, none) => @observe(@cluster.wake_coordinator(@now))
     (11..=13, some(id)) => @cluster.forget(id)

@@ -6,8 +6,8 @@
 // seem to have crossed, the coordinator checks: it asks every office again. It checks a rise
 // without the unreachable offices if the others' counts alone reach the target.
 //
-// Its driver calls `decide` and then `take_orders`: at the start, after each `receive`, and at
-// `next_wake`.
+// Its driver calls `decide`, and then `take_orders` and `take_calls`: at the start, after each
+// `receive`, `receive_here` and `call_roll`, and at `next_wake`.
 import ./account { Account }
 import ./check { Answer, Check }
 import ./protocol { OfficeId, Order, Report, Side, Span, is_on_side }
@@ -81,9 +81,11 @@ pub type Coordinator {
       and any account in @accounts { account.held() is none }
   }
 
-  // A recall is repeated until it's answered.
+  // A recall is repeated until it's answered, and takes the place of any roll call.
   claim every account in @accounts {
-    if account.standing is :recalled(_, _) { account.next_send is not none }
+    if account.standing is :recalled(_, _) {
+      account.next_send is not none and account.call is none
+    }
   }
 
 pub spec fn assumed_sum(accounts: [Account]) -> Int {
@@ -123,10 +125,23 @@ pub spec fn is_new(check: Check, now: Duration, accounts: [Account], before: [Ac
     }
 }
 
-// A recall has gone unanswered for 7 timeouts. This repeats the rule in NOTES.md, and doesn't use
-// the code's version of it, so that a slip there can't change the claims too.
+// A recall or a roll call has gone unanswered for 7 timeouts. This repeats the rule in NOTES.md,
+// and doesn't use the code's version of it, so that a slip there can't change the claims too.
 spec fn is_overdue(account: Account, now: Duration, timeout: Timeout) -> Bool {
-  account.standing is :recalled(_, since) and now - since >= timeout * 7
+  (account.standing is :recalled(_, since) and now - since >= timeout * 7)
+    or (account.call is some(call) and now - call.since >= timeout * 7)
+}
+
+// The wait for an answer counts from the recall, or from the roll call whose place it took, and is
+// never started again. Any other call is left as it was.
+spec fn is_wait_kept(account: Account, before: Account, now: Duration) -> Bool {
+  if account.standing is :recalled(_, since) {
+    account.call is none
+      and since
+        == if before.standing is :recalled(_, first) { first } else { before.call?.since else now }
+  } else {
+    account.call == before.call
+  }
 }
 
 // Some office still has time to answer a recall.
@@ -235,8 +250,10 @@ pub fn Coordinator.new(offices: Size, target: Target, timeout: Timeout) -> Coord
   claim result.target == target and result.side == :below and result.accounts.size == offices
   claim result.checks_begun == 0 and not result.is_assuming and result.timeout == timeout
   claim every account in result.accounts {
-    account.serial == 0 and account.standing == :released(Span.at(0)) and not account.is_lost
+    account.serial == 0 and account.standing == :released(Span.at(0))
   }
+
+  claim every account in result.accounts { account.call is none and not account.is_lost }
 
   Coordinator { target, timeout, accounts: List.filled(offices, Account {}) }
 }
@@ -271,7 +288,12 @@ pub fn Coordinator.receive(edit self, now: Duration, report: Report) {
       and account.changes == if is_news { report.changes } else { before.changes }
   }
 
-  // Such an answer goes to the check that's waiting for it, however late it is.
+  // Any report answers its office's roll call.
+  claim every office, account in @accounts {
+    account.call == if office == report.office { none } else { (old @accounts)[office].call }
+  }
+
+  // An answer to the latest order goes to the check that's waiting for it, however late it is.
   claim @checks.size == (old @checks).size and every at, check in @checks {
     before = (old @checks)[at]
     check.number == before.number
@@ -288,6 +310,46 @@ pub fn Coordinator.receive(edit self, now: Duration, report: Report) {
   }
 
   @accounts[report.office].receive(now, report)
+}
+
+// Calls each office that doesn't already owe an answer.
+pub fn Coordinator.call_roll(edit self, now: Duration) {
+  claim is_only_about_calls(self, old self)
+  claim every office, account in @accounts {
+    before = (old @accounts)[office]
+    if before.standing is :recalled(_, _) or before.call is not none {
+      account.call == before.call
+    } else {
+      account.call is some(call) and call.since == now and call.next_send.due == now
+    }
+  }
+
+  for edit account in @accounts { account.call_roll(now) }
+}
+
+// Takes in an office's answer to a roll call. It doesn't answer a recall.
+pub fn Coordinator.receive_here(edit self, office: OfficeId) {
+  require office < @accounts.size
+  claim is_only_about_calls(self, old self)
+  claim every id, account in @accounts {
+    account.call == if id == office { none } else { (old @accounts)[id].call }
+  }
+
+  @accounts[office].call = none
+}
+
+// No allowance or count has changed, nor anything else but the roll calls.
+pub spec fn is_only_about_calls(after: Coordinator, before: Coordinator) -> Bool {
+  after.target == before.target
+    and after.timeout == before.timeout
+    and after.side == before.side
+    and after.checks == before.checks
+    and after.checks_begun == before.checks_begun
+    and after.is_assuming == before.is_assuming
+    and after.accounts.size == before.accounts.size
+    and every office, account in after.accounts {
+      identical(account, Account { ..before.accounts[office], call: account.call })
+    }
 }
 
 pub fn Coordinator.decide(edit self, now: Duration) -> News {
@@ -316,13 +378,7 @@ pub fn Coordinator.decide(edit self, now: Duration) -> News {
   claim is_assumption_announced(result, old @is_assuming, @is_assuming)
   claim @has_told_who_is_lost(now)
   claim is_contact_announced(result.contacts, old @accounts, @accounts)
-
-  // The wait for an answer counts from the recall, and is never started again.
-  claim every office, account in @accounts {
-    if account.standing is :recalled(_, since) {
-      since == if (old @accounts)[office].standing is :recalled(_, first) { first } else { now }
-    }
-  }
+  claim every office, account in @accounts { is_wait_kept(account, (old @accounts)[office], now) }
 
   // A crossing is confirmed exactly when a check bears it out, and any answer that's still owed is
   // an unreachable office's. The alert names those that the check did without.
@@ -376,11 +432,15 @@ pub fn Coordinator.decide(edit self, now: Duration) -> News {
   }
 
   contacts = note_contacts(edit @accounts, now, @timeout)
-  if @accounts.any(account => account.is_awaited(now, @timeout)) { return News { contacts } }
+  if @is_awaiting(now) { return News { contacts } }
 
   confirmation = @conclude_check()
   assumption = @rebalance(now)
   News { contacts, confirmation, assumption }
+}
+
+fn Coordinator.is_awaiting(self, now: Duration) -> Bool {
+  @accounts.any(account => account.is_awaited(now, @timeout))
 }
 
 fn note_contacts(edit accounts: [Account], now: Duration, timeout: Timeout) -> List<Alert> {
@@ -409,23 +469,25 @@ fn Coordinator.rebalance(edit self, now: Duration) -> Alert? {
   if reserve >= 0 and not @is_worth_recalling(reserve) {
     grant_released(edit @accounts, now, @side, reserve)
     @checks.clear()
-    if replace(edit @is_assuming, false) { return :withdrawn(@side.opposite()) }
-  } else if @accounts.all(account => account.is_released()) {
+    return if replace(edit @is_assuming, false) { :withdrawn(@side.opposite()) } else { none }
+  }
+
+  if @accounts.all(account => account.is_released()) {
     @begin_check(now)
   } else if @accounts.any(account => account.standing is :granted(_)) {
     recall_all(edit @accounts, now)
-  } else {
-    // There's nothing left to grant or to recall. The offices that can be reached go on reporting,
-    // so this is looked at again until the others answer, or aren't needed.
-    if @can_rise_without_the_missing() { @begin_check(now) }
-
-    // That check may fail again and again, so it doesn't hold this alert back.
-    if not replace(edit @is_assuming, true) {
-      return :assumed(@side.opposite(), @unreachable_offices(now))
-    }
   }
 
-  none
+  // A new recall isn't always awaited, since it may have taken the place of an overdue roll call.
+  if reserve >= 0 or @is_awaiting(now) { return none }
+
+  // There's nothing left to grant or to recall. The offices that can be reached go on reporting, so
+  // this is looked at again until the others answer, or aren't needed.
+  if @can_rise_without_the_missing() { @begin_check(now) }
+
+  // That check may fail again and again, so it doesn't hold this alert back.
+  if replace(edit @is_assuming, true) { return none }
+  :assumed(@side.opposite(), @unreachable_offices(now))
 }
 
 fn Coordinator.can_rise_without_the_missing(self) -> Bool {
@@ -496,8 +558,7 @@ fn recall_all(edit accounts: [Account], now: Duration) {
   }
 
   claim every office, account in accounts {
-    account.standing is :recalled(_, since)
-      and since == if (old accounts)[office].standing is :recalled(_, first) { first } else { now }
+    account.standing is :recalled(_, _) and is_wait_kept(account, (old accounts)[office], now)
   }
 
   claim are_new_orders_due(accounts, old accounts, now)
@@ -546,6 +607,7 @@ pub fn Coordinator.take_orders(edit self, now: Duration) -> List<Order> {
   claim @checks == old @checks and @checks_begun == old @checks_begun
   claim @is_assuming == old @is_assuming
   claim is_contact_announced([], old @accounts, @accounts)
+  claim every office, account in @accounts { account.call == (old @accounts)[office].call }
   claim every order in result { is_latest(order, @accounts) }
   claim every office, before in old @accounts {
     if before.next_send is some(retry) and retry.due <= now {
@@ -561,6 +623,23 @@ pub fn Coordinator.take_orders(edit self, now: Duration) -> List<Order> {
   }
 
   orders
+}
+
+// Returns the offices whose roll call is due to be sent.
+pub fn Coordinator.take_calls(edit self, now: Duration) -> List<OfficeId> {
+  claim is_only_about_calls(self, old self)
+  claim every office in result { office < @accounts.size }
+  claim every office, before in old @accounts {
+    @accounts[office].call?.since == before.call?.since
+      and result.has(office) == (before.call is some(call) and call.next_send.due <= now)
+  }
+
+  var offices = List<OfficeId>()
+  for office in 0..@accounts.size {
+    if @accounts[office].take_due_call(now, @timeout) { offices.push(office) }
+  }
+
+  offices
 }
 
 pub spec fn is_only_rescheduled(accounts: [Account], before: [Account]) -> Bool {
@@ -588,5 +667,16 @@ pub fn Coordinator.next_wake(self) -> Duration? {
     if account.next_send is some(retry) { result is some(at) and at <= retry.due }
   }
 
-  @accounts.filter_map(account => account.next_send?.due).min()
+  claim every account in @accounts {
+    if account.call is some(call) { result is some(at) and at <= call.next_send.due }
+  }
+
+  // It wakes in time to say that an office is lost.
+  claim every account in @accounts {
+    if not account.is_lost and account.asked_at() is some(since) {
+      result is some(at) and at <= since + @timeout * 7
+    }
+  }
+
+  @accounts.filter_map(account => account.next_wake(@timeout)).min()
 }

@@ -335,3 +335,66 @@ test "a late answer completes its check, though a newer one has begun" {
   coordinator.hear(109s, 1, 30)
   expect coordinator.alerts_at(115s) == [:lost(0), :back(1), :confirmed(:above, 101s, [])]
 }
+
+// The roll was called at 50s, and only office 0 has answered.
+fn calling() -> Coordinator {
+  var coordinator = started()
+  coordinator.call_roll(50s)
+  expect coordinator.orders_at(50s) == "" and coordinator.take_calls(50s) == [0, 1]
+  coordinator.receive_here(0)
+  coordinator
+}
+
+test "a roll call is repeated as a recall is, and its office is lost after 7 timeouts" {
+  var coordinator = calling()
+  for due in [51s, 53s, 57s, 65s, 81s, 113s, 145s] {
+    expect coordinator.next_wake() == due
+    expect coordinator.alerts_at(due) == if due == 57s { [:lost(1)] } else { [] }
+    expect coordinator.take_calls(due) == [1]
+  }
+
+  expect coordinator.assumed_total() == 74
+}
+
+test "the roll skips an office that owes an answer" {
+  var called = calling(), recalled = recalling()
+  called.call_roll(50.5s)
+  recalled.call_roll(100.5s)
+  expect called.take_calls(50.5s) == [0] and recalled.take_calls(100.5s) == [0]
+}
+
+test "even a stale report answers a roll call" {
+  var coordinator = calling()
+  expect coordinator.alerts_at(57s) == [:lost(1)]
+  coordinator.receive(60s, Report { office: 1, serial: 0, count: 2, changes: 2, span: Span.at(0) })
+  expect coordinator.alerts_at(60s) == [:back(1)] and coordinator.take_calls(60s) == []
+}
+
+test "a grant neither waits for a roll call nor replaces it" {
+  var coordinator = calling()
+  coordinator.hear(50.5s, 0, 38)
+  expect coordinator.orders_at(50.5s) == "0:<=54" and coordinator.take_calls(51s) == [1]
+}
+
+test "a recall takes a call's place and its deadline, and only its own answer ends the wait" {
+  var coordinator = calling()
+  coordinator.hear(55.5s, 0, 70)
+  expect coordinator.orders_at(55.5s) == "0:recall 1:recall" and coordinator.take_calls(55.5s) == []
+  coordinator.hear(56s, 0, 70)
+  coordinator.receive_here(1)
+  expect coordinator.orders_at(56.5s) == "1:recall"
+  expect coordinator.next_wake() == 57s
+  expect coordinator.alerts_at(57s) == [:lost(1), :assumed(:above, [1])]
+
+  coordinator.receive_here(1)
+  expect coordinator.alerts_at(58s) == []
+}
+
+test "an office that a roll call has lost isn't waited for again" {
+  var coordinator = calling()
+  expect coordinator.alerts_at(57s) == [:lost(1)]
+  coordinator.hear(100s, 0, 70)
+  expect coordinator.orders_at(100s) == "0:recall 1:recall"
+  coordinator.hear(100s, 0, 70)
+  expect coordinator.alerts_at(100s) == [:assumed(:above, [1])]
+}

@@ -3,7 +3,7 @@ import cli
 import ./bookings { Demand, OfficeCount, Percent }
 import ./network { Faults, Latency, Outage }
 import ./period { Period }
-import ./simulation { Scenario }
+import ./simulation { CallInterval, Scenario }
 import ./summary
 
 type TargetOption = u32 where it >= 1, "must be at least 1"
@@ -22,6 +22,7 @@ data Options {
   loss: Percent = 5,              // how many messages are lost
   duplicates: Percent = 2,        // how many messages arrive twice
   outages: List<Outage>,          // a time when an office is cut off, such as 3:20h..25h
+  roll_call: CallInterval?,       // call the roll this often, to find offices that are cut off
   trace: Bool,                    // print every message
   seed: Int = 1,                  // the same seed gives the same run
 } where outages.all(outage => outage.office < offices), "--outage names an office above --offices"
@@ -32,6 +33,7 @@ Options is cli.Cli {
   loss as "--loss PERCENT"
   duplicates as "--duplicates PERCENT"
   outages as "--outage OFFICE:FROM..TO"
+  roll_call as "--roll-call TIME"
 }
 
 fn Options.scenario(self) -> Scenario {
@@ -46,6 +48,7 @@ fn Options.scenario(self) -> Scenario {
     },
     faults: Faults { latency: @latency, loss: @loss, duplicates: @duplicates, outages: @outages },
     seed: @seed,
+    roll_call: @roll_call,
   }
 }
 

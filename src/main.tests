@@ -78,6 +78,7 @@ fn arguments_for(scenario: Scenario) -> Text {
   text += " --duration {demand.duration} --rate {demand.per_hour}"
   text += " --cancellations {demand.cancellations} --latency {faults.latency}"
   text += " --loss {faults.loss} --duplicates {faults.duplicates}"
+  if scenario.roll_call is some(interval) { text += " --roll-call {interval}" }
   for storm in demand.storms { text += " --storm {storm.from}..{storm.to}" }
   for outage in faults.outages {
     text += " --outage {outage.office + 1}:{outage.period.from}..{outage.period.to}"
@@ -128,6 +129,7 @@ table Mistake | arguments: Str      | message: Str {
   no_latency  | "--latency 0s"      | "--latency: must be at least 1ms"
   too_lossy   | "--loss 101"        | "--loss: must be from 0 to 100"
   stranger    | "--outage 9:1h..2h" | "--outage names an office above --offices"
+  hasty       | "--roll-call 59s"   | "--roll-call: must be at least 1m"
   backward    | "--storm 2h..1h"    | "--storm must be a start and a later end, such as 90m..2h"
 }
 
@@ -273,5 +275,80 @@ test "a fall is confirmed only when the missing office is back" with scenarios {
 
     The total ended at 703, with 3 crossings confirmed.
     Sent 611 messages, against 2,881 to report every change: 2,270 saved (78.7%).
+    """)
+}
+
+test "each roll call costs two messages an office, and none is due as the bookings end"
+    with scenarios {
+  arguments =
+    "--offices 3 --duration 4h --target 100000 --loss 0 --duplicates 0" + " --roll-call 1h"
+  expect_output(arguments, """
+    Target:   100,000 net bookings
+    Demand:   3 offices for 4h, 600 changes an hour, 15% cancellations
+    Network:  up to 2s a message, 0% lost, 0% repeated
+    Calls:    every 1h
+    Seed:     1
+
+    No crossing was detected.
+
+    office  bookings  cancellations  messages
+         1       422             61         7
+         2       919            185         7
+         3       215             35         7
+
+    The total ended at 1,275, with 0 crossings confirmed.
+    Sent 21 messages, against 1,837 to report every change: 1,816 saved (98.8%).
+    """)
+}
+
+test "a roll call finds the offices that are cut off" with scenarios {
+  arguments = "--offices 3 --duration 3h --target 100000 --latency 1ms --loss 0"
+    + " --duplicates 0 --outage 2:30m..90m --outage 3:50m..10h --roll-call 1h"
+  expect_output(arguments, """
+    Target:   100,000 net bookings
+    Demand:   3 offices for 3h, 600 changes an hour, 15% cancellations
+    Network:  up to 1ms a message, 0% lost, 0% repeated
+    Calls:    every 1h
+    Outage:   office 2, 0:30:00 to 1:30:00
+    Outage:   office 3, 0:50:00 to 10:00:00
+    Seed:     1
+
+       time  true total  delay  saved so far  alert
+    1:00:07         319      -           416  lost contact: office 2
+    1:00:07         319      -           416  lost contact: office 3
+    1:30:26         468      -           512  back in contact: office 2
+
+    office  bookings  cancellations  messages
+         1       257             40         5
+         2       689            137        66
+         3       193             28       342
+
+    The total ended at 934, with 0 crossings confirmed.
+    Still unreachable when the run ended: office 3.
+    Sent 413 messages, against 1,344 to report every change: 931 saved (69.2%).
+    """)
+}
+
+test "the trace shows a roll call and its answer" with scenarios {
+  arguments = "--offices 1 --rate 0 --duration 2m --latency 1ms --loss 0 --duplicates 0"
+    + " --trace --roll-call 1m"
+  expect_output(arguments, """
+    Target:   10,000 net bookings
+    Demand:   1 office for 2m, 0 changes an hour, 15% cancellations
+    Network:  up to 1ms a message, 0% lost, 0% repeated
+    Calls:    every 1m
+    Seed:     1
+
+    0:00:00.000 to office 1: #1 allowed up to 7,500
+    0:01:00.000 to office 1: roll call
+    0:01:00.000 from office 1: here
+
+    No crossing was detected.
+
+    office  bookings  cancellations  messages
+         1         0              0         3
+
+    The total ended at 0, with 0 crossings confirmed.
+    Sent 3 messages, against 0 to report every change: none saved, and 3 extra.
     """)
 }

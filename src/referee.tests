@@ -11,7 +11,10 @@ import ./simulation { Scenario, Sending }
 type Link {
   serial: Int = 0,                // The latest order that was sent.
   bound: Int? = none,             // Of a grant that hasn't been confirmed as given up.
-  recalled_at: Duration? = none,  // Of a recall that hasn't been answered.
+  recall_sent: Duration = 0s,     // When the latest recall was first sent.
+  recalled_at: Duration? = none,  // Of an unanswered recall, or of the call that it replaced.
+  called_at: Duration? = none,    // Of a roll call that hasn't been answered or replaced.
+  next_call: Duration = 0s,       // When that is to be sent, or sent again.
   answer: MessageId = -1,         // Of the answers that have arrived, the one that was sent last.
   reported: Int = 0,              // The count in that answer.
   ordered_at: Duration = 0s,      // When an order was last sent, or sent again.
@@ -39,6 +42,15 @@ pub fn check_nodes(scenario: Scenario, steps: [Step]) {
     links: List.filled(scenario.demand.offices, Link {}),
   }
 
+  var roll_calls = List<Duration>()
+  if scenario.roll_call is some(interval) {
+    while interval * (roll_calls.size + 1) < scenario.demand.duration {
+      roll_calls.push(interval * (roll_calls.size + 1))
+    }
+  }
+
+  expect steps.filter(step => step.is_roll_call).map(step => step.at) == roll_calls
+
   for index, step in steps {
     referee.follow(step)
 
@@ -52,7 +64,20 @@ fn Referee.follow(edit self, step: Step) {
   if step.change is some(change) { @links[change.office].count += change.net }
   if step.arrival is some(id) { @note_arrival(id) }
   for edit link in @links {
+    if step.is_roll_call and link.recalled_at is none and link.called_at is none {
+      link.called_at = step.at
+      link.next_call = step.at
+    }
+
     if link.allowance is some(held) and is_overrun(held, link.count) { link.allowance = none }
+  }
+
+  // Each copy of a roll call gets one answer, and nothing else does.
+  messages = step.sendings.map(sending => sending.message)
+  if step.arrival is some(id) and @sent[id] is :roll_call(office) {
+    expect messages == [:here(office)]
+  } else {
+    expect not messages.any(message => message is :here(_))
   }
 
   expect step.alerts.map(alert => @place_of(alert)).is_sorted()
@@ -72,7 +97,9 @@ fn is_overrun(allowance: Allowance, count: Int) -> Bool {
 fn Referee.note_arrival(edit self, id: MessageId) {
   message = @sent[id]
   edit link = @links[message.office()]
+  if message is :report(_) | :here(_) { link.called_at = none }
   match message {
+    :roll_call(_) | :here(_) => {}
     :order(order) => if order.serial > link.obeyed {
       link.obeyed = order.serial
       link.allowance = if order.instruction is :grant(granted) { granted } else { none }
@@ -96,6 +123,11 @@ fn Referee.note_sending(edit self, now: Duration, message: Message) {
       expect link.allowance is none and report.count == link.count
       link.spoke_at = now
     }
+    :roll_call(_) => {
+      expect link.called_at is not none and now == link.next_call
+      link.next_call += min(now - (link.called_at else now) + @timeout, @timeout * 32)
+    }
+    :here(_) => {}
   }
 }
 
@@ -109,7 +141,10 @@ fn Link.note_order(edit self, now: Duration, order: Order) {
       expect @bound is none and @recalled_at is none
       @bound = allowance.bound
     }
-    :recall => @recalled_at = now
+    :recall => {
+      @recall_sent = now
+      @recalled_at = @called_at.take() else now
+    }
   }
 }
 
@@ -117,10 +152,13 @@ fn Referee.note_alert(edit self, now: Duration, alert: Alert) {
   match alert {
     :confirmed(side, as_of, without) => {
       expect side != @announced and as_of < now and not @is_waiting(now)
-      if side == :below { expect without.is_empty() and @unreachable(now).is_empty() }
+      if side == :below {
+        expect without.is_empty() and @links.all(link => link.recalled_at is none)
+      }
+
       for office, link in @links {
         // An office that has owed an answer since the check began can't have answered it.
-        if link.recalled_at is some(at) and at <= as_of { expect without.has(office) }
+        if link.recalled_at is not none and link.recall_sent <= as_of { expect without.has(office) }
         expect if without.has(office) { link.is_lost } else { link.bound is none }
       }
 
@@ -153,6 +191,7 @@ fn Referee.check_nothing_is_late(self, now: Duration) {
   unreachable = @unreachable(now)
   for office, link in @links {
     expect link.is_lost == unreachable.has(office)
+    if link.called_at is not none { expect now < link.next_call }
     if link.recalled_at is not none { expect now - link.ordered_at < @timeout * 32 }
     if link.allowance is none { expect now - link.spoke_at < @timeout * 32 }
   }
@@ -166,13 +205,14 @@ fn Referee.has_crossed(self) -> Bool {
 }
 
 fn Referee.unreachable(self, now: Duration) -> List<OfficeId> {
-  List
-    .filled_by(@links.size, office => OfficeId(office))
-    .filter(office => @links[office].recalled_at is some(at) and now >= at + @timeout * 7)
+  List.filled_by(@links.size, office => OfficeId(office)).filter(office => {
+    asked_at = @links[office].recalled_at else @links[office].called_at
+    asked_at is some(at) and now >= at + @timeout * 7
+  })
 }
 
 fn Referee.is_waiting(self, now: Duration) -> Bool {
-  @links.count(link => link.recalled_at is not none) > @unreachable(now).size
+  @links.any(link => link.recalled_at is some(at) and now < at + @timeout * 7)
 }
 
 // On a network that loses nothing, no rise stays unconfirmed for 50 timeouts while the offices that

@@ -12,8 +12,10 @@ pub data Retry { due: Duration, wait: Duration }
 
 pub fn Retry.after(now: Duration, wait: Duration) -> Retry { Retry { due: now + wait, wait } }
 
-// The retry that follows this one, which is being sent now.
+// The retry that follows this one, which is being sent now. A message that was to go at once
+// waits one timeout next.
 pub fn Retry.next(self, now: Duration, timeout: Timeout) -> Retry {
+  if @wait == 0s { return Retry.after(now, timeout) }
   Retry.after(now, min(@wait * 2, timeout * longest_wait))
 }
 

@@ -31,6 +31,7 @@ pub fn random_scenario(seed: Int) -> Scenario {
       outages,
     },
     seed,
+    roll_call: if rng.chance(0.5) { none } else { pick(edit rng, [60, 75, 300, 900]) * 1s },
   }
 }
 

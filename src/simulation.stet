@@ -10,7 +10,15 @@ import ./scorecard { Scorecard }
 // How long the nodes get to finish after the bookings end.
 const overtime = 1h
 
-pub data Scenario { target: Target, demand: Demand, faults: Faults, seed: Int }
+pub type CallInterval = Duration where it >= 1m, "must be at least 1m"
+
+pub data Scenario {
+  target: Target,
+  demand: Demand,
+  faults: Faults,
+  seed: Int,
+  roll_call: CallInterval? = none,
+}
 
 // A message, and how many copies of it will arrive.
 pub data Sending { at: Duration, message: Message, copies: Int }
@@ -20,6 +28,7 @@ type Event =
   | arrival(id: MessageId, is_last_copy: Bool)
   | wake_office(OfficeId)
   | wake_coordinator
+  | roll_call
 
 // Events that are due at the same time happen in the order they were scheduled.
 type Appointment { at: Duration, number: Int, event: Event }
@@ -30,6 +39,8 @@ type Simulation {
   cluster: Cluster,
   stream: Stream,
   faults: Faults,
+  roll_call: CallInterval?,
+  bookings_end: Duration,
   luck: random.Rng,
   scorecard: Scorecard,
   agenda: Heap<Appointment> = Heap.of(List<Appointment>(), is_earlier),
@@ -58,6 +69,8 @@ fn Simulation.new(scenario: Scenario) -> Simulation {
     cluster: Cluster.new(offices, scenario.target, scenario.faults.timeout()),
     stream: Stream.new(scenario.demand, random.stream(scenario.seed, 0)),
     faults: scenario.faults,
+    roll_call: scenario.roll_call,
+    bookings_end: scenario.demand.duration,
     luck: random.stream(scenario.seed, 1),
     scorecard: Scorecard.new(offices, scenario.target),
   }
@@ -65,6 +78,7 @@ fn Simulation.new(scenario: Scenario) -> Simulation {
   simulation.schedule(0s, :wake_coordinator)
   for office in 0..Int(offices) { simulation.set_office_alarm(office) }
   simulation.schedule_next_change()
+  simulation.schedule_next_roll_call(0s)
   simulation
 }
 
@@ -83,7 +97,7 @@ fn Simulation.handle(edit self, now: Duration, event: Event) -> News {
       News {}
     }
     :arrival(id, is_last_copy) => {
-      is_for_coordinator = @cluster.in_flight[id] is :report(_)
+      is_for_coordinator = @cluster.in_flight[id].is_for_coordinator()
       news = @cluster.deliver(now, id)
       if is_last_copy { @cluster.forget(id) }
       if is_for_coordinator { @set_coordinator_alarm() }
@@ -96,11 +110,20 @@ fn Simulation.handle(edit self, now: Duration, event: Event) -> News {
     :wake_coordinator => {
       // An alarm that has been replaced doesn't ring.
       if @coordinator_alarm != now { return News {} }
-      news = @cluster.wake_coordinator(now)
-      @set_coordinator_alarm()
-      news
+      @wake_coordinator(now)
+    }
+    :roll_call => {
+      @cluster.call_roll(now)
+      @schedule_next_roll_call(now)
+      @wake_coordinator(now)
     }
   }
+}
+
+fn Simulation.wake_coordinator(edit self, now: Duration) -> News {
+  news = @cluster.wake_coordinator(now)
+  @set_coordinator_alarm()
+  news
 }
 
 // Hands a new message to the network.
@@ -130,6 +153,12 @@ fn Simulation.set_coordinator_alarm(edit self) {
 
 fn Simulation.schedule_next_change(edit self) {
   if @stream.next() is some(change) { @schedule(change.at, :change(change)) }
+}
+
+fn Simulation.schedule_next_roll_call(edit self, now: Duration) {
+  if @roll_call is some(interval) and now + interval < @bookings_end {
+    @schedule(now + interval, :roll_call)
+  }
 }
 
 fn Simulation.schedule(edit self, at: Duration, event: Event) {

@@ -66,6 +66,11 @@ test "a rise is confirmed without an office that stays cut off, at little cost" 
   expect card.messages() < 2500 and card.entries.last()?.alert == :back(7)
 }
 
+test "a roll call finds an outage that would go unnoticed for many hours" {
+  card = play(Scenario { ..with_outage(calm, 0, 1h, 100h), roll_call: 1h })
+  expect card.entries[0].alert == :lost(0) and card.entries[0].at == 1h + 35s
+}
+
 // If each check replaced the one before, this would take over four hours.
 test "a rise is confirmed even though some of many offices are always unreachable" {
   demand = Demand { ..calm.demand, offices: 100, duration: 30h }
@@ -176,6 +181,7 @@ fn record(scenario: Scenario) -> List<Step> {
       at: next.at,
       change: if next.event is :change(change) { change } else { none },
       arrival: if next.event is :arrival(id, _) { id } else { none },
+      is_roll_call: next.event is :roll_call,
       alerts: simulation.scorecard.entries[alerts..].map(entry => entry.alert),
       sendings,
     })

@@ -13,6 +13,7 @@ pub fn describe_scenario(scenario: Scenario) -> Text {
   var text = "Target:   {scenario.target.with_noun("net booking")}\n"
   text += "Demand:   {describe_demand(scenario.demand)}\n"
   text += "Network:  {describe_faults(scenario.faults)}\n"
+  if scenario.roll_call is some(interval) { text += "Calls:    every {exact_length(interval)}\n" }
   for storm in scenario.demand.storms { text += "Storm:    {describe_period(storm)}\n" }
   for outage in scenario.faults.outages {
     text += "Outage:   {name_offices([outage.office])}, {describe_period(outage.period)}\n"
@@ -138,6 +139,8 @@ pub fn describe_sending(sending: Sending) -> Text {
     :order(order) => "to {office}: #{order.serial} {describe_instruction(order.instruction)}"
     :report(report) =>
       "from {office}: at {report.count.with_commas()}, nothing kept after #{report.serial}"
+    :roll_call(_) => "to {office}: roll call"
+    :here(_) => "from {office}: here"
   }
 
   fate = match sending.copies {

@@ -65,12 +65,14 @@ test "the heading lists every storm and every outage" {
     },
     faults: Faults { latency: 250ms, loss: 6, duplicates: 7, outages },
     seed: 42,
+    roll_call: 90.5s,
   }
 
   expect describe_scenario(scenario).lines() == [
     "Target:   1,500 net bookings",
     "Demand:   4 offices for 30h, 70 changes an hour, 9% cancellations",
     "Network:  up to 250ms a message, 6% lost, 7% repeated",
+    "Calls:    every 1m30.5s",
     "Storm:    1:00:00 to 1:30:00",
     "Storm:    25:00:00 to 26:00:00",
     "Outage:   office 3, 25:00:00 to 26:00:00",

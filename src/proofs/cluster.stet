@@ -16,6 +16,7 @@ spec fn is_harmless(message: Message, offices: [Office], accounts: [Account]) ->
   id < offices.size and id < accounts.size and match message {
     :order(order) => is_order_harmless(order, offices[id], accounts[id])
     :report(report) => is_report_true(report, offices[id])
+    :roll_call(_) | :here(_) => true
   }
 }
 
