@@ -86,15 +86,18 @@ pub fn Account.is_unreachable(self, now: Duration, timeout: Timeout) -> Bool {
 
 // When there's next something to send to the office, or to say about it.
 pub fn Account.next_wake(self, timeout: Timeout) -> Duration? {
-  next_send = earlier(@next_send?.due, @call?.next_send.due)
-  if @is_lost { return next_send }
+  due = if @call is some(call) {
+    min(call.next_send.due, @next_send?.due else call.next_send.due)
+  } else {
+    try @next_send?.due
+  }
 
   // A recall that took a call's place may run out of time between two tries.
-  earlier(next_send, @asked_at().map(since => since + timeout * patience))
-}
-
-fn earlier(a: Duration?, b: Duration?) -> Duration? {
-  if a is some(first) and b is some(second) { min(first, second) } else { a else b }
+  if not @is_lost and @asked_at() is some(since) {
+    min(due, since + timeout * patience)
+  } else {
+    due
+  }
 }
 
 pub fn Account.is_awaited(self, now: Duration, timeout: Timeout) -> Bool {

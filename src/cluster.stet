@@ -28,8 +28,6 @@ pub fn Message.office(self) -> OfficeId {
   }
 }
 
-pub fn Message.is_for_coordinator(self) -> Bool { self is :report(_) | :here(_) }
-
 // Messages are numbered from 0, in the order they're sent.
 pub type MessageId = Int
 
@@ -249,8 +247,18 @@ pub fn Cluster.deliver(edit self, now: Duration, id: MessageId) -> News {
   claim @coordinator.has_grounds_for(result.assumption, now)
   claim is_borne_out(result.confirmation, old @snapshots, @coordinator.target)
   claim @snapshots == old @snapshots or @snapshots.last()?.at == now
-  claim if (old @in_flight)[id] is :report(_) | :here(_) {
+  claim if (old @in_flight)[id] is :report(_) {
     @coordinator.has_acted(now) and @coordinator.has_told_who_is_lost(now)
+  }
+
+  // An answer to a roll call brings a lost office back, unless a recall is overdue too. From any
+  // other office it changes nothing but the call.
+  claim if (old @in_flight)[id] is :here(office) {
+    if (old @coordinator).accounts[office].is_lost {
+      @coordinator.has_acted(now) and @coordinator.has_told_who_is_lost(now)
+    } else {
+      is_only_about_calls(@coordinator, old @coordinator) and @sent == old @sent
+    }
   }
 
   claim has_same_counts(@offices, old @offices)
@@ -309,7 +317,9 @@ pub fn Cluster.deliver(edit self, now: Duration, id: MessageId) -> News {
     }
     :here(office) => {
       @coordinator.receive_here(office)
-      @wake_coordinator(now)
+
+      // Waking it looks at every office, and most answers give it nothing to do or to say.
+      if @coordinator.accounts[office].is_lost { @wake_coordinator(now) } else { News {} }
     }
   }
 }

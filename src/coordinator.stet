@@ -7,7 +7,7 @@
 // without the unreachable offices if the others' counts alone reach the target.
 //
 // Its driver calls `decide`, and then `take_orders` and `take_calls`: at the start, after each
-// `receive`, `receive_here` and `call_roll`, and at `next_wake`.
+// `receive` and `call_roll`, after `receive_here` from an office that's lost, and at `next_wake`.
 import ./account { Account }
 import ./check { Answer, Check }
 import ./protocol { OfficeId, Order, Report, Side, Span, is_on_side }
@@ -678,5 +678,10 @@ pub fn Coordinator.next_wake(self) -> Duration? {
     }
   }
 
-  @accounts.filter_map(account => account.next_wake(@timeout)).min()
+  var soonest: Duration? = none
+  for account in @accounts {
+    if account.next_wake(@timeout) is some(at) { soonest = min(at, soonest else at) }
+  }
+
+  soonest
 }

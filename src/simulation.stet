@@ -97,10 +97,12 @@ fn Simulation.handle(edit self, now: Duration, event: Event) -> News {
       News {}
     }
     :arrival(id, is_last_copy) => {
-      is_for_coordinator = @cluster.in_flight[id].is_for_coordinator()
+      is_report = @cluster.in_flight[id] is :report(_)
       news = @cluster.deliver(now, id)
       if is_last_copy { @cluster.forget(id) }
-      if is_for_coordinator { @set_coordinator_alarm() }
+
+      // An answer to a roll call that brings no news can only leave the alarm too early.
+      if is_report or news != News {} { @set_coordinator_alarm() }
       news
     }
     :wake_office(office) => {

@@ -26,3 +26,9 @@ expect_saved_at_least 99
 "$PROGRAM" --offices 1000 --rate 20000 --target 500000 > out
 expect_text 'confirmed: reached the target'
 expect_saved_at_least 80
+
+# A thousand offices are called every ten minutes, and two of them never come back.
+"$PROGRAM" --offices 1000 --rate 20000 --target 500000 --roll-call 10m \
+  --outage 2:1h..100h --outage 5:1h..100h > out
+expect_text 'confirmed: reached the target without offices 2, 5'
+expect_text 'Still unreachable when the run ended: offices 2, 5.'
