@@ -209,7 +209,12 @@ pub fn Cluster.wake_coordinator(edit self, now: Duration) -> News {
     if account.serial != before.serial or is_due { @has_ordered(office, old @sent) }
   }
 
-  // So is each roll call that's due, unless a recall has taken its place.
+  // Waking it never starts a roll call.
+  claim every office, account in @coordinator.accounts {
+    account.call is none or account.call?.since == (old @coordinator).accounts[office].call?.since
+  }
+
+  // Each roll call that's due is sent, unless a recall has taken its place.
   claim every office, account in @coordinator.accounts {
     before = (old @coordinator).accounts[office]
     if account.call is not none and before.call is some(call) and call.next_send.due <= now {
@@ -219,6 +224,7 @@ pub fn Cluster.wake_coordinator(edit self, now: Duration) -> News {
 
   proof checks_are_sound(self)
   news = @coordinator.decide(now)
+  prove every _, message in @in_flight { is_harmless(message, @offices, @coordinator.accounts) }
   @snapshots = proof_only(
     if @coordinator.checks_begun > @snapshots.size {
       @snapshots + [Snapshot { at: now, counts: @offices.map(office => office.count) }]
@@ -227,6 +233,10 @@ pub fn Cluster.wake_coordinator(edit self, now: Duration) -> News {
     }
   )
   orders = @coordinator.take_orders(now)
+  prove every _, message in @in_flight { is_harmless(message, @offices, @coordinator.accounts) }
+  calls = @coordinator.take_calls(now)
+  prove every _, message in @in_flight { is_harmless(message, @offices, @coordinator.accounts) }
+  prove every order in orders { is_latest(order, @coordinator.accounts) }
   for at, order in orders {
     invariant @sent == old @sent + at
     invariant every done in 0..at { @in_flight.get(old @sent + done) == :order(orders[done]) }
@@ -234,7 +244,18 @@ pub fn Cluster.wake_coordinator(edit self, now: Duration) -> News {
     @send(:order(order))
   }
 
-  for office in @coordinator.take_calls(now) { @send(:roll_call(office)) }
+  spec first_call = @sent
+  for at, office in calls {
+    invariant @sent == first_call + at
+    invariant every done in 0..orders.size {
+      @in_flight.get(old @sent + done) == :order(orders[done])
+    }
+
+    invariant every done in 0..at { @in_flight.get(first_call + done) == :roll_call(calls[done]) }
+
+    @send(:roll_call(office))
+  }
+
   news
 }
 

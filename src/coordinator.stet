@@ -101,8 +101,8 @@ spec fn fits(check: Check, accounts: [Account]) -> Bool {
   check.answers.size == accounts.size and every office, account in accounts {
     match check.answers[office] {
       :not_asked => account.standing is not :granted(_)
-      :awaited => account.standing is :recalled(none, _)
-      :given(_) => account.held() is none
+      :awaited => account.standing is :recalled(none, _) and not account.is_left_out
+      :given(_) => account.held() is none and not account.is_left_out
     }
   }
 }
@@ -128,17 +128,20 @@ pub spec fn is_new(check: Check, now: Duration, accounts: [Account], before: [Ac
 // A recall or a roll call has gone unanswered for 7 timeouts. This repeats the rule in NOTES.md,
 // and doesn't use the code's version of it, so that a slip there can't change the claims too.
 spec fn is_overdue(account: Account, now: Duration, timeout: Timeout) -> Bool {
-  (account.standing is :recalled(_, since) and now - since >= timeout * 7)
-    or (account.call is some(call) and now - call.since >= timeout * 7)
+  if account.standing is :recalled(_, since) {
+    now - since >= timeout * 7
+  } else {
+    account.call is some(call) and now - call.since >= timeout * 7
+  }
 }
 
 // The wait for an answer counts from the recall, or from the roll call whose place it took, and is
 // never started again. Any other call is left as it was.
 spec fn is_wait_kept(account: Account, before: Account, now: Duration) -> Bool {
-  if account.standing is :recalled(_, since) {
-    account.call is none
-      and since
-        == if before.standing is :recalled(_, first) { first } else { before.call?.since else now }
+  if before.standing is :recalled(_, _) {
+    account.standing == before.standing and account.serial == before.serial and account.call is none
+  } else if account.standing is :recalled(_, since) {
+    account.call is none and since == (before.call?.since else now)
   } else {
     account.call == before.call
   }
@@ -160,6 +163,26 @@ pub spec fn Coordinator.has_acted(self, now: Duration) -> Bool {
     @is_assuming == has_crossed
       and (has_crossed or every account in @accounts { not account.is_released() })
   }
+}
+
+// A check begins when every office has answered and their counts have crossed, or when the rest are
+// unreachable and those that answered reach the target by themselves. It begins at no other time.
+spec fn Coordinator.has_checked_when_due(self, before: [Account], begun_before: Int) -> Bool {
+  is_enough = @side == :below
+    and released_sum(before) >= @target
+    and every account in before { account.standing is not :granted(_) }
+  is_due =
+    (are_all_released(before) or is_enough) and not is_on_side(assumed_sum(before), @target, @side)
+  @checks_begun == begun_before + if is_due { 1 } else { 0 }
+}
+
+// A check that has just begun is on the list, and the others are as they were.
+spec fn Coordinator.has_kept_checks(self, before: Coordinator, now: Duration) -> Bool {
+  (@checks_begun == before.checks_begun or @checks.last()?.number == before.checks_begun)
+    and every check in @checks {
+      before.checks.has(check)
+        or (check.number == before.checks_begun and is_new(check, now, @accounts, before.accounts))
+    }
 }
 
 // A crossing is assumed only if the total has crossed, with the unreachable at their allowances.
@@ -403,43 +426,43 @@ pub fn Coordinator.decide(edit self, now: Duration) -> News {
       }
   }
 
-  // When every office has answered, and their counts have crossed, a check always begins.
-  claim if are_all_released(old @accounts) {
-    is_on_side(assumed_sum(old @accounts), @target, @side) or @checks_begun > old @checks_begun
+  claim if not is_waiting(old @accounts, now, @timeout) {
+    @has_checked_when_due(old @accounts, old @checks_begun)
+  } else {
+    @checks_begun == old @checks_begun
   }
 
-  // So it does when the rest are unreachable, and those that answered reach the target alone.
-  claim if @side == :below
-      and not is_waiting(old @accounts, now, @timeout)
-      and (every account in old @accounts { account.standing is not :granted(_) })
-      and min(released_sum(old @accounts), assumed_sum(old @accounts)) >= @target {
-    @checks_begun > old @checks_begun
-  }
-
-  // If their counts haven't crossed, every office gets an allowance, and none is asked again.
+  // If every office has answered, and their counts haven't crossed, they all get an allowance.
   claim if are_all_released(old @accounts)
       and is_on_side(assumed_sum(old @accounts), @target, @side) {
     every account in @accounts { account.standing is :granted(_) }
   }
 
-  // A check begins at no other time.
-  claim @checks_begun == old @checks_begun
-    or (@checks_begun == old @checks_begun + 1
-      and (are_all_released(old @accounts) or released_sum(old @accounts) >= @target))
-  claim every check in @checks {
-    (old @checks).has(check)
-      or (check.number == old @checks_begun and is_new(check, now, @accounts, old @accounts))
-  }
+  claim @has_kept_checks(old self, now)
 
   contacts = note_contacts(edit @accounts, now, @timeout)
   if @is_awaiting(now) { return News { contacts } }
 
   confirmation = @conclude_check()
+  prove if @side == :below or are_all_released(old @accounts) {
+    every office, account in @accounts {
+      account.assumed_count() == (old @accounts)[office].assumed_count()
+    }
+  }
+
+  prove if @side == :below or are_all_released(old @accounts) {
+    assumed_sum(@accounts) == assumed_sum(old @accounts)
+  }
+
+  prove released_sum(@accounts) == released_sum(old @accounts)
+  prove are_all_released(@accounts) == are_all_released(old @accounts)
   assumption = @rebalance(now)
   News { contacts, confirmation, assumption }
 }
 
 fn Coordinator.is_awaiting(self, now: Duration) -> Bool {
+  claim result == is_waiting(@accounts, now, @timeout)
+
   @accounts.any(account => account.is_awaited(now, @timeout))
 }
 
@@ -449,6 +472,9 @@ fn note_contacts(edit accounts: [Account], now: Duration, timeout: Timeout) -> L
     before = (old accounts)[office]
     identical(account, Account { ..before, is_lost: is_overdue(before, now, timeout) })
   }
+
+  claim assumed_sum(accounts) == assumed_sum(old accounts)
+  claim released_sum(accounts) == released_sum(old accounts)
 
   var lines = List<Alert>()
   for office in 0..accounts.size {
@@ -465,6 +491,28 @@ fn note_contacts(edit accounts: [Account], now: Duration, timeout: Timeout) -> L
 // Grants, recalls or begins a check, once no answer is awaited. It may assume a crossing, or
 // withdraw one.
 fn Coordinator.rebalance(edit self, now: Duration) -> Alert? {
+  proved require not is_waiting(@accounts, now, @timeout)
+  claim @has_acted(now) and @has_grounds_for(result, now)
+  claim @has_checked_when_due(old @accounts, old @checks_begun)
+  claim if are_all_released(old @accounts)
+      and is_on_side(assumed_sum(old @accounts), @target, @side) {
+    every account in @accounts { account.standing is :granted(_) }
+  }
+
+  claim @target == old @target and @timeout == old @timeout and @side == old @side
+  claim are_new_orders_due(@accounts, old @accounts, now)
+  claim is_assumption_announced(News { assumption: result }, old @is_assuming, @is_assuming)
+  claim every office, account in @accounts {
+    before = (old @accounts)[office]
+    account.may_follow(before)
+      and is_wait_kept(account, before, now)
+      and account.is_lost == before.is_lost
+      and account.is_left_out == before.is_left_out
+      and (account.held() == before.held() or is_on_side(assumed_sum(@accounts), @target, @side))
+  }
+
+  claim @has_kept_checks(old self, now)
+
   reserve = room(@assumed_total(), @target, @side)
   if reserve >= 0 and not @is_worth_recalling(reserve) {
     grant_released(edit @accounts, now, @side, reserve)
@@ -491,6 +539,8 @@ fn Coordinator.rebalance(edit self, now: Duration) -> Alert? {
 }
 
 fn Coordinator.can_rise_without_the_missing(self) -> Bool {
+  claim result == (@side == :below and released_sum(@accounts) >= @target)
+
   @side == :below
     and @accounts.sum(account => if account.is_released() { account.count } else { 0 }) >= @target
 }
@@ -512,13 +562,27 @@ fn Coordinator.is_worth_recalling(self, reserve: Int) -> Bool {
 
 // Changes sides if a check has shown a crossing.
 fn Coordinator.conclude_check(edit self) -> Alert? {
-  check = try @checks.last_where(each => each.shows_crossing(@side, @target))
+  check = @checks[try find_latest_proof(@checks, @side, @target)]
   missing = leave_out_the_missing(edit @accounts, check)
   began = check.began
   @checks.clear()
   @side = @side.opposite()
   @is_assuming = false
   :confirmed(@side, began, missing)
+}
+
+fn find_latest_proof(checks: [Check], side: Side, target: Target) -> Size? {
+  claim if result is some(at) {
+    at < checks.size and checks[at].is_proof(side, target)
+  } else {
+    every check in checks { not check.is_proof(side, target) }
+  }
+
+  for at, check in reverse checks {
+    if check.shows_crossing(side, target) { return at }
+  }
+
+  none
 }
 
 fn leave_out_the_missing(edit accounts: [Account], check: Check) -> List<OfficeId> {
@@ -550,6 +614,10 @@ fn Coordinator.unreachable_offices(self, now: Duration) -> List<OfficeId> {
 }
 
 fn recall_all(edit accounts: [Account], now: Duration) {
+  proved require every account in accounts {
+    if account.standing is :recalled(_, _) { account.call is none }
+  }
+
   claim every office, account in accounts {
     before = (old accounts)[office]
     account.may_follow(before)
@@ -562,7 +630,7 @@ fn recall_all(edit accounts: [Account], now: Duration) {
   }
 
   claim are_new_orders_due(accounts, old accounts, now)
-  claim assumed_sum(accounts) == assumed_sum(old accounts)
+  claim assumed_sum(accounts) == assumed_sum(old accounts) and released_sum(accounts) == 0
 
   for edit account in accounts { account.recall(now) }
 }
@@ -628,6 +696,7 @@ pub fn Coordinator.take_orders(edit self, now: Duration) -> List<Order> {
 // Returns the offices whose roll call is due to be sent.
 pub fn Coordinator.take_calls(edit self, now: Duration) -> List<OfficeId> {
   claim is_only_about_calls(self, old self)
+  claim assumed_sum(@accounts) == assumed_sum(old @accounts)
   claim every office in result { office < @accounts.size }
   claim every office, before in old @accounts {
     @accounts[office].call?.since == before.call?.since
