@@ -444,14 +444,12 @@ pub fn Coordinator.decide(edit self, now: Duration) -> News {
   if @is_awaiting(now) { return News { contacts } }
 
   confirmation = @conclude_check()
+
+  // A confirmation changes how an office counts only if it's a rise, and that office is missing.
   prove if @side == :below or are_all_released(old @accounts) {
     every office, account in @accounts {
       account.assumed_count() == (old @accounts)[office].assumed_count()
     }
-  }
-
-  prove if @side == :below or are_all_released(old @accounts) {
-    assumed_sum(@accounts) == assumed_sum(old @accounts)
   }
 
   prove released_sum(@accounts) == released_sum(old @accounts)
