@@ -35,8 +35,9 @@
   that's an assumed fall. A fall is confirmed only when every office answers.
 - No check begins without an office until the others' counts alone reach the target. If the rise
   isn't assumed by then, it's announced as assumed as that check begins.
-- A check stays open until all that it asked have answered, or something is granted, even if a newer
-  one begins. An office that answered it and was lost afterwards isn't named after "without".
+- A check stays open until all that it asked have answered, something is granted or a crossing is
+  confirmed, even if a newer check begins. An office that answered it and was lost afterwards isn't
+  named after "without".
 - The offices share no clock, so a check supposes that all their dips came at the same moment. While
   the dips add up to more than the total's margin, a lasting crossing isn't confirmed.
 - Nothing is guessed beyond an allowance. If an unreachable office books more than it was allowed,

@@ -54,8 +54,8 @@ $ out/quietwatch --offices 2 --target 12 --duration 5m --trace
 
 The watch saves most when the target is far off, and can cost more than it saves while the total
 hovers at it, or with very many offices. Ten million changes take about two seconds to simulate. The
-time also grows with the square of the number of offices: 1,000 take under a second, and 20,000
-about a minute.
+time also grows with the square of the number of offices: 1,000 take under a second, or about two
+with a roll call every minute, and 4,000 take about three.
 
 ## How it works
 1. Three quarters of the distance is shared out by each office's recent pace, net of cancellations.
@@ -69,32 +69,42 @@ about a minute.
 5. Then the same rules watch for a fall, with floors in place of ceilings. A fall is confirmed only
    when every office answers.
 
-The nodes' rules are in src/office.stet and src/coordinator.stet, and their messages in
-src/protocol.stet. src/cluster.stet joins them, and src/simulation.stet drives that.
+The nodes' rules are in src/office.stet, src/coordinator.stet and src/check.stet, and their orders
+and reports in src/protocol.stet. src/cluster.stet joins them, and src/simulation.stet drives that.
 
 ## What's proved, and what's tested
 These are proved for any number of offices and any bookings, however messages are lost, repeated,
 delayed or reordered. They assume that nodes keep their memory and that messages aren't corrupted.
-- While every office is within an allowance, the true total is below the target. Between a confirmed
-  rise and the next confirmed fall, it's at or above the target instead. No crossing stands as
-  assumed at such a time.
+That no office cancels more than it has booked is checked on every change.
+- While every office is within an allowance, old or new, the true total is below the target. Between
+  a confirmed rise and the next confirmed fall, it's at or above the target instead. No crossing
+  stands as assumed at such a time.
 - The coordinator counts any allowance that an office holds as fully used, until that office confirms
-  giving it up. Each grant leaves room for all such allowances, reachable or not.
-- An office sends nothing while it holds an allowance. It gives one up only when it runs out, or a
-  newer order replaces it. A change that overruns an allowance is reported at once.
-- When a crossing is confirmed, the true total was on that side of the target when its check began.
+  giving it up. An office that a rise was confirmed without counts as 0 instead, until it answers.
+  Each grant leaves room for every office, reachable or not.
+- An office that holds an allowance sends nothing but its answers to roll calls. It gives one up only
+  when it runs out, or a newer order replaces it. A change that overruns it is reported at once.
+- When a crossing is confirmed, the true total was on that side of the target when its check began,
+  whatever the missing offices did. A fall is confirmed only by a check that every office answered.
 - Whenever the coordinator is woken or gets a report, and no office still has time to answer a
   recall, a crossing is left standing as assumed exactly if the total has crossed. That total counts
-  each office at the allowance it may hold, or else at its newest answer, even if an older one
-  arrives after that. This holds for rises and falls, and an assumption begins or ends only with an
-  alert.
-- An assumed alert names every office that has left a recall unanswered for 7 timeouts, and no other.
+  each office as above, or if it holds nothing, at its newest answer, even if an older one arrives
+  after that. This holds for rises and falls, and an assumption begins or ends only with an alert.
+- At those same times, an office's latest contact line says that it's lost exactly if it has left a
+  recall or a roll call unanswered for 7 timeouts. The coordinator asks to be woken in time to say
+  so. The contact lines of one event come lowest office first.
+- An assumed alert names every such office, and no other.
+- A roll call goes to each office that owes no answer, and each copy that arrives gets one answer.
+  Any message answers it, until a recall takes its place and its deadline. Calls and their answers
+  change no allowance or count themselves.
 - While the true total isn't on the side that was last confirmed, some office has a report scheduled.
 - A recall stays scheduled until it's answered. Once every office has answered, a check begins if
-  their counts have crossed, and otherwise each is granted an allowance, which may be empty. A check
-  that bears out a crossing confirms it.
-- A node that's woken sends each report or order that's due, and an office answers each new recall
-  that reaches it. A report gives the office's true count.
+  their counts have crossed, and otherwise each is granted an allowance, which may be empty. When the
+  rest are unreachable and there's nothing left to recall, a check begins if the total has crossed and
+  those that answered reach the target alone. A check that bears out a crossing confirms it, once no
+  office still has time to answer a recall.
+- A node that's woken sends each report, order or roll call that's due, and an office answers each
+  new recall that reaches it. A report gives the office's true count.
 
 The proofs stop at the nodes and the cluster that joins them. They say what a node does when it's
 woken or gets a message, and not that it is woken, or that the steps ever add up to an alert.
@@ -103,8 +113,12 @@ These are only tested, by examples and by random runs:
 - A crossing that lasts is announced once messages get through and the counts hold still, and the
   nodes then fall silent. While counts swing by more than the total's margin, it may not be: see
   NOTES.md.
-- The simulation wakes the nodes on time, passes on every alert, and applies every outage.
-  src/referee.tests checks that from each run's messages.
+- On a network that loses nothing, a rise is confirmed within 50 timeouts once the offices that
+  aren't cut off have the target between them, each at its lowest.
+- A check stays open while newer ones begin, so that a very lossy network still confirms a rise.
+- The simulation wakes the nodes and calls the roll on time, passes on every alert in order, and
+  applies every outage. src/referee.tests checks that, and when calls are repeated, from each run's
+  messages.
 - The delays, the undone crossings and the messages saved. src/audit.tests works them out again from
   each run's bookings and messages, and src/summary.tests reads them back from what's printed.
 - Busy offices get more allowance, and messages are saved.
