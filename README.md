@@ -61,8 +61,8 @@ with a roll call every minute, and 4,000 take about three.
 1. Three quarters of the distance is shared out by each office's recent pace, net of cancellations.
    The rest is a reserve.
 2. An office whose allowance runs out gives it up and reports its count. It gets more from the reserve.
-3. When the reserve is low, the coordinator recalls every allowance and divides what's left. An office
-   that doesn't answer keeps its allowance, and counts as having used it.
+3. When the reserve is low, the coordinator recalls every allowance and divides what's left. An
+   office that doesn't answer keeps its allowance, and counts as having used it.
 4. When the counts reach the target, it asks everyone for their lowest count since they last answered.
    If those reach the target too, the crossing is confirmed. No count is below 0, so an unreachable
    office isn't waited for if the others are enough.
@@ -90,9 +90,10 @@ That no office cancels more than it has booked is checked on every change.
   recall, a crossing is left standing as assumed exactly if the total has crossed. That total counts
   each office as above, or if it holds nothing, at its newest answer, even if an older one arrives
   after that. This holds for rises and falls, and an assumption begins or ends only with an alert.
-- At those same times, an office's latest contact line says that it's lost exactly if it has left a
-  recall or a roll call unanswered for 7 timeouts. The coordinator asks to be woken in time to say
-  so. The contact lines of one event come lowest office first.
+- Whenever the coordinator is woken, or hears from an office that's lost, each office's latest
+  contact line says that it's lost exactly if it has left a recall or a roll call unanswered for 7
+  timeouts. The coordinator asks to be woken in time to say so. The contact lines of one event come
+  lowest office first.
 - An assumed alert names every such office, and no other.
 - A roll call goes to each office that owes no answer, and each copy that arrives gets one answer.
   Any message answers it, until a recall takes its place and its deadline. Calls and their answers
