@@ -1,10 +1,12 @@
 # Notes
 
 ## Open questions about the spec
-- **What if a missing office comes back in the middle of a check that began without it?** Its answer
-  is to an older recall, and says nothing of the moment when the check began. So that check counts
-  it as 0, and goes on. The alert names only the offices that are still missing, which may be none.
-  The alternative is to begin again, but on a lossy network someone is always coming back.
+- **What if a group cancels more seats than its office has?** The ticket allows any SEATS, but
+  rule 9 forbids a count below 0, and a rise that's confirmed without an office depends on that. The
+  same clash comes later if the group leaves too few for the made-up cancellations, which have to
+  stay as they are. Either way the run is refused before it prints anything: it exits with 2, and
+  says which office would first go below 0, and when. The alternative is to cancel only what's there,
+  but then the heading or the made-up cancellations wouldn't be what was asked for.
 
 ## Rules that must always hold
 1. While every office is within its allowance, old or new, the true total is on the side of the
@@ -21,6 +23,10 @@
    office's answer is awaited, and the alert names them all.
 8. An office is unreachable exactly when its latest contact line says that it's lost.
 9. An office's net bookings are never below 0.
+10. The total that a run ends at is the table's bookings less its cancellations.
+11. A group sends one report at once if it overruns its office's allowance, and nothing if it stays
+    within it.
+12. Without `--group`, a run prints what it did before there was that option.
 
 ## Other rules
 - A total that equals the target has reached it.
@@ -35,6 +41,8 @@
   that's an assumed fall. A fall is confirmed only when every office answers.
 - No check begins without an office until the others' counts alone reach the target. If the rise
   isn't assumed by then, it's announced as assumed as that check begins.
+- An office that comes back during a check that began without it counts as 0 in that check. The alert
+  names only the offices that are still missing, which may be none.
 - A check stays open until all that it asked have answered, something is granted or a crossing is
   confirmed, even if a newer check begins. An office that answered it and was lost afterwards isn't
   named after "without".
@@ -70,9 +78,18 @@
   retry, so an outage costs messages until the others reach the target by themselves.
 - The run goes on for at most an hour after the bookings end. What is due just then is left out.
 - Office k is 1/k the size of office 1. Each has its own time zone, and is busiest at its noon.
-- A change is one booking or one cancellation. An office only cancels bookings that it made, so a
-  cancellation is left out of the stream when it has none.
-- A seed gives the same bookings whatever the network's options are.
+- A change is one booking, one cancellation or one group. The offices' table counts seats.
+- A made-up cancellation is left out of the stream when its office has no made-up booking left.
+- A seed gives the same made-up bookings and cancellations whatever the groups and the network's
+  options are.
+- `--group OFFICE:TIME:SEATS` moves that office's net bookings in one step, even while it's cut off.
+  SEATS is from 1 to 1,000,000, in plain digits, with a minus sign to cancel. TIME is from 0s until
+  just before the bookings end. The heading lists the groups in the order given.
+- Groups happen in order of time. Those at one instant come in the order given, and before anything
+  else at that instant: a made-up change, a message's arrival or a roll call. A crossing that one of
+  them makes and the next undoes is counted as undone, and lasted 0s.
+- An office that holds no allowance, as at 0s or just after a report, sends nothing for a group. Its
+  next report has the new count.
 - A message takes from a tenth of `--latency` to all of it. An outage drops it if it's sent or due
   during the outage.
 - `--offices` is a 16-bit number, and `--target` and `--rate` are 32-bit. A wrong option exits with 2.
