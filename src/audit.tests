@@ -40,10 +40,14 @@ pub fn check_score(scenario: Scenario, steps: [Step], card: Scorecard) {
   changes = steps.filter_map(step => step.change)
   sendings = steps.flat_map(step => step.sendings)
   expect card.true_total == changes.sum(change => change.net)
-  expect card.changes() == changes.size and card.messages() == sendings.size
+  expect card.changes == changes.size and card.messages() == sendings.size
   expect card.tallies == List.filled_by(scenario.demand.offices, office => Tally {
-    bookings: changes.count(change => change.office == office and change.net == 1),
-    cancellations: changes.count(change => change.office == office and change.net == -1),
+    bookings: changes.sum(change => if change.office == office { max(change.net, 0) } else { 0 }),
+    cancellations: changes.sum(change => if change.office == office {
+      max(-change.net, 0)
+    } else {
+      0
+    }),
     messages: sendings.count(sending => sending.message.office() == office),
   })
 

@@ -27,7 +27,7 @@ pub data Demand {
   storms: List<Period> = [],
 }
 
-// One booking if `net` is 1, or one cancellation if it's -1.
+// `net` seats are booked in one step, or cancelled if it's negative. A made-up change is one seat.
 pub data Change { at: Duration, office: OfficeId, net: Int }
 
 pub type Stream {

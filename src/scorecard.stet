@@ -16,25 +16,26 @@ pub data Entry {
   messages: Int,
 }
 
-// One office's part in a run. Its messages are those to it and from it, even if they were lost.
+// One office's part in a run. Its bookings and cancellations are seats. Its messages are those to
+// it and from it, even if they were lost.
 pub data Tally { bookings: Int = 0, cancellations: Int = 0, messages: Int = 0 }
 
 pub type Scorecard {
   target: Int,
   pub readonly true_total: Int = 0,
+  // The messages that it would take to report every change, once, over a perfect network.
+  pub readonly changes: Int = 0,
   pub readonly tallies: List<Tally>,
   pub readonly entries: List<Entry> = [],
   unconfirmed: List<Crossing> = [],  // The true crossings since the last one that was confirmed.
   passed_over: List<Duration> = [],  // How long each earlier undone crossing lasted.
 }
+  // The total is the table's bookings less its cancellations.
+  claim @true_total
+    == @tallies.sum(tally => tally.bookings) - @tallies.sum(tally => tally.cancellations)
 
 pub fn Scorecard.new(offices: Size, target: Int) -> Scorecard {
   Scorecard { target, tallies: List.filled(offices, Tally {}) }
-}
-
-// The messages that it would take to report every change, once, over a perfect network.
-pub fn Scorecard.changes(self) -> Int {
-  @tallies.sum(tally => tally.bookings + tally.cancellations)
 }
 
 pub fn Scorecard.messages(self) -> Int { @tallies.sum(tally => tally.messages) }
@@ -42,8 +43,18 @@ pub fn Scorecard.messages(self) -> Int { @tallies.sum(tally => tally.messages) }
 pub fn Scorecard.note_message(edit self, office: OfficeId) { @tallies[office].messages += 1 }
 
 pub fn Scorecard.note_change(edit self, change: Change) {
+  // It's one change however many seats it has, and they all go in one column of its office's row.
+  claim @changes == old @changes + 1 and @true_total == old @true_total + change.net
+  claim @tallies.size == (old @tallies).size and every office, after in @tallies {
+    before = (old @tallies)[office]
+    net = if office == change.office { change.net } else { 0 }
+    after.bookings == before.bookings + max(net, 0)
+      and after.cancellations == before.cancellations + max(-net, 0)
+  }
+
+  @changes += 1
   edit tally = @tallies[change.office]
-  if change.net > 0 { tally.bookings += 1 } else { tally.cancellations += 1 }
+  if change.net > 0 { tally.bookings += change.net } else { tally.cancellations -= change.net }
 
   was = side_of(@true_total, @target)
   @true_total += change.net
@@ -63,7 +74,7 @@ pub fn Scorecard.note_alert(edit self, now: Duration, alert: Alert) {
     alert,
     delay: crossing.map(real => now - real.at),
     true_total: @true_total,
-    changes: @changes(),
+    changes: @changes,
     messages: @messages(),
   })
 }

@@ -48,3 +48,11 @@ test "an assumed crossing has a delay only if it's true" {
   expect late.entries[0].delay == 15s
   expect late.standing_crossing() == Crossing { at: 10s, side: :above }
 }
+
+test "a change of many seats is one change, and the table counts its seats" {
+  var card = Scorecard.new(2, 300)
+  card.note_change(Change { at: 10s, office: 1, net: 400 })
+  card.note_change(Change { at: 14s, office: 1, net: -150 })
+  expect card.tallies == [Tally {}, Tally { bookings: 400, cancellations: 150 }]
+  expect card.changes == 2 and card.true_total == 250 and card.undone() == [4s]
+}

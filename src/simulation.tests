@@ -36,7 +36,7 @@ test "on a good network, a crossing is seen in seconds, and most messages are sa
   card = play(Scenario { ..calm, seed: each(1..=5) })
   expect confirmed_sides(card).last() == :above
   expect card.entries.all(entry => entry.delay is some(delay) and 0s < delay < 20s)
-  expect card.messages() * 10 < card.changes()
+  expect card.messages() * 10 < card.changes
 }
 
 test "far from the target, the first grants are the only messages" {
@@ -118,7 +118,7 @@ test "every message that's sent is counted, and the faults don't change the book
   })
 
   expect card.messages() == sent and lost > 0
-  expect card.true_total == total_at(calm, 12h) and card.changes() == play(calm).changes()
+  expect card.true_total == total_at(calm, 12h) and card.changes == play(calm).changes
 }
 
 // With no bookings, only the network's luck can tell two runs apart.
@@ -131,7 +131,7 @@ fn sendings_without_bookings(seed: Int) -> List<Sending> {
 }
 
 test "the seed decides both the bookings and the network's luck" {
-  expect play(calm).changes() != play(Scenario { ..calm, seed: 2 }).changes()
+  expect play(calm).changes != play(Scenario { ..calm, seed: 2 }).changes
   expect sendings_without_bookings(1) == sendings_without_bookings(1)
   expect sendings_without_bookings(1) != sendings_without_bookings(2)
 }

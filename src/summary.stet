@@ -113,7 +113,7 @@ fn conclusion(card: Scorecard) -> Text {
     text += "Still unreachable when the run ended: {name_offices(unreachable)}.\n"
   }
 
-  text + describe_savings(card.messages(), card.changes())
+  text + describe_savings(card.messages(), card.changes)
 }
 
 fn describe_savings(messages: Int, changes: Int) -> Text {

@@ -202,5 +202,5 @@ test "a random run's printed numbers are those on its card" (seed: Int) {
   expect text_between(ending, "with ", " crossing").map(read_number) == alerts.count("confirmed: ")
 
   check_unconfirmed(ending.lines(), card)
-  check_savings(ending, card.messages(), card.changes())
+  check_savings(ending, card.messages(), card.changes)
 }
