@@ -1,6 +1,7 @@
 // Works out a run's results again, slowly, from its bookings and its messages. This is a model for
 // simulation.tests, so it must share no logic with the scorecard or the nodes.
-import ./bookings { Change }
+import random
+import ./bookings { Change, Stream }
 import ./cluster { MessageId }
 import ./coordinator { Alert }
 import ./protocol { OfficeId, Side }
@@ -16,6 +17,26 @@ pub data Step {
   is_roll_call: Bool,
   alerts: List<Alert>,
   sendings: List<Sending>,
+}
+
+// Every change that the scenario asks for. The sort is stable, so groups at one instant stay in the
+// order given, and before a made-up change.
+pub fn changes_of(scenario: Scenario) -> List<Change> {
+  groups =
+    scenario.groups.map(group => Change { at: group.at, office: group.office, net: group.seats })
+  made_up = Stream.new(scenario.demand, random.stream(scenario.seed, 0)).list()
+  (groups + made_up).sorted_by(change => change.at)
+}
+
+// The first change that leaves its office below 0, and that office's net bookings after it.
+pub fn first_below_zero(scenario: Scenario) -> (Change, Int)? {
+  var counts = Map<OfficeId, Int>()
+  for change in changes_of(scenario) {
+    counts.get_or_insert(change.office, 0) += change.net
+    if counts[change.office] < 0 { return (change, counts[change.office]) }
+  }
+
+  none
 }
 
 // A time that the true total spent on one side of the target. The last one has no end.

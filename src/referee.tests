@@ -2,6 +2,7 @@
 // a node should have tried again, and what the network may do. The nodes' claims only hold if they
 // are woken on time and their alerts are passed on, and this checks that the simulation does so.
 import ./audit { Step }
+import ./bookings { Change }
 import ./cluster { Message, MessageId }
 import ./coordinator { Alert }
 import ./protocol { Allowance, OfficeId, Order, Side }
@@ -61,7 +62,7 @@ pub fn check_nodes(scenario: Scenario, steps: [Step]) {
 }
 
 fn Referee.follow(edit self, step: Step) {
-  if step.change is some(change) { @links[change.office].count += change.net }
+  if step.change is some(change) { @note_change(change, step.sendings) }
   if step.arrival is some(id) { @note_arrival(id) }
   for edit link in @links {
     if step.is_roll_call and link.recalled_at is none and link.called_at is none {
@@ -92,6 +93,17 @@ fn Referee.place_of(self, alert: Alert) -> Int {
 
 fn is_overrun(allowance: Allowance, count: Int) -> Bool {
   if allowance.side == :below { count > allowance.bound } else { count < allowance.bound }
+}
+
+// A change of any size sends one report if it overruns an allowance, and otherwise nothing.
+fn Referee.note_change(edit self, change: Change, sendings: [Sending]) {
+  edit link = @links[change.office]
+  link.count += change.net
+  if link.allowance is some(held) and is_overrun(held, link.count) {
+    expect sendings is [Sending { message: :report(report), .. }] and report.office == change.office
+  } else {
+    expect sendings.is_empty()
+  }
 }
 
 fn Referee.note_arrival(edit self, id: MessageId) {

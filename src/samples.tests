@@ -1,6 +1,8 @@
 // Scenarios for the random runs in other tests.
 import random
+import ./audit
 import ./bookings { Demand }
+import ./group { Group }
 import ./network { Faults, Outage }
 import ./period { Period }
 import ./simulation { Scenario }
@@ -32,6 +34,52 @@ pub fn random_scenario(seed: Int) -> Scenario {
     },
     seed,
     roll_call: if rng.chance(0.5) { none } else { pick(edit rng, [60, 75, 300, 900]) * 1s },
+  }
+}
+
+// The same, with groups in no order. They may cancel more than an office has.
+pub fn with_any_groups(seed: Int) -> Scenario {
+  var scenario = random_scenario(seed), rng = random.stream(seed, 2)
+  for _ in 0..rng.between(1, 8) {
+    size = rng.between(1, pick(edit rng, [3, 30, 30, 100, 1_000_000]))
+    group = Group {
+      office: rng.below(scenario.demand.offices),
+      at: random_instant(edit rng, scenario),
+      seats: if rng.chance(0.5) { size } else { -size },
+    }
+
+    scenario.groups.push(group)
+
+    // Some are undone, at once or later.
+    if rng.chance(0.3) {
+      at = max(group.at, random_instant(edit rng, scenario))
+      scenario.groups.push(Group { ..group, at, seats: -group.seats })
+    }
+  }
+
+  scenario
+}
+
+// The same, without the groups that would take an office below 0, which the command refuses.
+pub fn with_groups(seed: Int) -> Scenario {
+  sample = with_any_groups(seed)
+  var scenario = Scenario { ..sample, groups: [] }
+  for group in sample.groups {
+    scenario.groups.push(group)
+    if audit.first_below_zero(scenario) is not none { _ = scenario.groups.pop() }
+  }
+
+  scenario
+}
+
+// It's often at an end of the bookings, or tied with a roll call, a made-up change or a group.
+fn random_instant(edit rng: random.Rng, scenario: Scenario) -> Duration {
+  match rng.below(8) {
+    0 => if rng.chance(0.5) { 0s } else { 30m - 1us }
+    1 => rng.below(6) * 5m
+    2 => rng.choice(audit.changes_of(scenario))?.at else 0s
+    3 => scenario.groups.last()?.at else 0s
+    else => rng.below(1_800_000) * 1ms
   }
 }
 

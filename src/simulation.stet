@@ -3,6 +3,7 @@ import random
 import ./bookings { Change, Demand, Stream }
 import ./cluster { Cluster, Message, MessageId }
 import ./coordinator { News, Target }
+import ./group { Group }
 import ./network { Faults }
 import ./protocol { OfficeId }
 import ./scorecard { Scorecard }
@@ -18,6 +19,7 @@ pub data Scenario {
   faults: Faults,
   seed: Int,
   roll_call: CallInterval? = none,
+  groups: List<Group> = [],
 }
 
 // A message, and how many copies of it will arrive.
@@ -25,6 +27,7 @@ pub data Sending { at: Duration, message: Message, copies: Int }
 
 type Event =
   | change(Change)
+  | group(Group)
   | arrival(id: MessageId, is_last_copy: Bool)
   | wake_office(OfficeId)
   | wake_coordinator
@@ -75,6 +78,8 @@ fn Simulation.new(scenario: Scenario) -> Simulation {
     scorecard: Scorecard.new(offices, scenario.target),
   }
 
+  // The groups are scheduled first, so each comes before anything else at its instant.
+  for group in scenario.groups { simulation.schedule(group.at, :group(group)) }
   simulation.schedule(0s, :wake_coordinator)
   for office in 0..Int(offices) { simulation.set_office_alarm(office) }
   simulation.schedule_next_change()
@@ -91,9 +96,12 @@ fn Simulation.step(edit self, now: Duration, event: Event, on_send: fn(Sending))
 fn Simulation.handle(edit self, now: Duration, event: Event) -> News {
   match event {
     :change(change) => {
-      @cluster.book(now, change.office, change.net)
-      @scorecard.note_change(change)
+      @book(change)
       @schedule_next_change()
+      News {}
+    }
+    :group(group) => {
+      @book(group.change())
       News {}
     }
     :arrival(id, is_last_copy) => {
@@ -120,6 +128,11 @@ fn Simulation.handle(edit self, now: Duration, event: Event) -> News {
       @wake_coordinator(now)
     }
   }
+}
+
+fn Simulation.book(edit self, change: Change) {
+  @cluster.book(change.at, change.office, change.net)
+  @scorecard.note_change(change)
 }
 
 fn Simulation.wake_coordinator(edit self, now: Duration) -> News {

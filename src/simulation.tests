@@ -4,7 +4,7 @@ import ./network { Outage }
 import ./period { Period }
 import ./protocol { Side }
 import ./referee
-import ./samples { random_scenario }
+import ./samples { random_scenario, with_groups }
 
 const calm = Scenario {
   target: 3000,
@@ -179,7 +179,11 @@ fn record(scenario: Scenario) -> List<Step> {
     simulation.step(next.at, next.event, sending => sendings.push(sending))
     steps.push(Step {
       at: next.at,
-      change: if next.event is :change(change) { change } else { none },
+      change: match next.event {
+        :change(change) => change
+        :group(group) => group.change()
+        else => none
+      },
       arrival: if next.event is :arrival(id, _) { id } else { none },
       is_roll_call: next.event is :roll_call,
       alerts: simulation.scorecard.entries[alerts..].map(entry => entry.alert),
@@ -197,8 +201,7 @@ fn audited(scenario: Scenario) -> Scorecard {
   steps = record(scenario)
   expect steps.map(step => step.at).is_sorted()
   expect steps.flat_map(step => step.sendings) == sendings
-  expect steps.filter_map(step => step.change)
-    == Stream.new(scenario.demand, random.stream(scenario.seed, 0)).list()
+  expect steps.filter_map(step => step.change) == audit.changes_of(scenario)
 
   audit.check_score(scenario, steps, card)
   referee.check_nodes(scenario, steps)
@@ -210,6 +213,8 @@ fn audited(scenario: Scenario) -> Scorecard {
 test "a random run's alerts and results follow from its bookings and messages" (seed: Int) {
   _ = audited(random_scenario(seed))
 }
+
+test "so do those of a random run with groups" (seed: Int) { _ = audited(with_groups(seed)) }
 
 test "the audited runs have every kind of result, on both sides of the target" {
   set_time_limit(120s)
@@ -234,12 +239,88 @@ test "the audited runs have every kind of result, on both sides of the target" {
   expect cards.any(card => card.unreachable().size > 1)
 }
 
-test "after any outages, the last word is right, and no crossing is left assumed" (seed: Int) {
-  sample = random_scenario(seed)
+test "the audited runs have groups that cross each way, are cut off, or tie with a made-up change" {
+  set_time_limit(120s)
+
+  var crossed = List<Side>(), cut_off = 0, ties = 0
+  for seed in 0..100 {
+    scenario = with_groups(seed)
+    entries = audited(scenario).entries
+    made_up = audit.changes_of(Scenario { ..scenario, groups: [] })
+    for group in scenario.groups {
+      for entry in entries {
+        if entry.alert is :confirmed(side, _, _) and entry.delay == entry.at - group.at {
+          crossed.push(side)
+        }
+      }
+
+      ties += made_up.count(change => change.at == group.at)
+      cut_off += scenario.faults.outages.count(
+        outage => outage.office == group.office and outage.period.has(group.at)
+      )
+    }
+  }
+
+  expect crossed.has(:above) and crossed.has(:below) and cut_off > 0 and ties > 0
+}
+
+fn expect_last_word_is_right(sample: Scenario) {
   outages = sample.faults.outages.filter(outage => outage.period.to <= 1h)
   card = audited(Scenario { ..sample, faults: Faults { ..sample.faults, loss: 0, outages } })
   expect (confirmed_sides(card).last() == :above) == (card.true_total >= sample.target)
   last_word = card.entries.last_where(entry => entry.alert is not :lost(_) | :back(_))
   expect last_word?.alert is not some(:assumed(_, _))
   expect card.unreachable().is_empty()
+}
+
+test "after any outages, the last word is right, and no crossing is left assumed" (seed: Int) {
+  expect_last_word_is_right(random_scenario(seed))
+}
+
+test "the last word is right after any groups too" (seed: Int) {
+  expect_last_word_is_right(with_groups(seed))
+}
+
+// Two offices with no made-up changes, each of which is allowed up to 75.
+fn only_groups(groups: List<Group>) -> Scenario {
+  demand = Demand { offices: 2, duration: 1h, per_hour: 0, cancellations: 0 }
+  Scenario { ..calm, target: 200, demand, groups }
+}
+
+fn sendings_at(scenario: Scenario, at: Duration) -> List<Sending> {
+  record(scenario).flat_map(step => step.sendings).filter(sending => sending.at == at)
+}
+
+test "a group is reported once, at once, if it overruns the allowance, and otherwise not at all" {
+  seats = each(1, 75, 76, 1_000_000)
+  scenario = only_groups([Group { office: 1, at: 10m, seats }])
+  if seats <= 75 {
+    expect play(scenario).messages() == 2
+  } else {
+    expect sendings_at(scenario, 10m) is [Sending { message: :report(report), .. }]
+      and report.count == seats
+  }
+}
+
+test "a group at an office that's cut off counts at once, and is confirmed when the office is back" {
+  scenario = with_outage(only_groups([Group { office: 1, at: 10m, seats: 400 }]), 1, 5m, 30m)
+  expect sendings_at(scenario, 10m).map(sending => sending.copies) == [0]
+  expect audited(scenario).entries is [entry] and entry.at > 30m and entry.delay == entry.at - 10m
+}
+
+test "a group at 0s comes before any allowance, and is reported when one arrives" {
+  card = audited(only_groups([Group { office: 0, at: 0s, seats: 200 }]))
+  expect card.entries is [entry] and entry.delay == entry.at and entry.at < 20s
+}
+
+test "groups at one instant come in the order given, so a crossing may last no time at all" {
+  group = Group { office: 0, at: 10m, seats: 200 }
+  card = audited(only_groups([group, Group { ..group, seats: -1 }]))
+  expect card.entries.is_empty() and card.undone() == [0s]
+}
+
+test "a group comes before a roll call at its instant" {
+  scenario = only_groups([Group { office: 0, at: 20m, seats: 80 }])
+  expect sendings_at(Scenario { ..scenario, roll_call: 10m }, 20m).map(sending => sending.message)
+    is [:report(_), :roll_call(0), :roll_call(1)]
 }
