@@ -22,6 +22,36 @@ pub data Scenario {
   groups: List<Group> = [],
 }
 
+// The bookings have a generator of their own, so that other faults can be tried on the same ones.
+fn Scenario.stream(self) -> Stream { Stream.new(@demand, random.stream(@seed, 0)) }
+
+// An office's net bookings would be `count`, which is below 0, at this time.
+pub data Shortfall { at: Duration, office: OfficeId, count: Int }
+
+// The first time that the groups would leave an office below 0. That may be long after a group,
+// since the made-up cancellations take no account of it.
+pub fn Scenario.find_shortfall(self) -> Shortfall? {
+  if @groups.all(group => group.seats > 0) { return none }
+
+  groups = @groups.sorted_by(group => group.at)
+  var stream = @stream(), counts = List.filled(@demand.offices, 0)
+  var made_up = stream.next(), groups_done = 0
+  loop {
+    change = if groups.get(groups_done) is some(group) and group.at <= (made_up?.at else group.at) {
+      groups_done += 1
+      group.change()
+    } else {
+      try replace(edit made_up, stream.next())
+    }
+
+    counts[change.office] += change.net
+    count = counts[change.office]
+    if count < 0 {
+      return Shortfall { at: change.at, office: change.office, count }
+    }
+  }
+}
+
 // A message, and how many copies of it will arrive.
 pub data Sending { at: Duration, message: Message, copies: Int }
 
@@ -51,7 +81,8 @@ type Simulation {
   coordinator_alarm: Duration? = 0s,
 }
 
-// Plays the scenario, and shows each message to `on_send`.
+// Plays the scenario, and shows each message to `on_send`. It must have no shortfall, since an
+// office panics rather than go below 0.
 pub fn run(scenario: Scenario, on_send: fn(Sending)) -> Scorecard {
   var simulation = Simulation.new(scenario)
   while simulation.agenda.pop(is_earlier) is some(next) {
@@ -66,11 +97,9 @@ pub fn run(scenario: Scenario, on_send: fn(Sending)) -> Scorecard {
 
 fn Simulation.new(scenario: Scenario) -> Simulation {
   offices = scenario.demand.offices
-
-  // The bookings have a generator of their own, so that other faults can be tried on the same ones.
   var simulation = Simulation {
     cluster: Cluster.new(offices, scenario.target, scenario.faults.timeout()),
-    stream: Stream.new(scenario.demand, random.stream(scenario.seed, 0)),
+    stream: scenario.stream(),
     faults: scenario.faults,
     roll_call: scenario.roll_call,
     bookings_end: scenario.demand.duration,

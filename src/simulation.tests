@@ -4,7 +4,7 @@ import ./network { Outage }
 import ./period { Period }
 import ./protocol { Side }
 import ./referee
-import ./samples { random_scenario, with_groups }
+import ./samples { random_scenario, with_any_groups, with_groups }
 
 const calm = Scenario {
   target: 3000,
@@ -323,4 +323,41 @@ test "a group comes before a roll call at its instant" {
   scenario = only_groups([Group { office: 0, at: 20m, seats: 80 }])
   expect sendings_at(Scenario { ..scenario, roll_call: 10m }, 20m).map(sending => sending.message)
     is [:report(_), :roll_call(0), :roll_call(1)]
+}
+
+test "a shortfall is found exactly when an office would go below 0" (seed: Int) {
+  for scenario in [with_any_groups(seed), with_groups(seed)] {
+    expect scenario.find_shortfall() == audit.first_below_zero(scenario)
+      .map(((change, count)) => { Shortfall { at: change.at, office: change.office, count } })
+  }
+}
+
+test "a group may cancel all that its own office has by then, and no more" {
+  booking = Group { office: 0, at: 10m, seats: 50 }
+  undo = Group { ..booking, seats: -50 }
+  expect only_groups([booking, undo]).find_shortfall() is none
+  expect only_groups([Group { ..undo, at: 20m }, booking]).find_shortfall() is none
+  expect only_groups([undo, booking]).find_shortfall()
+    == Shortfall { at: 10m, office: 0, count: -50 }
+  expect only_groups([booking, Group { ..undo, seats: -51 }]).find_shortfall()
+    == Shortfall { at: 10m, office: 0, count: -1 }
+  expect only_groups([booking, Group { ..undo, office: 1 }]).find_shortfall()
+    == Shortfall { at: 10m, office: 1, count: -50 }
+}
+
+test "a group can't cancel a made-up booking of its own instant" {
+  first = audit.changes_of(calm)[0]
+  group = Group { office: first.office, at: first.at, seats: -1 }
+  expect Scenario { ..calm, groups: [group] }.find_shortfall()
+    == Shortfall { at: first.at, office: first.office, count: -1 }
+}
+
+test "a group has to leave enough for the made-up cancellations that follow it" {
+  storm = Period { from: 6h, to: 12h }
+  stormy = Scenario { ..calm, demand: Demand { ..calm.demand, storms: [storm] } }
+  groups = [Group { office: 0, at: 5h, seats: -1 }]
+  expect Scenario { ..calm, groups }.find_shortfall() is none
+  expect Scenario { ..stormy, groups }.find_shortfall()
+      is some(Shortfall { at, office: 0, count: -1 })
+    and storm.has(at)
 }
