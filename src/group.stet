@@ -1,4 +1,5 @@
 // Many seats that are booked or cancelled in one step, on top of the made-up changes.
+import time
 import ./bookings { Change }
 import ./protocol { OfficeId }
 
@@ -7,6 +8,24 @@ const max_seats = 1_000_000
 // Seats that are booked, or cancelled if it's negative.
 pub type Seats = Int where -max_seats <= it <= max_seats and it != 0
 
+// It's written as OFFICE:TIME:SEATS, as in 3:20h:-400, where the first office is 1.
 pub data Group { office: OfficeId, at: Duration, seats: Seats } where at >= 0s
 
 pub fn Group.change(self) -> Change { Change { at: @at, office: @office, net: @seats } }
+
+pub Group is Shown {
+  fn text(self) -> Text { "{@office + 1}:{time.format_duration(@at)}:{@seats}" }
+}
+
+pub Group is FromText {
+  misfit = "must be an office, a time and 1 to 1,000,000 seats, such as 3:20h:400 or 3:30h:-400"
+
+  fn read(text: Str) -> Group? {
+    [number, moment, amount] = text.split(':').list() else return none
+    office = try OfficeId.of(try number.parse_digits(10) - 1)
+    at = try time.parse_duration(moment)
+    size = try amount.trim_prefix("-").parse_digits(10)
+    seats = try Seats.of(if amount.starts_with("-") { -size } else { size })
+    if at >= 0s { Group { office, at, seats } } else { none }
+  }
+}

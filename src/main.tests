@@ -1,6 +1,7 @@
 // These tests run the real main on a simulated machine.
 import server/scenarios { CommandResult, run_command }
-import ./samples { random_scenario }
+import ./audit
+import ./samples { random_scenario, with_any_groups, with_groups }
 
 fn with_tool(scene: fn()) { scenarios.run(main, autostart: false, scene) }
 
@@ -84,6 +85,10 @@ fn arguments_for(scenario: Scenario) -> Text {
     text += " --outage {outage.office + 1}:{outage.period.from}..{outage.period.to}"
   }
 
+  for group in scenario.groups {
+    text += " --group {group.office + 1}:{group.at}:{group.seats}"
+  }
+
   text
 }
 
@@ -96,6 +101,19 @@ fn expect_played(arguments: Str, scenario: Scenario) {
 test "the command plays the scenario that its options describe" (seed: Int) with scenarios {
   scenario = random_scenario(seed)
   expect_played(arguments_for(scenario), scenario)
+}
+
+test "the command plays any groups, unless they'd take an office below 0" (seed: Int)
+    with scenarios {
+  scenario = if seed % 2 == 0 { with_groups(seed) } else { with_any_groups(seed) }
+  if audit.first_below_zero(scenario) is none {
+    expect_played(arguments_for(scenario), scenario)
+  } else {
+    with_tool(() => {
+      run = run_command(arguments_for(scenario))
+      expect run.exit_code == 2 and run.stdout == "" and run.stderr.contains("--group cancels")
+    })
+  }
 }
 
 const standard = Scenario {
@@ -148,6 +166,37 @@ test "each outage has to name an office that exists" with scenarios {
       stderr: "quietwatch: {Mistake.stranger.message} (see --help)\n",
     }
   })
+}
+
+fn expect_refused(arguments: Str, message: Str) {
+  with_tool(() => {
+    expect run_command(arguments)
+      == CommandResult { exit_code: 2, stderr: "quietwatch: {message} (see --help)\n" }
+  })
+}
+
+test "each group has to name an office that exists" with scenarios {
+  expect_refused("--group 8:1h:5 --group 9:1h:5", "--group names an office above --offices")
+}
+
+test "each group has to come before the bookings end" with scenarios {
+  arguments = each("--group 3:48h:400", "--group 1:1h:5 --group 1:2h:5 --duration 2h")
+  expect_refused(arguments, "--group must come before --duration ends")
+}
+
+test "a group that's badly written is refused" with scenarios {
+  expect_refused(
+    "--group {each("3:20h:0", "3:20h:1000001", "3:-1s:5", "0:1h:5", "3:20h")}",
+    "--group must be an office, a time and 1 to 1,000,000 seats, such as 3:20h:400 or 3:30h:-400",
+  )
+}
+
+test "a group that cancels more than its office has is refused before anything is printed"
+    with scenarios {
+  expect_refused(
+    "--rate 0 --trace --group 3:1h:300 --group 3:2h:-1500",
+    "--group cancels too many: office 3's net bookings would be -1,200 at 2:00:00",
+  )
 }
 
 test "a number that's too large for its option is refused" with scenarios {

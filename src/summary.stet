@@ -3,11 +3,12 @@ import time
 import unicode
 import ./bookings { Demand }
 import ./coordinator { Alert }
+import ./group { Group }
 import ./network { Faults }
 import ./period { Period }
 import ./protocol { Instruction, OfficeId, Side }
 import ./scorecard { Entry, Scorecard }
-import ./simulation { Scenario, Sending }
+import ./simulation { Scenario, Sending, Shortfall }
 
 pub fn describe_scenario(scenario: Scenario) -> Text {
   var text = "Target:   {scenario.target.with_noun("net booking")}\n"
@@ -19,6 +20,7 @@ pub fn describe_scenario(scenario: Scenario) -> Text {
     text += "Outage:   {name_offices([outage.office])}, {describe_period(outage.period)}\n"
   }
 
+  for group in scenario.groups { text += "Group:    {describe_group(group)}\n" }
   text + "Seed:     {scenario.seed}\n"
 }
 
@@ -35,6 +37,17 @@ fn describe_faults(faults: Faults) -> Text {
 
 fn describe_period(period: Period) -> Text {
   "{exact_clock(period.from)} to {exact_clock(period.to)}"
+}
+
+fn describe_group(group: Group) -> Text {
+  seats = "{group.seats.abs().with_commas()} {if group.seats > 0 { "booked" } else { "cancelled" }}"
+  "{name_offices([group.office])}, {seats} at {exact_clock(group.at)}"
+}
+
+pub fn describe_shortfall(shortfall: Shortfall) -> Text {
+  office = name_offices([shortfall.office])
+  outcome = "{shortfall.count.with_commas()} at {exact_clock(shortfall.at)}"
+  "--group cancels too many: {office}'s net bookings would be {outcome}"
 }
 
 pub fn describe_results(card: Scorecard) -> Text {

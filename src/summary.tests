@@ -1,7 +1,7 @@
 import ./bookings { Change }
 import ./network { Latency, Outage }
 import ./protocol { Allowance, Order, Report, Span }
-import ./samples { random_scenario }
+import ./samples { random_scenario, with_groups }
 import ./simulation
 
 test describe_alert {
@@ -50,7 +50,7 @@ test "the line before the last names the offices that are still unreachable, low
   expect not describe_results(card).contains("No crossing was detected.")
 }
 
-test "the heading lists every storm and every outage" {
+test "the heading lists every storm, outage and group" {
   early = Period { from: 1h, to: 90m }
   late = Period { from: 25h, to: 26h }
   outages = [Outage { office: 2, period: late }, Outage { office: 0, period: early }]
@@ -66,6 +66,10 @@ test "the heading lists every storm and every outage" {
     faults: Faults { latency: 250ms, loss: 6, duplicates: 7, outages },
     seed: 42,
     roll_call: 90.5s,
+    groups: [
+      Group { office: 2, at: 20h, seats: 1200 },
+      Group { office: 0, at: 1s + 1us, seats: -1_000_000 },
+    ],
   }
 
   expect describe_scenario(scenario).lines() == [
@@ -77,6 +81,8 @@ test "the heading lists every storm and every outage" {
     "Storm:    25:00:00 to 26:00:00",
     "Outage:   office 3, 25:00:00 to 26:00:00",
     "Outage:   office 1, 1:00:00 to 1:30:00",
+    "Group:    office 3, 1,200 booked at 20:00:00",
+    "Group:    office 1, 1,000,000 cancelled at 0:00:01.000001",
     "Seed:     42",
   ]
 }
@@ -183,9 +189,8 @@ fn check_savings(ending: Str, messages: Int, changes: Int) {
   }
 }
 
-// simulation.tests checks the cards of these same scenarios against their bookings and messages.
-test "a random run's printed numbers are those on its card" (seed: Int) {
-  card = simulation.run(random_scenario(seed), _ => {})
+fn check_printed_numbers(scenario: Scenario) {
+  card = simulation.run(scenario, _ => {})
   printed = describe_results(card)
   [alerts, offices, ending] = printed.split_text("\n\n").list() else panic("a part is missing")
 
@@ -198,9 +203,17 @@ test "a random run's printed numbers are those on its card" (seed: Int) {
       == [office + 1, tally.bookings, tally.cancellations, tally.messages]
   }
 
-  expect text_between(ending, "ended at ", ", with").map(read_number) == card.true_total
+  total = text_between(ending, "ended at ", ", with").map(read_number)
+  rows = offices.lines()[1..].map(row => row.words().map(read_number))
+  expect total == card.true_total and total == rows.sum(row => row[1] - row[2])
   expect text_between(ending, "with ", " crossing").map(read_number) == alerts.count("confirmed: ")
 
   check_unconfirmed(ending.lines(), card)
   check_savings(ending, card.messages(), card.changes)
+}
+
+// simulation.tests checks the cards of these same scenarios against their bookings and messages.
+test "a random run's printed numbers are those on its card" (seed: Int) {
+  check_printed_numbers(random_scenario(seed))
+  check_printed_numbers(with_groups(seed))
 }
