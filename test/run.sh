@@ -32,3 +32,8 @@ expect_saved_at_least 80
   --outage 2:1h..100h --outage 5:1h..100h > out
 expect_text 'confirmed: reached the target without offices 2, 5'
 expect_text 'Still unreachable when the run ended: offices 2, 5.'
+
+# Ten thousand of the largest groups, each of which crosses the target.
+groups=$(seq 0 4999 | awk '{ print "--group 1:" 2 * $1 "m:1000000 --group 1:" 2 * $1 + 1 "m:-1000000" }')
+"$PROGRAM" --duration 7d --target 500000 --loss 0 $groups > out
+expect_text 'with 10,000 crossings confirmed'
