@@ -46,6 +46,17 @@ Sent 218 messages, against 2,981 to report every change: 2,763 saved (92.6%).
 - Messages are **saved** against reporting each change once, over a perfect network. All of the
   watch's messages count, in both directions, including retries and those that were lost.
 
+To see how the watch takes a jump, add `--group OFFICE:TIME:SEATS`, as often as you like. This books
+400 seats at office 3 in one step at 20:00:00, and cancels 400 at 30:00:00:
+
+```
+$ out/quietwatch --group 3:20h:400 --group 3:30h:-400
+```
+
+A group is one change, and the offices' table counts its seats. The made-up bookings and
+cancellations stay as they were. No office may go below 0, so a run is refused if a group cancels
+more than its office has, or leaves too few for the made-up cancellations that follow.
+
 `--help` lists the options. `--trace` prints every message, which is best on a small run:
 
 ```
@@ -53,9 +64,10 @@ $ out/quietwatch --offices 2 --target 12 --duration 5m --trace
 ```
 
 The watch saves most when the target is far off, and can cost more than it saves while the total
-hovers at it, or with very many offices. Ten million changes take about two seconds to simulate. The
-time also grows with the square of the number of offices: 1,000 take under a second, or about two
-with a roll call every minute, and 4,000 take about three.
+hovers at it, or with very many offices. Ten million changes take about two seconds to simulate, or
+nearly twice that if a group cancels, since the run is first searched for a count below 0. The time
+also grows with the square of the number of offices: 1,000 take under a second, or about two with a
+roll call every minute, and 4,000 take about three.
 
 ## How it works
 1. Three quarters of the distance is shared out by each office's recent pace, net of cancellations.
@@ -83,7 +95,8 @@ That no office cancels more than it has booked is checked on every change.
   giving it up. An office that a rise was confirmed without counts as 0 instead, until it answers.
   Each grant leaves room for every office, reachable or not.
 - An office that holds an allowance sends nothing but its answers to roll calls. It gives one up only
-  when it runs out, or a newer order replaces it. A change that overruns it is reported at once.
+  when it runs out, or a newer order replaces it. A change of any size, such as a group, sends one
+  report at once if it overruns the allowance, and otherwise nothing.
 - When a crossing is confirmed, the true total was on that side of the target when its check began,
   whatever the missing offices did. A fall is confirmed only by a check that every office answered.
 - Whenever the coordinator is woken or gets a report, and no office still has time to answer a
@@ -106,9 +119,13 @@ That no office cancels more than it has booked is checked on every change.
   office still has time to answer a recall.
 - A node that's woken sends each report, order or roll call that's due, and an office answers each
   new recall that reaches it. A report gives the office's true count.
+- The scorecard's total is its table's bookings less its cancellations. Each change that it's given
+  counts once, and all its seats go in its office's row. That it's given every change, and that
+  those numbers are the ones printed, is only tested.
 
-The proofs stop at the nodes and the cluster that joins them. They say what a node does when it's
-woken or gets a message, and not that it is woken, or that the steps ever add up to an alert.
+The proofs stop at the nodes, the cluster that joins them and that part of the scorecard. They say
+what a node does when it's woken or gets a message, and not that it is woken, or that the steps ever
+add up to an alert.
 
 These are only tested, by examples and by random runs:
 - A crossing that lasts is announced once messages get through and the counts hold still, and the
@@ -122,6 +139,8 @@ These are only tested, by examples and by random runs:
   messages.
 - The delays, the undone crossings and the messages saved. src/audit.tests works them out again from
   each run's bookings and messages, and src/summary.tests reads them back from what's printed.
+- Groups happen in order, even at an office that's cut off, and leave the made-up changes as they
+  were. A run with valid options is refused exactly if they'd take an office below 0.
 - Busy offices get more allowance, and messages are saved.
 - The made-up bookings and faults, the wording of the output, and that the options take effect.
 
