@@ -86,11 +86,10 @@ and reports in src/protocol.stet. src/cluster.stet joins them, and src/simulatio
 
 ## What's proved, and what's tested
 These are proved for any number of offices and any bookings, however messages are lost, repeated,
-delayed or reordered. They assume that nodes keep their memory and that messages aren't corrupted.
-That no office cancels more than it has booked is checked on every change.
-- While every office is within an allowance, old or new, the true total is below the target. Between
-  a confirmed rise and the next confirmed fall, it's at or above the target instead. No crossing
-  stands as assumed at such a time.
+delayed or reordered. They assume that nodes keep their memory, that messages aren't corrupted, and
+that no office cancels more than it has booked. That last one is checked on every change.
+- While every office is within an allowance, old or new, the true total is on the side of the target
+  that was last confirmed, which at first is below. No crossing stands as assumed at such a time.
 - The coordinator counts any allowance that an office holds as fully used, until that office confirms
   giving it up. An office that a rise was confirmed without counts as 0 instead, until it answers.
   Each grant leaves room for every office, reachable or not.
@@ -99,33 +98,37 @@ That no office cancels more than it has booked is checked on every change.
   report at once if it overruns the allowance, and otherwise nothing.
 - When a crossing is confirmed, the true total was on that side of the target when its check began,
   whatever the missing offices did. A fall is confirmed only by a check that every office answered.
+- The coordinator's estimate of the total counts each office as having used its allowance, or as 0
+  after a rise without it. An office that holds nothing counts at its newest answer, even if an older
+  one arrives later.
 - Whenever the coordinator is woken or gets a report, and no office still has time to answer a
-  recall, a crossing is left standing as assumed exactly if the total has crossed. That total counts
-  each office as above, or if it holds nothing, at its newest answer, even if an older one arrives
-  after that. This holds for rises and falls, and an assumption begins or ends only with an alert.
+  recall, a rise or a fall stands as assumed exactly if that estimate has crossed. An assumption
+  begins or ends only with an alert.
 - Whenever the coordinator is woken, or hears from an office that's lost, each office's latest
   contact line says that it's lost exactly if it has left a recall or a roll call unanswered for 7
   timeouts. The coordinator asks to be woken in time to say so. The contact lines of one event come
   lowest office first.
-- An assumed alert names every such office, and no other.
+- An assumed alert names every office that's lost, and no other.
 - A roll call goes to each office that owes no answer, and each copy that arrives gets one answer.
   Any message answers it, until a recall takes its place and its deadline. Calls and their answers
   change no allowance or count themselves.
 - While the true total isn't on the side that was last confirmed, some office has a report scheduled.
 - A recall stays scheduled until it's answered. Once every office has answered, a check begins if
-  their counts have crossed, and otherwise each is granted an allowance, which may be empty. When the
-  rest are unreachable and there's nothing left to recall, a check begins if the total has crossed and
-  those that answered reach the target alone. A check that bears out a crossing confirms it, once no
-  office still has time to answer a recall.
+  their counts have crossed, and otherwise each is granted an allowance, which may be empty.
+- If some offices are unreachable and there's nothing left to recall, a check for a rise begins when
+  the estimate has crossed and the others reach the target by themselves.
+- A check whose answers prove a crossing confirms it, once no office still has time to answer a
+  recall.
 - A node that's woken sends each report, order or roll call that's due, and an office answers each
   new recall that reaches it. A report gives the office's true count.
-- The scorecard's total is its table's bookings less its cancellations. Each change that it's given
-  counts once, and all its seats go in its office's row. That it's given every change, and that
+- The total is the offices' table's bookings less its cancellations. Each change that's recorded
+  counts once, and all its seats go in its office's row. That every change is recorded, and that
   those numbers are the ones printed, is only tested.
 
-The proofs stop at the nodes, the cluster that joins them and that part of the scorecard. They say
-what a node does when it's woken or gets a message, and not that it is woken, or that the steps ever
-add up to an alert.
+The proofs stop at the nodes, the cluster that joins them and that table's sums. They say what a node
+does when it's woken or gets a message, and not that it is woken, or that the steps ever add up to an
+alert. So no alert doesn't mean no crossing. An office that's cut off can overrun its allowance
+unseen, as with a large group, and a crossing that's undone before it's back may get no alert at all.
 
 These are only tested, by examples and by random runs:
 - A crossing that lasts is announced once messages get through and the counts hold still, and the
@@ -133,6 +136,8 @@ These are only tested, by examples and by random runs:
   NOTES.md.
 - On a network that loses nothing, a rise is confirmed within 50 timeouts once the offices that
   aren't cut off have the target between them, each at its lowest.
+- A report or a recall is repeated on time, and an office's answer to a check doesn't overstate how
+  far its count swung.
 - A check stays open while newer ones begin, so that a very lossy network still confirms a rise.
 - The simulation wakes the nodes and calls the roll on time, passes on every alert in order, and
   applies every outage. src/referee.tests checks that, and when calls are repeated, from each run's
