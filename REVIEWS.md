@@ -39,3 +39,50 @@ I found no wrong answer and no panic, and one case that's too slow.
 3. **While the counts swing by more than the total's margin, a crossing can go unannounced for
    minutes.** `--rate 600000 --cancellations 50 --duration 6h --target 3000 --latency 30s` misses one
    that lasts 6m13s, and confirms another after 12m32s. The closing lines do count those it missed.
+
+## 2027-01-07, a second review, at e8ead83
+I found no wrong answer and no panic, and two more cases that are too slow. I left groups mostly
+alone, and looked at made-up bookings, outages and roll calls. I didn't check README.md's proved
+section again.
+
+### What I tried
+- 8,000 random runs with storms, roll calls, and up to 70% loss and 100% duplicates. Their outages
+  overlapped, came and went every few timeouts, began at 0s, or cut off every office at once. A
+  scratch build printed each run's made-up changes. From those, a separate script checked the count
+  in each report, the count of undone crossings, and each alert's true total, delay, "saved so far"
+  and named offices. Alerts were checked to the second that's printed.
+- In those that lost nothing: that no office is lost without an outage, that "lost" and "back" come
+  on time, that a lasting rise or fall is confirmed in about 50 timeouts, and that no assumption
+  outlasts its outage by long. Given a wrong target or tighter deadlines, the script did complain.
+- A total that hovers at the target, for a year or with 1,000 offices. Also a storm every day for a
+  year, thousands of outages, 100 offices with 20% to 80% loss, and an outage that begins just as a
+  crossing is being checked.
+- About 25 odd or wrong values of the options other than `--group`.
+
+### Bugs
+Both are of speed only, and were timed on a release build.
+1. **With 1,000 offices, a total that hovers at the target takes minutes to simulate.** This is like
+   the first review's bug, but needs no outage, so try both on any fix.
+   - Input: `--offices 1000 --cancellations 60 --rate 20000 --target 2000 --latency 100ms`
+   - Right answer: the same output in seconds. README.md says that 1,000 offices "take under a
+     second". With `--target 20000` this run takes 0.3 s.
+   - What it did: it took 1 min 53 s, for 26 million messages, or 49 s at the default latency.
+2. **A long list of outages takes minutes to simulate.** Here each office is down for an hour every
+   night for a year, which is 18,250 outages.
+   - Input: `--offices 50 --duration 365d --target 2000000 --roll-call 10m $(for o in $(seq 50); do
+     for d in $(seq 0 364); do echo --outage $o:${d}d2h..${d}d3h; done; done)`
+   - Right answer: the same output in seconds. Without the outages it takes 2.8 s, and they add only
+     4% to its messages. No limit is given on outages, and README.md doesn't say that they cost time.
+   - What it did: it took 1 min 45 s.
+
+### Known gaps, for the owner to decide
+1. **One small office that's cut off holds up a fall, and can cost all the savings.** With
+   `--offices 30 --duration 7d --storm 27h..7d --outage 30:26h..7d`, the fall is assumed after 36.4s.
+   It's confirmed only after 137h50m59s, when the total is 7 against a target of 10,000. The other
+   offices report all that time, so the run sends 99,130 messages. It sends 3,134 without the outage,
+   and reporting every change would take 52,923. Should they go quiet while a fall is assumed?
+2. **The first review's first gap needs no group.** With just `--outage 1:1h..48h`, the rise is first
+   announced 10h18m58s late, at a true total of 14,145. `--roll-call 1h` says that contact is lost,
+   but the rise comes only 3 s sooner. With `--offices 1 --outage 1:1h..50h`, or with `--loss 100`,
+   the total ends at twice the target and the table is just "No crossing was detected.", with no
+   contact line. A closing line does say that the rise was unconfirmed.
