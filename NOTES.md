@@ -1,12 +1,7 @@
 # Notes
 
 ## Open questions about the spec
-- **What if a group cancels more seats than its office has?** The ticket allows any SEATS, but
-  rule 9 forbids a count below 0, and a rise that's confirmed without an office depends on that. The
-  same clash comes later if the group leaves too few for the made-up cancellations, which have to
-  stay as they are. Either way the run is refused before it prints anything: it exits with 2, and
-  says which office would first go below 0, and when. The alternative is to cancel only what's there,
-  but then the heading or the made-up cancellations wouldn't be what was asked for.
+None.
 
 ## Rules that must always hold
 1. While every office is within its allowance, old or new, the true total is on the side of the
@@ -85,6 +80,9 @@
 - `--group OFFICE:TIME:SEATS` moves that office's net bookings in one step, even while it's cut off.
   SEATS is from 1 to 1,000,000, in plain digits, with a minus sign to cancel. TIME is from 0s until
   just before the bookings end. The heading lists the groups in the order given.
+- A run whose groups would take an office below 0, at once or through later made-up cancellations,
+  is refused before it prints anything. It exits with 2, and says which office would first go below
+  0, and when.
 - Groups happen in order of time. Those at one instant come in the order given, and before anything
   else at that instant: a made-up change, a message's arrival or a roll call. A crossing that one of
   them makes and the next undoes is counted as undone, and lasted 0s.

@@ -46,6 +46,11 @@ Sent 218 messages, against 2,981 to report every change: 2,763 saved (92.6%).
 - Messages are **saved** against reporting each change once, over a perfect network. All of the
   watch's messages count, in both directions, including retries and those that were lost.
 
+Nothing is guessed beyond the allowance of an office that's cut off, so even ordinary bookings can
+make an alert hours late: with `--outage 1:1h..48h`, the rise is announced over ten hours late. A
+roll call reports the outage sooner, but not the crossing. Counts that swing by more than the
+total's margin may also delay a crossing, or hide it.
+
 To see how the watch takes a jump, add `--group OFFICE:TIME:SEATS`, as often as you like. This books
 400 seats at office 3 in one step at 20:00:00, and cancels 400 at 30:00:00:
 

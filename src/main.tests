@@ -581,3 +581,165 @@ test "a group at an office that's cut off is timed from when it was booked" with
     Sent 104 messages, against 1,838 to report every change: 1,734 saved (94.3%).
     """)
 }
+
+test "a fall that's assumed for less than two hours makes nobody quiet" with scenarios {
+  arguments = "--storm 27h..48h --outage 8:26h..31h"
+  expect_output(arguments, """
+    Target:   10,000 net bookings
+    Demand:   8 offices for 48h, 600 changes an hour, 15% cancellations
+    Network:  up to 2s a message, 5% lost, 2% repeated
+    Storm:    27:00:00 to 48:00:00
+    Outage:   office 8, 26:00:00 to 31:00:00
+    Seed:     1
+
+        time  true total    delay  saved so far  alert
+    23:23:08      10,003    27.2s        13,995  confirmed: reached the target
+    28:41:59      10,562        -        16,696  lost contact: office 8
+    29:49:24      10,053        -        17,217  assumed fall: office 8 unreachable
+    31:02:41       9,503        -        17,765  back in contact: office 8
+    31:03:06       9,500  1h6m36s        17,727  confirmed: fell below the target
+
+    office  bookings  cancellations  messages
+         1     5,603          5,087       113
+         2     2,987          2,294       129
+         3     1,832          1,640       123
+         4     1,533          1,233       103
+         5     1,205            916       132
+         6       899            899        97
+         7       879            708       109
+         8       711            628       131
+
+    The total ended at 2,244, with 2 crossings confirmed.
+    Sent 937 messages, against 29,054 to report every change: 28,117 saved (96.7%).
+    """)
+}
+
+test "ordinary bookings at an office that's cut off can make a rise ten hours late" with scenarios {
+  arguments = "--outage 1:1h..48h"
+  expect_output(arguments, """
+    Target:   10,000 net bookings
+    Demand:   8 offices for 48h, 600 changes an hour, 15% cancellations
+    Network:  up to 2s a message, 5% lost, 2% repeated
+    Outage:   office 1, 1:00:00 to 48:00:00
+    Seed:     1
+
+        time  true total      delay  saved so far  alert
+    27:28:30      11,378          -        15,980  lost contact: office 1
+    33:41:38      14,145  10h18m58s        19,469  assumed rise: office 1 unreachable
+    38:00:11      16,227  14h37m30s        21,548  confirmed: reached the target without office 1
+    48:02:33      20,217          -        26,750  back in contact: office 1
+
+    office  bookings  cancellations  messages
+         1     9,108          1,582     1,372
+         2     4,447            834       142
+         3     2,947            525       143
+         4     2,336            430       157
+         5     1,790            331       123
+         6     1,554            281       140
+         7     1,346            241       144
+         8     1,126            213       121
+
+    The total ended at 20,217, with 1 crossing confirmed.
+    Sent 2,342 messages, against 29,091 to report every change: 26,749 saved (91.9%).
+    """)
+}
+
+test "outages may overlap, touch, repeat and come in any order" with scenarios {
+  arguments = "--offices 3 --duration 6h --target 1500 --loss 0 --roll-call 10m"
+    + " --outage 2:4h..5h --outage 2:1h..3h --outage 3:2h..150m --outage 2:90m..2h"
+    + " --outage 3:150m..200m --outage 2:4h..5h"
+  expect_output(arguments, """
+    Target:   1,500 net bookings
+    Demand:   3 offices for 6h, 600 changes an hour, 15% cancellations
+    Network:  up to 2s a message, 0% lost, 2% repeated
+    Calls:    every 10m
+    Outage:   office 2, 4:00:00 to 5:00:00
+    Outage:   office 2, 1:00:00 to 3:00:00
+    Outage:   office 3, 2:00:00 to 2:30:00
+    Outage:   office 2, 1:30:00 to 2:00:00
+    Outage:   office 3, 2:30:00 to 3:20:00
+    Outage:   office 2, 4:00:00 to 5:00:00
+    Seed:     1
+
+       time  true total   delay  saved so far  alert
+    1:00:35         321       -           391  lost contact: office 2
+    2:00:35         638       -           786  lost contact: office 3
+    3:01:19         941       -         1,176  back in contact: office 2
+    3:22:36       1,048       -         1,335  back in contact: office 3
+    4:00:35       1,279       -         1,609  lost contact: office 2
+    4:48:03       1,569  10m46s         1,947  assumed rise: office 2 unreachable
+    4:48:23       1,569       -         1,949  assumed rise withdrawn
+    4:48:45       1,574  11m28s         1,944  assumed rise: office 2 unreachable
+    5:01:19       1,667       -         2,043  back in contact: office 2
+    5:01:22       1,669   24m4s         2,039  confirmed: reached the target
+
+    office  bookings  cancellations  messages
+         1       865            138       124
+         2     1,408            274       170
+         3       254             42       115
+
+    The total ended at 2,073, with 1 crossing confirmed.
+    That leaves out 1 crossing undone without being confirmed (the longest lasted 1.6s).
+    Sent 409 messages, against 2,981 to report every change: 2,572 saved (86.2%).
+    """)
+}
+
+test "a total that hovers at the target can cost more than it saves" with scenarios {
+  arguments =
+    "--offices 20 --duration 10m --cancellations 60 --rate 6000 --target 30" + " --latency 100ms"
+  expect_output(arguments, """
+    Target:   30 net bookings
+    Demand:   20 offices for 10m, 6,000 changes an hour, 60% cancellations
+    Network:  up to 100ms a message, 5% lost, 2% repeated
+    Seed:     1
+
+       time  true total  delay  saved so far  alert
+    0:02:33          35   7.7s          -880  confirmed: reached the target
+    0:04:06          28   3.7s        -1,541  confirmed: fell below the target
+    0:04:10          31   1.7s        -1,643  confirmed: reached the target
+    0:05:18          26   4.1s        -3,080  confirmed: fell below the target
+    0:05:42          29   5.3s        -3,482  confirmed: reached the target
+    0:05:47          28   2.7s        -3,656  confirmed: fell below the target
+    0:06:37          30   2.4s        -4,440  confirmed: reached the target
+    0:06:50          27     2s        -4,745  confirmed: fell below the target
+    0:09:06          28      -        -5,777  lost contact: office 8
+    0:09:06          28      -        -5,822  back in contact: office 8
+
+    office  bookings  cancellations  messages
+         1        19             19       363
+         2        99             98       426
+         3        37             33       382
+         4        13             12       357
+         5        44             44       394
+         6         9              4       355
+         7        25             23       384
+         8        21             17       374
+         9         1              0       344
+        10        25             24       362
+        11         6              5       349
+        12         9              7       349
+        13        15             13       361
+        14         4              4       368
+        15        16             16       361
+        16         9              7       361
+        17         1              1       346
+        18        12             10       350
+        19         2              2       338
+        20         4              3       335
+
+    The total ended at 29, with 8 crossings confirmed.
+    That leaves out 21 crossings undone without being confirmed (the longest lasted 2.5s).
+    Sent 7,259 messages, against 713 to report every change: none saved, and 6,546 extra.
+    """)
+}
+
+test "a run is refused if a group takes an office below 0, at once or later" with scenarios {
+  arguments = each(
+    "--offices 2 --rate 0 --duration 1h --group 1:10m:5 --group 1:20m:-6",
+    "--group 1:24h:-2000 --storm 26h..48h",
+  )
+  with_tool(() => {
+    run = run_command(arguments)
+    expect run.exit_code == 2 and run.stdout == "" and run.stderr.contains("--group")
+  })
+}
