@@ -361,3 +361,17 @@ test "a group has to leave enough for the made-up cancellations that follow it" 
       is some(Shortfall { at, office: 0, count: -1 })
     and storm.has(at)
 }
+
+test "a small office that's cut off for days during a fall doesn't cost all the savings" {
+  storms = [Period { from: 27h, to: 168h }]
+  demand = Demand { ..calm.demand, offices: 30, duration: 168h, storms }
+  faults = Faults { latency: 2s, loss: 5, duplicates: 2 }
+  card = play(with_outage(Scenario { ..calm, target: 10_000, demand, faults }, 29, 26h, 168h))
+  expect card.entries is [_, _, assumed, back, fell]
+    and assumed.alert == :assumed(:below, [29])
+    and assumed.at.seconds() == (30h + 10m + 3s).seconds()
+    and back.alert == :back(29)
+    and fell.alert is :confirmed(:below, _, [])
+    and fell.at <= 168h + 5m
+  expect card.messages() < 25_000
+}
