@@ -23,6 +23,9 @@ type Link {
   allowance: Allowance? = none,   // What the office really holds.
   count: Int = 0,                 // Its true net bookings.
   spoke_at: Duration = 0s,
+  was_asked: Bool = false,    // Its last report was the answer to an order.
+  was_dropped: Bool = false,  // That report was lost, or some message to it since then.
+  low: Int = 0,               // The least that it has counted for since the counts recovered.
   is_lost: Bool = false,      // By its latest contact line.
   is_left_out: Bool = false,  // Of a confirmed rise, with no answer since.
 }
@@ -34,6 +37,8 @@ type Referee {
   sent: List<Message> = [],
   announced: Side = :below,
   is_assumed: Bool = false,
+  assumed_at: Duration = 0s,
+  recovered_at: Duration? = none,  // Since when the counts have told against an assumed fall.
 }
 
 pub fn check_nodes(scenario: Scenario, steps: [Step]) {
@@ -83,7 +88,48 @@ fn Referee.follow(edit self, step: Step) {
 
   expect step.alerts.map(alert => @place_of(alert)).is_sorted()
   for alert in step.alerts { @note_alert(step.at, alert) }
-  for sending in step.sendings { @note_sending(step.at, sending.message) }
+  for sending in step.sendings {
+    @check_quiet_is_kept(step, sending)
+    @note_sending(step.at, sending.message)
+  }
+
+  @note_recovery(step.at)
+}
+
+fn Referee.is_long_fall(self, now: Duration) -> Bool {
+  @is_assumed and @announced == :above and now - @assumed_at >= 2h
+}
+
+// Once a fall has stood as assumed for two hours, an office reports once an hour at most, apart
+// from answering and repeating what was lost. It may take one more retry to learn of that.
+fn Referee.check_quiet_is_kept(edit self, step: Step, sending: Sending) {
+  is_quiet_due = @is_long_fall(step.at - @timeout * 40)
+  edit link = @links[sending.message.office()]
+  if sending.message is :report(_) {
+    is_asked = step.arrival is not none
+
+    // The coordinator may wait 7 timeouts for other answers, and an answer is repeated meanwhile.
+    is_repeat = link.was_dropped or link.recalled_at is not none or link.was_asked
+    if is_quiet_due and not is_asked and not is_repeat { expect step.at - link.spoke_at >= 1h }
+
+    link.was_asked = is_asked
+    link.was_dropped = false
+  }
+
+  if sending.copies == 0 { link.was_dropped = true }
+}
+
+// The counts have recovered for as long as they reach the target with each office at its lowest.
+// One that can't get through counts for no more than the coordinator has it at.
+fn Referee.note_recovery(edit self, now: Duration) {
+  for edit link in @links {
+    is_unheard = link.is_lost or link.was_dropped
+    worth = if is_unheard { min(link.count, link.estimate()) } else { link.count }
+    link.low = if @recovered_at is none { worth } else { min(link.low, worth) }
+  }
+
+  has_recovered = @is_assumed and @announced == :above and @links.sum(link => link.low) >= @target
+  @recovered_at = if has_recovered { @recovered_at else now } else { none }
 }
 
 // Contact lines come lowest office first, and before any other alert.
@@ -182,6 +228,7 @@ fn Referee.note_alert(edit self, now: Duration, alert: Alert) {
       expect side != @announced and not @is_assumed and @has_crossed() and not @is_waiting(now)
       expect offices == @unreachable(now)
       @is_assumed = true
+      @assumed_at = now
     }
     :withdrawn(side) => {
       expect side != @announced and @is_assumed and not @has_crossed()
@@ -200,6 +247,7 @@ fn Referee.note_alert(edit self, now: Duration, alert: Alert) {
 
 fn Referee.check_nothing_is_late(self, now: Duration) {
   if not @is_waiting(now) { expect @is_assumed == @has_crossed() }
+  if @recovered_at is some(at) { expect now - at < 1h + @timeout * 50 }
   unreachable = @unreachable(now)
   for office, link in @links {
     expect link.is_lost == unreachable.has(office)
@@ -209,11 +257,13 @@ fn Referee.check_nothing_is_late(self, now: Duration) {
   }
 }
 
-// Whether the total has crossed, if each office has used all that it hasn't given up, and those
-// that a rise was confirmed without are at 0.
+// An office has used all that it hasn't given up, or is at 0 if a rise was confirmed without it.
+fn Link.estimate(self) -> Int {
+  if @is_left_out { 0 } else { @bound else @reported }
+}
+
 fn Referee.has_crossed(self) -> Bool {
-  total = @links.sum(link => if link.is_left_out { 0 } else { link.bound else link.reported })
-  (total >= @target) == (@announced == :below)
+  (@links.sum(link => link.estimate()) >= @target) == (@announced == :below)
 }
 
 fn Referee.unreachable(self, now: Duration) -> List<OfficeId> {

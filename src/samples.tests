@@ -72,6 +72,52 @@ pub fn with_groups(seed: Int) -> Scenario {
   scenario
 }
 
+// Eight hours in which the total rises, and falls while the first office is cut off. The others'
+// counts may recover and fall again, and they may be cut off too.
+pub fn long_fall(seed: Int) -> Scenario {
+  var rng = random.new(seed), groups = List<Group>()
+  offices = rng.between(2, 4)
+  for office in 0..offices { groups.push(Group { office, at: 0s, seats: 500 }) }
+
+  // Each swing is a cancellation, and then a booking that may or may not make up for it.
+  for office in 1..offices {
+    var at = rng.between(20 * 60, 40 * 60) * 1s
+    for _ in 0..2 {
+      groups.push(Group { office, at, seats: -200 })
+      at += rng.between(100 * 60, 210 * 60) * 1s
+      groups.push(Group { office, at, seats: pick(edit rng, [20, 150, 200, 400]) })
+      at += rng.between(1, 20 * 60) * 1s
+    }
+  }
+
+  back_at = rng.between(2 * 3600, 10 * 3600) * 1s
+  var outages: List<Outage> = [Outage { office: 0, period: Period { from: 15m, to: back_at } }]
+  for _ in 0..rng.below(4) {
+    from = if rng.chance(0.5) { back_at + rng.between(-60, 60) * 1s } else { rng.below(480) * 1m }
+    to = from + rng.between(1, pick(edit rng, [300, 3 * 3600])) * 1s
+    outages.push(Outage { office: rng.below(offices), period: Period { from, to } })
+  }
+
+  Scenario {
+    target: offices * 500 - 100,
+    demand: Demand {
+      offices: u16(offices),
+      duration: 8h,
+      per_hour: u32(pick(edit rng, [0, 10, 30])),
+      cancellations: 50,
+    },
+    faults: Faults {
+      latency: pick(edit rng, [2, 2, 9, 50, 60]) * 1s,
+      loss: pick(edit rng, [0, 0, 5, 30, 60]),
+      duplicates: pick(edit rng, [0, 10, 100]),
+      outages,
+    },
+    seed,
+    roll_call: if rng.chance(0.7) { none } else { 20m },
+    groups,
+  }
+}
+
 // It's often at an end of the bookings, or tied with a roll call, a made-up change or a group.
 fn random_instant(edit rng: random.Rng, scenario: Scenario) -> Duration {
   match rng.below(8) {

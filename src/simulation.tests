@@ -1,10 +1,11 @@
 import ./audit { Step }
 import ./bookings { Percent }
+import ./coordinator { Alert }
 import ./network { Outage }
 import ./period { Period }
 import ./protocol { Side }
 import ./referee
-import ./samples { random_scenario, with_any_groups, with_groups }
+import ./samples { long_fall, random_scenario, with_any_groups, with_groups }
 
 const calm = Scenario {
   target: 3000,
@@ -216,6 +217,29 @@ test "a random run's alerts and results follow from its bookings and messages" (
 
 test "so do those of a random run with groups" (seed: Int) { _ = audited(with_groups(seed)) }
 
+test "so do those of a run in which a fall is assumed for hours" (seed: Int) {
+  set_time_limit(120s)
+  _ = audited(long_fall(seed))
+}
+
+test "the long falls that are audited end in every way" {
+  set_time_limit(120s)
+
+  var endings = List<Alert?>()
+  for seed in 0..40 {
+    entries = play(long_fall(seed)).entries.filter(entry => entry.alert is not :lost(_) | :back(_))
+    for index, entry in entries {
+      next = entries.get(index + 1)
+      if entry.alert is :assumed(:below, _) and (next?.at else 9h) - entry.at > 3h {
+        endings.push(next?.alert)
+      }
+    }
+  }
+
+  expect endings.has(none) and endings.has(:withdrawn(:below))
+  expect endings.any(alert => alert is some(:confirmed(:below, _, _)))
+}
+
 test "the audited runs have every kind of result, on both sides of the target" {
   set_time_limit(120s)
 
@@ -279,6 +303,22 @@ test "after any outages, the last word is right, and no crossing is left assumed
 
 test "the last word is right after any groups too" (seed: Int) {
   expect_last_word_is_right(with_groups(seed))
+}
+
+test "once every office is back from a long fall, the last word is right, despite losses" (
+  seed: Int,
+) {
+  set_time_limit(120s)
+
+  sample = long_fall(seed)
+  outages = sample.faults.outages.map(outage => {
+    to = min(outage.period.to, 8h)
+    Outage { ..outage, period: Period { from: min(outage.period.from, to - 1s), to } }
+  })
+
+  faults = Faults { ..sample.faults, latency: 2s, loss: min(sample.faults.loss, 15), outages }
+  card = play(Scenario { ..sample, faults })
+  expect (confirmed_sides(card).last() == :above) == (card.true_total >= sample.target)
 }
 
 // Two offices with no made-up changes, each of which is allowed up to 75.
