@@ -22,6 +22,12 @@ None.
 11. A group sends one report at once if it overruns its office's allowance, and nothing if it stays
     within it.
 12. Without `--group`, a run prints what it did before there was that option.
+13. A run in which no fall stands as assumed for two hours has no hush, and prints what it did before
+    there were any.
+14. Going quiet never gives an office more allowance, and a fall is confirmed only when every office
+    answers.
+15. The quiet ends when the assumption does: an office that may still be hushed is then recalled
+    until it answers.
 
 ## Other rules
 - A total that equals the target has reached it.
@@ -70,7 +76,17 @@ None.
 - An assumed alert names the offices that are unreachable when it's raised. It isn't raised again if
   others become unreachable while it stands.
 - Nothing is granted while a crossing is assumed. The offices that can be reached report at each
-  retry, so an outage costs messages until the others reach the target by themselves.
+  retry, so an outage costs messages until the others reach the target by themselves, or a fall has
+  stood as assumed for two hours. A fall that's withdrawn and assumed again starts a new two hours.
+- The first hushes go out when the coordinator next wakes or gets a report after those two hours, and
+  no answer is awaited. They go to each office that has answered its latest order.
+- Each report from a hushed office gets another hush, and is repeated every 32 timeouts until one
+  arrives. If 32 timeouts are an hour or more, it needs none and gets none.
+- A hush isn't answered, so it never makes an office lost. It meets the same faults as other
+  messages, and counts in every figure for messages.
+- When the hushed offices' counts seem to have recovered, they're recalled, and their answers decide.
+  If those still bear the fall out, it stands, and they're hushed again at once. They're also
+  recalled, before anything is granted, if a late answer confirms the fall.
 - The run goes on for at most an hour after the bookings end. What is due just then is left out.
 - Office k is 1/k the size of office 1. Each has its own time zone, and is busiest at its noon.
 - A change is one booking, one cancellation or one group. The offices' table counts seats.

@@ -85,6 +85,12 @@ roll call every minute, and 4,000 take about three.
    office isn't waited for if the others are enough.
 5. Then the same rules watch for a fall, with floors in place of ceilings. A fall is confirmed only
    when every office answers.
+6. So once one fall has stood as assumed for two hours, the offices in reach are **hushed**, which the
+   trace shows as "stay quiet for 1h". Each then reports about once an hour. If their counts recover
+   and stay so, the fall is still withdrawn: with no loss, within an hour and 50 timeouts. A recall
+   ends the quiet, and is repeated until it's answered.
+
+A timeout is twice `--latency`, plus a second.
 
 The nodes' rules are in src/office.stet, src/coordinator.stet and src/check.stet, and their orders
 and reports in src/protocol.stet. src/cluster.stet joins them, and src/simulation.stet drives that.

@@ -1,6 +1,6 @@
 // What the coordinator knows about one office.
-import ./protocol { Allowance, Instruction, Report, Side, Span }
-import ./retry { Retry, Timeout }
+import ./protocol { Allowance, Instruction, Report, Side, Span, quiet_time }
+import ./retry { Retry, Timeout, longest_wait }
 import ./shares { Pace }
 
 // An office is unreachable once a recall or a roll call has gone unanswered for this many timeouts,
@@ -26,6 +26,7 @@ pub data Account {
   call: Call? = none,
   is_lost: Bool = false,      // Its latest contact line says that it's unreachable.
   is_left_out: Bool = false,  // A rise was confirmed without it, and it hasn't answered since.
+  is_hushed: Bool = false,    // It's being kept quiet, until it's recalled.
 }
 
 // The allowance that the office may be holding, for all that the coordinator knows.
@@ -64,13 +65,14 @@ pub fn Account.recallable(self) -> Int {
 
 // What may happen to an account when no report has come: it's left as it was, or the office gets a
 // new order, which changes what it may hold only if it had confirmed that it held nothing.
-// Either way, its count stays as it was reported.
+// Either way, its count stays as it was reported. Only a recall ends a hush.
 pub spec fn Account.may_follow(self, before: Account) -> Bool {
   is_same = @serial == before.serial and @standing == before.standing
   is_new_order = @serial == before.serial + 1 and not @is_released()
   @count == before.count
     and @changes == before.changes
     and (is_same or (is_new_order and (before.is_released() or @held() == before.held())))
+    and if before.is_hushed { @is_hushed or @standing is :recalled(_, _) }
 }
 
 pub fn Account.is_released(self) -> Bool { @standing is :released(_) }
@@ -104,7 +106,7 @@ pub fn Account.is_awaited(self, now: Duration, timeout: Timeout) -> Bool {
   @standing is :recalled(_, _) and not @is_unreachable(now, timeout)
 }
 
-pub fn Account.receive(edit self, now: Duration, report: Report) {
+pub fn Account.receive(edit self, now: Duration, report: Report, timeout: Timeout) {
   @call = none  // Any message answers a roll call.
   if report.serial == @serial {
     // An office may answer an order several times, and a later answer may have overtaken this one.
@@ -112,7 +114,10 @@ pub fn Account.receive(edit self, now: Duration, report: Report) {
 
     @standing = :released(report.span)
     @is_left_out = false
-    @next_send = none
+
+    // On a very slow network, the office's retries are far enough apart without another hush.
+    needs_hush = @is_hushed and longest_wait(timeout) < quiet_time
+    @next_send = if needs_hush { Retry.after(now, 0s) } else { none }
     @pace = @pace.after(report.count - @count, now - @reported_at)
     @count = report.count
     @changes = report.changes
@@ -126,7 +131,8 @@ pub fn Account.receive(edit self, now: Duration, report: Report) {
 
 // Allows the office to move `extra` toward the target from the count that it last reported.
 pub fn Account.grant(edit self, now: Duration, side: Side, extra: Int) {
-  proved require @is_released()
+  // A grant isn't repeated until the office asks, which a hushed one wouldn't do for an hour.
+  proved require @is_released() and not @is_hushed
 
   @standing = :granted(Allowance { side, bound: @count + side.toward_target(extra) })
   @serial += 1
@@ -137,18 +143,30 @@ pub fn Account.recall(edit self, now: Duration) {
   if @standing is :recalled(_, _) { return }
   @standing = :recalled(@held(), @call?.since else now)
   @call = none
+  @is_hushed = false
   @serial += 1
   @next_send = Retry.after(now, 0s)
 }
 
-// Returns the latest instruction, if it's time to send it. A grant needs no answer, since an office
-// that misses one asks again.
+pub fn Account.hush(edit self, now: Duration) {
+  if @is_hushed or not @is_released() { return }
+  @is_hushed = true
+  @next_send = Retry.after(now, 0s)
+}
+
+// Returns the latest instruction, if it's time to send it. A grant or a hush needs no answer, since
+// an office that misses one reports again.
 pub fn Account.take_due(edit self, now: Duration, timeout: Timeout) -> Instruction? {
   retry = try @next_send
   if now < retry.due { return none }
   if @standing is :granted(allowance) {
     @next_send = none
     return :grant(allowance)
+  }
+
+  if @is_hushed {
+    @next_send = none
+    return :hush
   }
 
   @next_send = retry.next(now, timeout)

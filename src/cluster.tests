@@ -113,7 +113,7 @@ fn Trial.take_random_step(edit self, edit rng: random.Rng) {
       drift = if @total < @target { 1 } else { -1 }
       @book(office, rng.between(-3, 3) + drift)
     }
-    (5, _) => @now += rng.below(9) * 1s
+    (5, _) => @now += if rng.chance(0.2) { 2h } else { rng.below(9) * 1s }
     (40, _) => if rng.chance(0.3) { @cluster.call_roll(@now) }
     (6..=7, _) => @cluster.wake_office(@now, office)
     (8..=10, _) | (_, none) => @observe(@cluster.wake_coordinator(@now))

@@ -6,6 +6,9 @@
 // seem to have crossed, the coordinator checks: it asks every office again. It checks a rise
 // without the unreachable offices if the others' counts alone reach the target.
 //
+// A fall can't be confirmed without them, so after two hours it hushes the others. It ends that
+// quiet with a recall, which is repeated until it's answered, and brings their counts up to date.
+//
 // Its driver calls `decide`, and then `take_orders` and `take_calls`: at the start, after each
 // `receive` and `call_roll`, after `receive_here` from an office that's lost, and at `next_wake`.
 import ./account { Account }
@@ -16,6 +19,9 @@ import ./shares
 
 // Allowances are worth recalling when they add up to more than this many times the reserve.
 const recall_ratio = 16
+
+// The offices in reach are hushed once one fall has stood as assumed for this long.
+const long_fall = 2h
 
 pub type Target = Int where it >= 1
 
@@ -56,6 +62,7 @@ pub type Coordinator {
   pub readonly checks_begun: Int = 0,
   // An assumed crossing is neither confirmed nor withdrawn.
   pub readonly is_assuming: Bool = false,
+  pub readonly assumed_at: Duration = 0s,  // When the latest crossing was assumed.
 }
   claim @accounts.size >= 1
 
@@ -86,6 +93,11 @@ pub type Coordinator {
     if account.standing is :recalled(_, _) {
       account.next_send is not none and account.call is none
     }
+  }
+
+  // An office is hushed only once it has given up its allowance.
+  claim every account in @accounts {
+    if account.is_hushed { account.is_released() }
   }
 
 pub spec fn assumed_sum(accounts: [Account]) -> Int {
@@ -332,7 +344,7 @@ pub fn Coordinator.receive(edit self, now: Duration, report: Report) {
     for edit check in @checks { check.receive(report.office, report.span) }
   }
 
-  @accounts[report.office].receive(now, report)
+  @accounts[report.office].receive(now, report, @timeout)
 }
 
 // Calls each office that doesn't already owe an answer.
@@ -445,6 +457,12 @@ pub fn Coordinator.decide(edit self, now: Duration) -> News {
 
   confirmation = @conclude_check()
 
+  // A hushed office's count may be an hour old, so it's recalled before any withdrawal or grant.
+  if @accounts.any(account => account.is_hushed) and not @has_reason_for_quiet() {
+    recall_all(edit @accounts, now)
+    if @is_awaiting(now) { return News { contacts, confirmation } }
+  }
+
   // A confirmation changes how an office counts only if it's a rise, and that office is missing.
   prove if @side == :below or are_all_released(old @accounts) {
     every office, account in @accounts {
@@ -455,7 +473,21 @@ pub fn Coordinator.decide(edit self, now: Duration) -> News {
   prove released_sum(@accounts) == released_sum(old @accounts)
   prove are_all_released(@accounts) == are_all_released(old @accounts)
   assumption = @rebalance(now)
+  if @is_long_fall(now) and not @is_awaiting(now) { hush_released(edit @accounts, now) }
   News { contacts, confirmation, assumption }
+}
+
+// A crossing is still assumed, and the latest counts bear it out.
+fn Coordinator.has_reason_for_quiet(self) -> Bool {
+  @is_assuming and room(@assumed_total(), @target, @side) < 0
+}
+
+fn Coordinator.is_long_fall(self, now: Duration) -> Bool {
+  @is_assuming and @side == :above and now - @assumed_at >= long_fall
+}
+
+fn hush_released(edit accounts: [Account], now: Duration) {
+  for edit account in accounts { account.hush(now) }
 }
 
 fn Coordinator.is_awaiting(self, now: Duration) -> Bool {
@@ -533,6 +565,7 @@ fn Coordinator.rebalance(edit self, now: Duration) -> Alert? {
 
   // That check may fail again and again, so it doesn't hold this alert back.
   if replace(edit @is_assuming, true) { return none }
+  @assumed_at = now
   :assumed(@side.opposite(), @unreachable_offices(now))
 }
 
@@ -719,13 +752,14 @@ pub spec fn is_only_rescheduled(accounts: [Account], before: [Account]) -> Bool 
   }
 }
 
-// The order has its office's latest number. It's the grant that's on the books, or else a recall.
+// The order has its office's latest number. It's the grant or hush on the books, or else a recall.
 pub spec fn is_latest(order: Order, accounts: [Account]) -> Bool {
   order.office < accounts.size
     and order.serial == accounts[order.office].serial
     and match order.instruction {
       :grant(allowance) => accounts[order.office].standing == :granted(allowance)
       :recall => accounts[order.office].standing is not :granted(_)
+      :hush => accounts[order.office].is_hushed
     }
 }
 

@@ -14,6 +14,7 @@ fn Coordinator.describe_orders(edit self, now: Duration) -> Text {
       :grant(allowance) if allowance.side == :below => "{order.office}:<={allowance.bound}"
       :grant(allowance) => "{order.office}:>={allowance.bound}"
       :recall => "{order.office}:recall"
+      :hush => "{order.office}:hush"
     })
     .join(" ")
 }
@@ -231,6 +232,69 @@ test "an assumed fall is checked when the office is back" {
   expect coordinator.describe_orders(1h) == "0:recall 1:recall"
   for office, count in [66, 33] { coordinator.hear(1h, office, count) }
   expect coordinator.alerts_at(1h) == [:confirmed(:below, 1h, [])]
+}
+
+// The fall has stood as assumed for two hours, and office 0 is hushed.
+fn quiet() -> Coordinator {
+  var coordinator = assuming_a_fall()
+  expect coordinator.orders_at(2h + 207s - 1us) == "1:recall"
+  expect coordinator.orders_at(2h + 207s) == "0:hush"
+  coordinator
+}
+
+test "a hushed office is hushed again each time that it reports, and at no other time" {
+  var coordinator = quiet()
+  expect coordinator.orders_at(3h) == "1:recall"
+  coordinator.hear(3h, 0, 60)
+  expect coordinator.orders_at(3h) == "0:hush"
+}
+
+test "nobody is hushed during an assumed rise" {
+  var coordinator = assuming()
+  expect coordinator.orders_at(100h) == "1:recall"
+}
+
+test "a hushed office is recalled before a fall is withdrawn, and its fresh count decides" {
+  var coordinator = quiet()
+  coordinator.hear(3h, 0, 67)
+  expect coordinator.orders_at(3h) == "0:recall 1:recall"
+  expect coordinator.orders_at(3h + 1s) == "0:recall"
+
+  count = each(66, 67)
+  coordinator.hear(3h + 2s, 0, count)
+  expect coordinator.alerts_at(3h + 2s) == if count == 67 { [:withdrawn(:below)] } else { [] }
+  expect coordinator.describe_orders(3h + 2s) == if count == 67 { "0:>=67" } else { "0:hush" }
+}
+
+test "a fall that's assumed again has two hours of its own" {
+  var coordinator = assuming_a_fall()
+  coordinator.hear(1h, 0, 67)
+  expect coordinator.alerts_at(1h) == [:withdrawn(:below)]
+  coordinator.hear(2h, 0, 66)
+  expect coordinator.alerts_at(2h) == [:assumed(:below, [1])]
+  expect coordinator.orders_at(4h - 1us) == "1:recall" and coordinator.orders_at(4h) == "0:hush"
+}
+
+test "an office that's back is checked at once, along with the hushed" {
+  var coordinator = quiet()
+  coordinator.hear(3h, 1, 33)
+  expect coordinator.alerts_at(3h) == [:back(1)]
+  expect coordinator.describe_orders(3h) == "0:recall 1:recall"
+  for office, count in [66, 33] { coordinator.hear(3h, office, count) }
+  expect coordinator.alerts_at(3h) == [:confirmed(:below, 3h, [])]
+}
+
+test "when a late answer confirms a fall, the hushed are recalled before anything is granted" {
+  var coordinator = quiet()
+  coordinator.hear(3h, 1, 33)
+  expect coordinator.alerts_at(3h) == [:back(1)]
+  coordinator.hear(3h, 0, 66)
+  expect coordinator.alerts_at(4h) == [:lost(1)]
+  expect coordinator.describe_orders(4h) == "0:hush 1:recall"
+
+  coordinator.hear(5h, 1, 33)
+  expect coordinator.alerts_at(5h) == [:back(1), :confirmed(:below, 3h, [])]
+  expect coordinator.describe_orders(5h) == "0:recall 1:recall"
 }
 
 test "an office stays lost until it answers the recall, whatever else it says" {

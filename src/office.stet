@@ -1,7 +1,10 @@
 // The rules that an office follows. It counts its own net bookings, and stays silent while its
 // allowance covers them. When the allowance runs out or is recalled, the office gives it up, and
 // keeps reporting until it's granted another. It never refuses a booking.
-import ./protocol { Allowance, OfficeId, Order, Report, Span }
+//
+// A hush puts its next report off for an hour. That report is repeated as usual until it's hushed
+// again, so losing a hush costs messages, and nothing worse.
+import ./protocol { Allowance, OfficeId, Order, Report, Span, quiet_time }
 import ./retry { Retry, Timeout }
 
 // An answer to a recall is repeated only after this many timeouts, since the coordinator may be
@@ -18,6 +21,7 @@ pub type Office {
   pub readonly since_order: Span = Span.at(0),
   pub readonly before_order: Span = Span.at(0),
   retry: Retry,  // Only matters while there's no allowance.
+  pub readonly is_hushed: ProofOnly<Bool> = proof_only(false),  // Since its latest order.
 }
   // An office never keeps an allowance that it has overrun.
   claim if @allowance is some(held) { held.covers(@count) }
@@ -70,9 +74,11 @@ pub fn Office.book(edit self, now: Duration, change: Int) -> Report? {
 pub fn Office.receive(edit self, now: Duration, order: Order) -> Report? {
   claim @count == old @count and @changes == old @changes
 
+  spec is_new = order.serial > old @serial and order.instruction is not :hush
+
   // It keeps its allowance until a newer order comes, and takes any new one that covers its count.
   claim @allowance
-    == if order.serial <= old @serial {
+    == if not is_new {
       old @allowance
     } else if order.instruction is :grant(granted) and granted.covers(@count) {
       granted
@@ -86,11 +92,28 @@ pub fn Office.receive(edit self, now: Duration, order: Order) -> Report? {
   // One that's left without answers a new order, and the latest recall each time that it comes.
   claim if @allowance is none {
     (result is not none)
-      == (order.serial > old @serial
-        or (order.serial == old @serial and order.instruction is :recall))
+      == (is_new or (order.serial == old @serial and order.instruction is :recall))
   }
 
   claim @is_truthful(result)
+
+  // A hush keeps it quiet for an hour, unless a newer order has overtaken that hush.
+  claim if order.serial == old @serial and order.instruction is :hush {
+    @is_hushed and (@next_wake() else (now + 1h)) >= now + 1h
+  } else if is_new {
+    not @is_hushed
+  } else {
+    identical(self, old self)
+  }
+
+  if order.instruction is :hush {
+    if order.serial == @serial {
+      @retry = @retry.put_off(now + quiet_time, @timeout)
+      @is_hushed = proof_only(true)
+    }
+
+    return none
+  }
 
   if order.serial <= @serial {
     // If the latest recall is repeated, the answer to it may have been lost.
@@ -99,6 +122,7 @@ pub fn Office.receive(edit self, now: Duration, order: Order) -> Report? {
   }
 
   @serial = order.serial
+  @is_hushed = proof_only(false)
   @before_order = @since_order
   @since_order = Span.at(@count)
   match order.instruction {
@@ -107,7 +131,7 @@ pub fn Office.receive(edit self, now: Duration, order: Order) -> Report? {
       return none
     }
     :grant(_) => @retry = Retry.after(now, @timeout)  // It ran out while it was on its way.
-    :recall => @retry = Retry.after(now, @timeout * recall_timeouts)
+    else => @retry = Retry.after(now, @timeout * recall_timeouts)
   }
 
   @allowance = none

@@ -59,10 +59,13 @@ pub fn Span.including(self, count: Int) -> Span {
   Span { low: min(@low, count), high: max(@high, count) }
 }
 
-pub type Instruction = grant(Allowance) | recall
+// An office that's hushed makes no report for this long, unless a new order comes.
+pub const quiet_time = 1h
+
+pub type Instruction = grant(Allowance) | recall | hush
 
 // From the coordinator. Each new order to an office has the next serial number, and replaces all
-// the earlier ones.
+// the earlier ones. A hush isn't a new order, and has the number of the one that was answered.
 pub data Order { office: OfficeId, serial: Int, instruction: Instruction }
 
 // From an office. Only an office with no allowance speaks, so each report also confirms that it has

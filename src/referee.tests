@@ -26,6 +26,7 @@ type Link {
   was_asked: Bool = false,    // Its last report was the answer to an order.
   was_dropped: Bool = false,  // That report was lost, or some message to it since then.
   low: Int = 0,               // The least that it has counted for since the counts recovered.
+  is_hushed: Bool = false,    // A hush has arrived since its latest order.
   is_lost: Bool = false,      // By its latest contact line.
   is_left_out: Bool = false,  // Of a confirmed rise, with no answer since.
 }
@@ -158,8 +159,12 @@ fn Referee.note_arrival(edit self, id: MessageId) {
   if message is :report(_) | :here(_) { link.called_at = none }
   match message {
     :roll_call(_) | :here(_) => {}
+    :order(order) if order.instruction is :hush => {
+      if order.serial == link.obeyed { link.is_hushed = true }
+    }
     :order(order) => if order.serial > link.obeyed {
       link.obeyed = order.serial
+      link.is_hushed = false
       link.allowance = if order.instruction is :grant(granted) { granted } else { none }
     }
     :report(report) => if report.serial == link.serial and id > link.answer {
@@ -174,6 +179,7 @@ fn Referee.note_arrival(edit self, id: MessageId) {
 
 fn Referee.note_sending(edit self, now: Duration, message: Message) {
   @sent.push(message)
+  if message is :order(order) and order.instruction is :hush { expect @is_long_fall(now) }
   edit link = @links[message.office()]
   match message {
     :order(order) => link.note_order(now, order)
@@ -203,6 +209,7 @@ fn Link.note_order(edit self, now: Duration, order: Order) {
       @recall_sent = now
       @recalled_at = @called_at.take() else now
     }
+    :hush => panic("a hush is never a new order")
   }
 }
 
@@ -253,7 +260,11 @@ fn Referee.check_nothing_is_late(self, now: Duration) {
     expect link.is_lost == unreachable.has(office)
     if link.called_at is not none { expect now < link.next_call }
     if link.recalled_at is not none { expect now - link.ordered_at < @timeout * 32 }
-    if link.allowance is none { expect now - link.spoke_at < @timeout * 32 }
+
+    // The quiet ends with the assumption, and an office that doesn't know yet is being recalled.
+    is_excused = link.is_hushed and (@is_long_fall(now) or link.recalled_at is not none)
+    longest_silence = if is_excused { 1h + @timeout * 33 } else { @timeout * 32 }
+    if link.allowance is none { expect now - link.spoke_at < longest_silence }
   }
 }
 

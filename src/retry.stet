@@ -4,8 +4,8 @@
 // isn't, messages are wasted, but no rule is broken.
 pub type Timeout = Duration where it > 0s
 
-// The wait doubles until it's this many timeouts, so that a long outage costs few messages.
-const longest_wait = 32
+// The wait doubles until it's this long, so that a long outage costs few messages.
+pub fn longest_wait(timeout: Timeout) -> Duration { timeout * 32 }
 
 // Times here, as everywhere in the program, count from the start of the run.
 pub data Retry { due: Duration, wait: Duration }
@@ -16,7 +16,12 @@ pub fn Retry.after(now: Duration, wait: Duration) -> Retry { Retry { due: now + 
 // waits one timeout next.
 pub fn Retry.next(self, now: Duration, timeout: Timeout) -> Retry {
   if @wait == 0s { return Retry.after(now, timeout) }
-  Retry.after(now, min(@wait * 2, timeout * longest_wait))
+  Retry.after(now, min(@wait * 2, longest_wait(timeout)))
+}
+
+// The same retry, but no sooner than `earliest`. Those that follow it have the longest wait.
+pub fn Retry.put_off(self, earliest: Duration, timeout: Timeout) -> Retry {
+  Retry { due: max(@due, earliest), wait: longest_wait(timeout) }
 }
 
 test "the wait doubles, up to a limit" {

@@ -134,12 +134,13 @@ fn Simulation.handle(edit self, now: Duration, event: Event) -> News {
       News {}
     }
     :arrival(id, is_last_copy) => {
-      is_report = @cluster.in_flight[id] is :report(_)
+      message = @cluster.in_flight[id]
       news = @cluster.deliver(now, id)
       if is_last_copy { @cluster.forget(id) }
+      if message is :order(order) and order.instruction is :hush { @set_office_alarm(order.office) }
 
       // An answer to a roll call that brings no news can only leave the alarm too early.
-      if is_report or news != News {} { @set_coordinator_alarm() }
+      if message is :report(_) or news != News {} { @set_coordinator_alarm() }
       news
     }
     :wake_office(office) => {
@@ -176,7 +177,7 @@ fn Simulation.route(edit self, now: Duration, id: MessageId) -> Sending {
   office = message.office()
   @scorecard.note_message(office)
 
-  // An office's alarm only moves when it reports. It ignores one that rings too early.
+  // An office's alarm only moves when it reports or is hushed. It ignores one that rings early.
   if message is :report(_) { @set_office_alarm(office) }
 
   arrivals = @faults.arrivals(edit @luck, now, office)

@@ -6,7 +6,7 @@ import ./coordinator { Alert }
 import ./group { Group }
 import ./network { Faults }
 import ./period { Period }
-import ./protocol { Instruction, OfficeId, Side }
+import ./protocol { Instruction, OfficeId, Side, quiet_time }
 import ./scorecard { Entry, Scorecard }
 import ./simulation { Scenario, Sending, Shortfall }
 
@@ -166,9 +166,14 @@ pub fn describe_sending(sending: Sending) -> Text {
 }
 
 fn describe_instruction(instruction: Instruction) -> Text {
-  :grant(allowance) = instruction else return "recall"
-  direction = if allowance.side == :below { "up" } else { "down" }
-  "allowed {direction} to {allowance.bound.with_commas()}"
+  match instruction {
+    :grant(allowance) => {
+      direction = if allowance.side == :below { "up" } else { "down" }
+      "allowed {direction} to {allowance.bound.with_commas()}"
+    }
+    :recall => "recall"
+    :hush => "stay quiet for {exact_length(quiet_time)}"
+  }
 }
 
 // A time in the run, as hours, minutes and seconds.

@@ -93,6 +93,12 @@ test "a line of the trace gives the time, the office, the message and its fate" 
     == "1:00:02.045 from office 3: at 1,234, nothing kept after #7 (lost)"
 }
 
+test "the trace shows a hush" {
+  hush = Order { office: 2, serial: 7, instruction: :hush }
+  expect describe_sending(Sending { at: 3h, message: :order(hush), copies: 1 })
+    == "3:00:00.000 to office 3: #7 stay quiet for 1h"
+}
+
 // The rest of this file reads the printed results back, as an analyst would.
 
 fn read_number(text: Str) -> Int {
