@@ -77,13 +77,21 @@ pub spec fn Account.may_follow(self, before: Account) -> Bool {
 
 pub fn Account.is_released(self) -> Bool { @standing is :released(_) }
 
+pub fn Account.released_count(self) -> Int {
+  if @is_released() { @count } else { 0 }
+}
+
 // When the office was asked for the answer that it owes, if it owes one.
 pub fn Account.asked_at(self) -> Duration? {
   if @standing is :recalled(_, since) { since } else { @call?.since }
 }
 
 pub fn Account.is_unreachable(self, now: Duration, timeout: Timeout) -> Bool {
-  @asked_at() is some(since) and now - since >= timeout * patience
+  @asked_at() is some(since) and is_out_of_time(since, now, timeout)
+}
+
+pub fn is_out_of_time(asked_at: Duration, now: Duration, timeout: Timeout) -> Bool {
+  now - asked_at >= timeout * patience
 }
 
 // When there's next something to send to the office, or to say about it.
@@ -102,9 +110,10 @@ pub fn Account.next_wake(self, timeout: Timeout) -> Duration? {
   }
 }
 
-pub fn Account.is_awaited(self, now: Duration, timeout: Timeout) -> Bool {
-  @standing is :recalled(_, _) and not @is_unreachable(now, timeout)
-}
+// These two go by the office's latest contact line.
+pub fn Account.is_awaited(self) -> Bool { @standing is :recalled(_, _) and not @is_lost }
+
+pub fn Account.has_returned(self) -> Bool { @is_lost and @asked_at() is none }
 
 pub fn Account.receive(edit self, now: Duration, report: Report, timeout: Timeout) {
   @call = none  // Any message answers a roll call.

@@ -9,10 +9,23 @@ pub type Answer =
   | given(Span)
 
 // Checks are numbered from 0. There's an answer for each office.
-pub data Check { number: Int, began: Duration, answers: List<Answer> }
+pub type Check {
+  pub readonly number: Int,
+  pub readonly began: Duration,
+  pub readonly answers: List<Answer>,
+  given: Int = 0,            // How many of them have been given.
+  total: Span = Span.at(0),  // The sum of their spans.
+}
+
+pub fn Check.new(number: Int, began: Duration, take answers: List<Answer>) -> Check {
+  Check { number, began, answers }
+}
 
 pub fn Check.receive(edit self, office: OfficeId, span: Span) {
-  if @answers[office] is :awaited { @answers[office] = :given(span) }
+  if @answers[office] is not :awaited { return }
+  @answers[office] = :given(span)
+  @given += 1
+  @total = Span { low: @total.low + span.low, high: @total.high + span.high }
 }
 
 pub fn Check.is_open(self) -> Bool { @answers.has(:awaited) }
@@ -31,8 +44,5 @@ pub spec fn Check.is_proof(self, side: Side, target: Int) -> Bool {
 pub fn Check.shows_crossing(self, side: Side, target: Int) -> Bool {
   claim result == @is_proof(side, target)
 
-  if side == :above and @answers.any(answer => answer is not :given(_)) { return false }
-
-  total = @answers.sum(answer => if answer is :given(span) { span.farthest(side) } else { 0 })
-  side_of(total, target) != side
+  (side == :below or @given == @answers.size) and side_of(@total.farthest(side), target) != side
 }

@@ -13,6 +13,7 @@
 // `receive` and `call_roll`, after `receive_here` from an office that's lost, and at `next_wake`.
 import ./account { Account }
 import ./check { Answer, Check }
+import ./digest { Digest }
 import ./protocol { OfficeId, Order, Report, Side, Span, is_on_side }
 import ./retry { Timeout }
 import ./shares
@@ -55,6 +56,7 @@ pub type Coordinator {
   pub readonly target: Target,
   pub readonly timeout: Timeout,
   pub readonly accounts: List<Account>,
+  digest: Digest,
   pub readonly side: Side = :below,  // Where the total was last confirmed to be.
   // A new check doesn't replace one that's still open. On a lossy network some answer is always
   // late, and each check would be replaced just before it could confirm anything.
@@ -290,11 +292,12 @@ pub fn Coordinator.new(offices: Size, target: Target, timeout: Timeout) -> Coord
 
   claim every account in result.accounts { account.call is none and not account.is_lost }
 
-  Coordinator { target, timeout, accounts: List.filled(offices, Account {}) }
+  accounts = List.filled(offices, Account {})
+  Coordinator { target, timeout, digest: Digest.of(accounts, timeout), accounts }
 }
 
 // The worldwide total, if every office has used all that it may be holding.
-pub fn Coordinator.assumed_total(self) -> Int { @accounts.sum(account => account.assumed_count()) }
+pub fn Coordinator.assumed_total(self) -> Int { @digest.totals.assumed_count }
 
 // How far `total` can move toward the target without crossing it. It's negative if it has crossed.
 fn room(total: Int, target: Target, side: Side) -> Int {
@@ -344,7 +347,9 @@ pub fn Coordinator.receive(edit self, now: Duration, report: Report) {
     for edit check in @checks { check.receive(report.office, report.span) }
   }
 
+  before = @accounts[report.office]
   @accounts[report.office].receive(now, report, @timeout)
+  @digest.update(report.office, before, @accounts[report.office])
 }
 
 // Calls each office that doesn't already owe an answer.
@@ -360,6 +365,7 @@ pub fn Coordinator.call_roll(edit self, now: Duration) {
   }
 
   for edit account in @accounts { account.call_roll(now) }
+  @digest = Digest.of(@accounts, @timeout)
 }
 
 // Takes in an office's answer to a roll call. It doesn't answer a recall.
@@ -370,7 +376,9 @@ pub fn Coordinator.receive_here(edit self, office: OfficeId) {
     account.call == if id == office { none } else { (old @accounts)[id].call }
   }
 
+  before = @accounts[office]
   @accounts[office].call = none
+  @digest.update(office, before, @accounts[office])
 }
 
 // No allowance or count has changed, nor anything else but the roll calls.
@@ -452,15 +460,15 @@ pub fn Coordinator.decide(edit self, now: Duration) -> News {
 
   claim @has_kept_checks(old self, now)
 
-  contacts = note_contacts(edit @accounts, now, @timeout)
-  if @is_awaiting(now) { return News { contacts } }
+  contacts = @update_contacts(now)
+  if @is_awaiting() { return News { contacts } }
 
   confirmation = @conclude_check()
 
   // A hushed office's count may be an hour old, so it's recalled before any withdrawal or grant.
-  if @accounts.any(account => account.is_hushed) and not @has_reason_for_quiet() {
-    recall_all(edit @accounts, now)
-    if @is_awaiting(now) { return News { contacts, confirmation } }
+  if @digest.totals.hushed > 0 and not @has_reason_for_quiet() {
+    recall_all(edit @accounts, edit @digest, now)
+    if @is_awaiting() { return News { contacts, confirmation } }
   }
 
   // A confirmation changes how an office counts only if it's a rise, and that office is missing.
@@ -473,7 +481,7 @@ pub fn Coordinator.decide(edit self, now: Duration) -> News {
   prove released_sum(@accounts) == released_sum(old @accounts)
   prove are_all_released(@accounts) == are_all_released(old @accounts)
   assumption = @rebalance(now)
-  if @is_long_fall(now) and not @is_awaiting(now) { hush_released(edit @accounts, now) }
+  if @is_long_fall(now) and not @is_awaiting() { @hush_released(now) }
   News { contacts, confirmation, assumption }
 }
 
@@ -486,14 +494,21 @@ fn Coordinator.is_long_fall(self, now: Duration) -> Bool {
   @is_assuming and @side == :above and now - @assumed_at >= long_fall
 }
 
-fn hush_released(edit accounts: [Account], now: Duration) {
-  for edit account in accounts { account.hush(now) }
+fn Coordinator.hush_released(edit self, now: Duration) {
+  if @digest.totals.hushed == @digest.totals.released { return }
+
+  for edit account in @accounts { account.hush(now) }
+  @digest = Digest.of(@accounts, @timeout)
 }
 
-fn Coordinator.is_awaiting(self, now: Duration) -> Bool {
-  claim result == is_waiting(@accounts, now, @timeout)
+fn Coordinator.is_awaiting(self) -> Bool { @digest.totals.awaited > 0 }
 
-  @accounts.any(account => account.is_awaited(now, @timeout))
+fn Coordinator.update_contacts(edit self, now: Duration) -> List<Alert> {
+  if not @digest.may_have_contact_news(now) { return [] }
+
+  lines = note_contacts(edit @accounts, now, @timeout)
+  @digest = Digest.of(@accounts, @timeout)
+  lines
 }
 
 fn note_contacts(edit accounts: [Account], now: Duration, timeout: Timeout) -> List<Alert> {
@@ -545,19 +560,19 @@ fn Coordinator.rebalance(edit self, now: Duration) -> Alert? {
 
   reserve = room(@assumed_total(), @target, @side)
   if reserve >= 0 and not @is_worth_recalling(reserve) {
-    grant_released(edit @accounts, now, @side, reserve)
+    grant_released(edit @accounts, edit @digest, now, @side, reserve)
     @checks.clear()
     return if replace(edit @is_assuming, false) { :withdrawn(@side.opposite()) } else { none }
   }
 
-  if @accounts.all(account => account.is_released()) {
+  if @digest.totals.released == @accounts.size {
     @begin_check(now)
-  } else if @accounts.any(account => account.standing is :granted(_)) {
-    recall_all(edit @accounts, now)
+  } else if @digest.totals.granted > 0 {
+    recall_all(edit @accounts, edit @digest, now)
   }
 
   // A new recall isn't always awaited, since it may have taken the place of an overdue roll call.
-  if reserve >= 0 or @is_awaiting(now) { return none }
+  if reserve >= 0 or @is_awaiting() { return none }
 
   // There's nothing left to grant or to recall. The offices that can be reached go on reporting, so
   // this is looked at again until the others answer, or aren't needed.
@@ -572,29 +587,28 @@ fn Coordinator.rebalance(edit self, now: Duration) -> Alert? {
 fn Coordinator.can_rise_without_the_missing(self) -> Bool {
   claim result == (@side == :below and released_sum(@accounts) >= @target)
 
-  @side == :below
-    and @accounts.sum(account => if account.is_released() { account.count } else { 0 }) >= @target
+  @side == :below and @digest.totals.released_count >= @target
 }
 
 fn Coordinator.begin_check(edit self, now: Duration) {
   answers: List<Answer> =
     @accounts.map(account => if account.is_released() { :awaited } else { :not_asked })
   @checks.retain(check => check.is_open())
-  @checks.push(Check { number: @checks_begun, began: now, answers })
+  @checks.push(Check.new(@checks_begun, now, answers))
   @checks_begun += 1
-  recall_all(edit @accounts, now)
+  recall_all(edit @accounts, edit @digest, now)
 }
 
 // Whether some office needs an allowance, and the others may be holding far more than the reserve.
 fn Coordinator.is_worth_recalling(self, reserve: Int) -> Bool {
-  @accounts.any(account => account.is_released())
-    and @accounts.sum(account => account.recallable()) > reserve * recall_ratio
+  @digest.totals.released > 0 and @digest.totals.recallable > reserve * recall_ratio
 }
 
 // Changes sides if a check has shown a crossing.
 fn Coordinator.conclude_check(edit self) -> Alert? {
   check = @checks[try find_latest_proof(@checks, @side, @target)]
   missing = leave_out_the_missing(edit @accounts, check)
+  @digest = Digest.of(@accounts, @timeout)
   began = check.began
   @checks.clear()
   @side = @side.opposite()
@@ -644,7 +658,7 @@ fn Coordinator.unreachable_offices(self, now: Duration) -> List<OfficeId> {
   offices
 }
 
-fn recall_all(edit accounts: [Account], now: Duration) {
+fn recall_all(edit accounts: [Account], edit digest: Digest, now: Duration) {
   proved require every account in accounts {
     if account.standing is :recalled(_, _) { account.call is none }
   }
@@ -664,10 +678,17 @@ fn recall_all(edit accounts: [Account], now: Duration) {
   claim assumed_sum(accounts) == assumed_sum(old accounts) and released_sum(accounts) == 0
 
   for edit account in accounts { account.recall(now) }
+  digest = Digest.of(accounts, digest.timeout)
 }
 
 // Gives each office that has no allowance its share of the reserve.
-fn grant_released(edit accounts: [Account], now: Duration, side: Side, reserve: Int) {
+fn grant_released(
+  edit accounts: [Account],
+  edit digest: Digest,
+  now: Duration,
+  side: Side,
+  reserve: Int,
+) {
   require reserve >= 0
   claim every office, account in accounts {
     is_granted_if_released(account, (old accounts)[office], side)
@@ -676,12 +697,18 @@ fn grant_released(edit accounts: [Account], now: Duration, side: Side, reserve: 
   claim are_new_orders_due(accounts, old accounts, now)
   claim toward(side, assumed_sum(accounts) - assumed_sum(old accounts)) <= reserve
 
+  if digest.totals.released == 0 { return }
+
   extras = shares.divide(reserve, accounts.map(account => account.pace), side)
   for office in 0..accounts.size {
     invariant toward(side, assumed_sum(accounts) - assumed_sum(old accounts))
       <= extras[..office].sum()
 
-    if accounts[office].is_released() { accounts[office].grant(now, side, extras[office]) }
+    if not accounts[office].is_released() { continue }
+
+    before = accounts[office]
+    accounts[office].grant(now, side, extras[office])
+    digest.update(office, before, accounts[office])
   }
 }
 
@@ -715,8 +742,10 @@ pub fn Coordinator.take_orders(edit self, now: Duration) -> List<Order> {
   }
 
   var orders = List<Order>()
-  for office in 0..@accounts.size {
+  for office in @digest.alarms.due(now) {
+    before = @accounts[office]
     if @accounts[office].take_due(now, @timeout) is some(instruction) {
+      @digest.update(office, before, @accounts[office])
       orders.push(Order { office, serial: @accounts[office].serial, instruction })
     }
   }
@@ -735,8 +764,12 @@ pub fn Coordinator.take_calls(edit self, now: Duration) -> List<OfficeId> {
   }
 
   var offices = List<OfficeId>()
-  for office in 0..@accounts.size {
-    if @accounts[office].take_due_call(now, @timeout) { offices.push(office) }
+  for office in @digest.alarms.due(now) {
+    before = @accounts[office]
+    if @accounts[office].take_due_call(now, @timeout) {
+      @digest.update(office, before, @accounts[office])
+      offices.push(office)
+    }
   }
 
   offices
@@ -779,10 +812,5 @@ pub fn Coordinator.next_wake(self) -> Duration? {
     }
   }
 
-  var soonest: Duration? = none
-  for account in @accounts {
-    if account.next_wake(@timeout) is some(at) { soonest = min(at, soonest else at) }
-  }
-
-  soonest
+  @digest.alarms.soonest()
 }

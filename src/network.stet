@@ -51,7 +51,8 @@ pub fn Faults.arrivals(
     if not @is_cut_off(office, arrival) { times.push(arrival) }
   }
 
-  times.sorted()
+  times.sort()
+  times
 }
 
 fn Faults.is_cut_off(self, office: OfficeId, now: Duration) -> Bool {
