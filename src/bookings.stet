@@ -5,6 +5,7 @@ import math { tau }
 import random
 import ./period { Period }
 import ./protocol { OfficeId }
+import ./timetable { Timetable }
 
 pub type OfficeCount = u16 where it >= 1, "must be at least 1"
 pub type Percent = Int where 0 <= it <= 100, "must be from 0 to 100"
@@ -32,6 +33,7 @@ pub data Change { at: Duration, office: OfficeId, net: Int }
 
 pub type Stream {
   demand: Demand,
+  storms: Timetable,
   rng: random.Rng,
   size_totals: List<F64>,  // The running total of the offices' sizes.
   counts: List<Int>,
@@ -45,7 +47,8 @@ pub fn Stream.new(demand: Demand, take rng: random.Rng) -> Stream {
     size_totals.push(total)
   }
 
-  Stream { demand, rng, size_totals, counts: List.filled(demand.offices, 0) }
+  storms = Timetable.of(demand.storms)
+  Stream { demand, storms, rng, size_totals, counts: List.filled(demand.offices, 0) }
 }
 
 // Customers turn up at random at the noon rate, and are thinned out by their office's time of day.
@@ -62,7 +65,7 @@ pub Stream is Iterator {
       if not @rng.chance(share_of_noon_rate(office, @hours)) { continue }
 
       // An office can only cancel a booking that it has made.
-      net = if @rng.below(100) < @demand.cancellations_at(at) { -1 } else { 1 }
+      net = if @rng.below(100) < @cancellations_at(at) { -1 } else { 1 }
       if @counts[office] + net < 0 { continue }
 
       @counts[office] += net
@@ -82,6 +85,6 @@ fn share_of_noon_rate(office: OfficeId, hours: F64) -> F64 {
   (1.0 - daily_swing * (tau * local_days).cos()) / (1.0 + daily_swing)
 }
 
-fn Demand.cancellations_at(self, now: Duration) -> Percent {
-  if @storms.any(storm => storm.has(now)) { storm_cancellations } else { @cancellations }
+fn Stream.cancellations_at(self, now: Duration) -> Percent {
+  if @storms.has(now) { storm_cancellations } else { @demand.cancellations }
 }

@@ -4,6 +4,7 @@ import ./bookings { Percent }
 import ./period { Period }
 import ./protocol { OfficeId }
 import ./retry { Timeout }
+import ./timetable { Timetable }
 
 // A time when nothing gets to or from an office. It's written as OFFICE:FROM..TO, as in 3:90m..2h,
 // where the first office is 1.
@@ -35,26 +36,34 @@ pub data Faults {
 // A timeout that's longer than any round trip.
 pub fn Faults.timeout(self) -> Timeout { @latency * 2 + 1s }
 
+pub type Network {
+  faults: Faults,
+  outages: List<Timetable>,  // For each office.
+}
+
+pub fn Network.new(offices: Size, faults: Faults) -> Network {
+  var periods = List.filled(offices, List<Period>())
+  for outage in faults.outages { periods[outage.office].push(outage.period) }
+  Network { faults, outages: periods.map(own => Timetable.of(own)) }
+}
+
 // The times at which copies of a message that's sent now will arrive, earliest first.
-pub fn Faults.arrivals(
+pub fn Network.arrivals(
   self,
   edit rng: random.Rng,
   now: Duration,
   office: OfficeId,
 ) -> List<Duration> {
-  if @is_cut_off(office, now) or rng.below(100) < @loss { return [] }
+  outages = @outages[office]
+  if outages.has(now) or rng.below(100) < @faults.loss { return [] }
 
-  copies = if rng.below(100) < @duplicates { 2 } else { 1 }
+  copies = if rng.below(100) < @faults.duplicates { 2 } else { 1 }
   var times = List<Duration>()
   for _ in 0..copies {
-    arrival = now + rng.between(@latency.micros() / 10, @latency.micros()) * 1us
-    if not @is_cut_off(office, arrival) { times.push(arrival) }
+    arrival = now + rng.between(@faults.latency.micros() / 10, @faults.latency.micros()) * 1us
+    if not outages.has(arrival) { times.push(arrival) }
   }
 
   times.sort()
   times
-}
-
-fn Faults.is_cut_off(self, office: OfficeId, now: Duration) -> Bool {
-  @outages.any(outage => outage.office == office and outage.period.has(now))
 }

@@ -4,7 +4,7 @@ import ./bookings { Change, Demand, Stream }
 import ./cluster { Cluster, Message, MessageId }
 import ./coordinator { News, Target }
 import ./group { Group }
-import ./network { Faults }
+import ./network { Faults, Network }
 import ./protocol { OfficeId }
 import ./scorecard { Scorecard }
 
@@ -71,7 +71,7 @@ fn is_earlier(a: Appointment, b: Appointment) -> Bool { (a.at, a.number) < (b.at
 type Simulation {
   cluster: Cluster,
   stream: Stream,
-  faults: Faults,
+  network: Network,
   roll_call: CallInterval?,
   bookings_end: Duration,
   luck: random.Rng,
@@ -100,7 +100,7 @@ fn Simulation.new(scenario: Scenario) -> Simulation {
   var simulation = Simulation {
     cluster: Cluster.new(offices, scenario.target, scenario.faults.timeout()),
     stream: scenario.stream(),
-    faults: scenario.faults,
+    network: Network.new(offices, scenario.faults),
     roll_call: scenario.roll_call,
     bookings_end: scenario.demand.duration,
     luck: random.stream(scenario.seed, 1),
@@ -180,7 +180,7 @@ fn Simulation.route(edit self, now: Duration, id: MessageId) -> Sending {
   // An office's alarm only moves when it reports or is hushed. It ignores one that rings early.
   if message is :report(_) { @set_office_alarm(office) }
 
-  arrivals = @faults.arrivals(edit @luck, now, office)
+  arrivals = @network.arrivals(edit @luck, now, office)
   for index, at in arrivals { @schedule(at, :arrival(id, index == arrivals.size - 1)) }
   if arrivals.is_empty() { @cluster.forget(id) }
   Sending { at: now, message, copies: arrivals.size }
