@@ -16,8 +16,13 @@ pub type Check {
   given: Int = 0,            // How many of them have been given.
   total: Span = Span.at(0),  // The sum of their spans.
 }
+  claim @given == @answers.count(answer => answer is :given(_))
+  claim @total.low == @answers.sum(answer => if answer is :given(span) { span.low } else { 0 })
+  claim @total.high == @answers.sum(answer => if answer is :given(span) { span.high } else { 0 })
 
 pub fn Check.new(number: Int, began: Duration, take answers: List<Answer>) -> Check {
+  proved require every answer in answers { answer is not :given(_) }
+
   Check { number, began, answers }
 }
 

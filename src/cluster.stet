@@ -57,7 +57,18 @@ pub type Cluster {
     }
   }
 
-  // These make that so, whichever message arrives next.
+  // The quiet never outlives the assumption. An office is hushed only while a fall stands as
+  // assumed, or while the coordinator is repeating a recall that will end its hush.
+  claim every id, office in @offices {
+    if office.is_hushed {
+      account = @coordinator.accounts[id]
+      (@coordinator.is_assuming and @coordinator.side == :above)
+        or (account.standing is :recalled(_, _) and account.serial > office.serial)
+    }
+  }
+
+  // These make all that so, whichever message arrives next.
+  claim @coordinator.hushes_only_for_a_fall()
   claim every id, office in @offices {
     office.id == id and agree(office, @coordinator.accounts[id])
   }
@@ -200,13 +211,18 @@ pub fn Cluster.wake_coordinator(edit self, now: Duration) -> News {
   claim is_borne_out(result.confirmation, old @snapshots, @coordinator.target)
   claim @snapshots == old @snapshots or @snapshots.last()?.at == now
   claim @coordinator.has_acted(now) and @coordinator.has_told_who_is_lost(now)
+  claim @coordinator.has_hushed_when_due((old @coordinator).accounts, now)
   claim @offices == old @offices
+  claim every office, account in @coordinator.accounts {
+    account.count == (old @coordinator).accounts[office].count
+  }
 
-  // Each new order is sent, and so is each old one that's due to be repeated.
+  // Each new order or hush is sent, and so is each old one that's due to be repeated.
   claim every office, account in @coordinator.accounts {
     before = (old @coordinator).accounts[office]
     is_due = before.next_send is some(retry) and retry.due <= now
-    if account.serial != before.serial or is_due { @has_ordered(office, old @sent) }
+    is_new = account.serial != before.serial or account.is_hushed != before.is_hushed
+    if is_new or is_due { @has_ordered(office, old @sent) }
   }
 
   // Waking it never starts a roll call.

@@ -18,6 +18,8 @@ import ./protocol { OfficeId, Order, Report, Side, Span, is_on_side }
 import ./retry { Timeout }
 import ./shares
 
+part proofs/coordinator
+
 // Allowances are worth recalling when they add up to more than this many times the reserve.
 const recall_ratio = 16
 
@@ -67,6 +69,7 @@ pub type Coordinator {
   pub readonly assumed_at: Duration = 0s,  // When the latest crossing was assumed.
 }
   claim @accounts.size >= 1
+  claim @digest.describes(@accounts) and @digest.timeout == @timeout
 
   // Only an office that was left out of a rise may hold an allowance from before it, and it's still
   // being asked to give that up.
@@ -239,10 +242,10 @@ spec fn is_roster(offices: [OfficeId], size: Int) -> Bool {
     and every office in offices { office < size }
 }
 
-// Each new order is to be sent at once, and the others when they were going to be.
+// Each new order or hush is to be sent at once, and the others when they were going to be.
 spec fn are_new_orders_due(accounts: [Account], before: [Account], now: Duration) -> Bool {
   accounts.size == before.size and every office, account in accounts {
-    if account.serial == before[office].serial {
+    if account.serial == before[office].serial and account.is_hushed == before[office].is_hushed {
       account.next_send == before[office].next_send
     } else {
       account.next_send?.due == now
@@ -282,6 +285,28 @@ pub spec fn Coordinator.has_told_who_is_lost(self, now: Duration) -> Bool {
   every account in @accounts { account.is_lost == is_overdue(account, now, @timeout) }
 }
 
+pub spec fn is_any_hushed(accounts: [Account]) -> Bool {
+  any account in accounts { account.is_hushed }
+}
+
+// Offices are kept quiet only while a fall stands as assumed.
+pub spec fn Coordinator.hushes_only_for_a_fall(self) -> Bool {
+  if is_any_hushed(@accounts) { @is_assuming and @side == :above }
+}
+
+// An office is hushed only once one fall has stood as assumed for two hours. From then on, each
+// that has answered is, unless some office still has time to answer a recall.
+pub spec fn Coordinator.has_hushed_when_due(self, before: [Account], now: Duration) -> Bool {
+  is_due = @is_assuming and @side == :above and now - @assumed_at >= 2h
+  @accounts.size == before.size and every office, account in @accounts {
+    if is_due and not is_waiting(@accounts, now, @timeout) {
+      account.is_hushed == account.is_released()
+    } else {
+      not account.is_hushed or before[office].is_hushed
+    }
+  }
+}
+
 pub fn Coordinator.new(offices: Size, target: Target, timeout: Timeout) -> Coordinator {
   require offices >= 1
   claim result.target == target and result.side == :below and result.accounts.size == offices
@@ -291,6 +316,7 @@ pub fn Coordinator.new(offices: Size, target: Target, timeout: Timeout) -> Coord
   }
 
   claim every account in result.accounts { account.call is none and not account.is_lost }
+  claim not is_any_hushed(result.accounts)
 
   accounts = List.filled(offices, Account {})
   Coordinator { target, timeout, digest: Digest.of(accounts, timeout), accounts }
@@ -311,6 +337,7 @@ pub fn Coordinator.receive(edit self, now: Duration, report: Report) {
   require report.office < @accounts.size
   claim @target == old @target and @side == old @side and @accounts.size == (old @accounts).size
   claim @checks_begun == old @checks_begun and @is_assuming == old @is_assuming
+  claim @assumed_at == old @assumed_at
 
   // A report releases an office's allowance only if it's that office's answer to its latest order.
   // Of several answers to that order, the one with the newest count stands.
@@ -320,6 +347,7 @@ pub fn Coordinator.receive(edit self, now: Duration, report: Report) {
     is_news = is_answer and (not before.is_released() or report.changes >= before.changes)
     account.serial == before.serial
       and account.is_lost == before.is_lost
+      and account.is_hushed == before.is_hushed
       and account.is_left_out == (before.is_left_out and not is_news)
       and account.standing == (if is_news { :released(report.span) } else { before.standing })
       and account.count == (if is_news { report.count } else { before.count })
@@ -347,9 +375,9 @@ pub fn Coordinator.receive(edit self, now: Duration, report: Report) {
     for edit check in @checks { check.receive(report.office, report.span) }
   }
 
-  before = @accounts[report.office]
-  @accounts[report.office].receive(now, report, @timeout)
-  @digest.update(report.office, before, @accounts[report.office])
+  var account = copy @accounts[report.office]
+  account.receive(now, report, @timeout)
+  @digest.put(edit @accounts, report.office, account)
 }
 
 // Calls each office that doesn't already owe an answer.
@@ -376,9 +404,7 @@ pub fn Coordinator.receive_here(edit self, office: OfficeId) {
     account.call == if id == office { none } else { (old @accounts)[id].call }
   }
 
-  before = @accounts[office]
-  @accounts[office].call = none
-  @digest.update(office, before, @accounts[office])
+  @digest.put(edit @accounts, office, Account { ..@accounts[office], call: none })
 }
 
 // No allowance or count has changed, nor anything else but the roll calls.
@@ -389,6 +415,7 @@ pub spec fn is_only_about_calls(after: Coordinator, before: Coordinator) -> Bool
     and after.checks == before.checks
     and after.checks_begun == before.checks_begun
     and after.is_assuming == before.is_assuming
+    and after.assumed_at == before.assumed_at
     and after.accounts.size == before.accounts.size
     and every office, account in after.accounts {
       identical(account, Account { ..before.accounts[office], call: account.call })
@@ -396,6 +423,7 @@ pub spec fn is_only_about_calls(after: Coordinator, before: Coordinator) -> Bool
 }
 
 pub fn Coordinator.decide(edit self, now: Duration) -> News {
+  proved require @hushes_only_for_a_fall()
   claim @target == old @target and @accounts.size == (old @accounts).size
 
   // However long an office has been silent, it keeps what it was allowed.
@@ -446,30 +474,35 @@ pub fn Coordinator.decide(edit self, now: Duration) -> News {
       }
   }
 
-  claim if not is_waiting(old @accounts, now, @timeout) {
+  // A fall that's confirmed while offices are hushed is followed by a recall, and not by a check.
+  claim if not is_waiting(old @accounts, now, @timeout)
+      and not (is_any_hushed(old @accounts) and result.confirmation is not none) {
     @has_checked_when_due(old @accounts, old @checks_begun)
   } else {
     @checks_begun == old @checks_begun
   }
 
-  // If every office has answered, and their counts haven't crossed, they all get an allowance.
+  // If every office has answered, and their counts haven't crossed, they all get an allowance. If
+  // some were hushed, they're all recalled first.
   claim if are_all_released(old @accounts)
       and is_on_side(assumed_sum(old @accounts), @target, @side) {
-    every account in @accounts { account.standing is :granted(_) }
+    if is_any_hushed(old @accounts) {
+      every account in @accounts { account.standing is :recalled(_, _) }
+    } else {
+      every account in @accounts { account.standing is :granted(_) }
+    }
   }
+
+  claim @assumed_at == if result.assumption is some(:assumed(_, _)) { now } else { old @assumed_at }
+  claim @has_hushed_when_due(old @accounts, now)
+  claim @hushes_only_for_a_fall()
 
   claim @has_kept_checks(old self, now)
 
   contacts = @update_contacts(now)
-  if @is_awaiting() { return News { contacts } }
+  if @is_awaiting(now) { return News { contacts } }
 
   confirmation = @conclude_check()
-
-  // A hushed office's count may be an hour old, so it's recalled before any withdrawal or grant.
-  if @digest.totals.hushed > 0 and not @has_reason_for_quiet() {
-    recall_all(edit @accounts, edit @digest, now)
-    if @is_awaiting() { return News { contacts, confirmation } }
-  }
 
   // A confirmation changes how an office counts only if it's a rise, and that office is missing.
   prove if @side == :below or are_all_released(old @accounts) {
@@ -480,8 +513,17 @@ pub fn Coordinator.decide(edit self, now: Duration) -> News {
 
   prove released_sum(@accounts) == released_sum(old @accounts)
   prove are_all_released(@accounts) == are_all_released(old @accounts)
+  prove is_any_hushed(@accounts) == is_any_hushed(old @accounts)
+  proof totals_are_right(self)
+
+  // A hushed office's count may be an hour old, so it's recalled before any withdrawal or grant.
+  if @digest.totals.hushed > 0 and not @has_reason_for_quiet() {
+    recall_all(edit @accounts, edit @digest, now)
+    if @is_awaiting(now) { return News { contacts, confirmation } }
+  }
+
   assumption = @rebalance(now)
-  if @is_long_fall(now) and not @is_awaiting() { @hush_released(now) }
+  if @is_long_fall(now) and not @is_awaiting(now) { @hush_released(now) }
   News { contacts, confirmation, assumption }
 }
 
@@ -495,15 +537,41 @@ fn Coordinator.is_long_fall(self, now: Duration) -> Bool {
 }
 
 fn Coordinator.hush_released(edit self, now: Duration) {
+  claim every office, account in @accounts {
+    before = (old @accounts)[office]
+    identical(account, Account {
+      ..before,
+      is_hushed: before.is_released(),
+      next_send: account.next_send,
+    })
+  }
+
+  claim are_new_orders_due(@accounts, old @accounts, now)
+  claim assumed_sum(@accounts) == assumed_sum(old @accounts)
+
   if @digest.totals.hushed == @digest.totals.released { return }
 
   for edit account in @accounts { account.hush(now) }
   @digest = Digest.of(@accounts, @timeout)
 }
 
-fn Coordinator.is_awaiting(self) -> Bool { @digest.totals.awaited > 0 }
+fn Coordinator.is_awaiting(self, now: Duration) -> Bool {
+  proved require @has_told_who_is_lost(now)
+  claim result == is_waiting(@accounts, now, @timeout)
+
+  @digest.totals.awaited > 0
+}
 
 fn Coordinator.update_contacts(edit self, now: Duration) -> List<Alert> {
+  claim is_contact_announced(result, old @accounts, @accounts)
+  claim every office, account in @accounts {
+    before = (old @accounts)[office]
+    identical(account, Account { ..before, is_lost: is_overdue(before, now, @timeout) })
+  }
+
+  claim assumed_sum(@accounts) == assumed_sum(old @accounts)
+  claim released_sum(@accounts) == released_sum(old @accounts)
+
   if not @digest.may_have_contact_news(now) { return [] }
 
   lines = note_contacts(edit @accounts, now, @timeout)
@@ -536,7 +604,14 @@ fn note_contacts(edit accounts: [Account], now: Duration, timeout: Timeout) -> L
 // Grants, recalls or begins a check, once no answer is awaited. It may assume a crossing, or
 // withdraw one.
 fn Coordinator.rebalance(edit self, now: Duration) -> Alert? {
-  proved require not is_waiting(@accounts, now, @timeout)
+  proved require not is_waiting(@accounts, now, @timeout) and @has_told_who_is_lost(now)
+  proved require if is_any_hushed(@accounts) {
+    @is_assuming and not is_on_side(assumed_sum(@accounts), @target, @side)
+  }
+
+  claim @has_told_who_is_lost(now)
+  claim @assumed_at == if result is some(:assumed(_, _)) { now } else { old @assumed_at }
+  claim if is_any_hushed(old @accounts) { @is_assuming }
   claim @has_acted(now) and @has_grounds_for(result, now)
   claim @has_checked_when_due(old @accounts, old @checks_begun)
   claim if are_all_released(old @accounts)
@@ -553,11 +628,13 @@ fn Coordinator.rebalance(edit self, now: Duration) -> Alert? {
       and is_wait_kept(account, before, now)
       and account.is_lost == before.is_lost
       and account.is_left_out == before.is_left_out
+      and (before.is_hushed or not account.is_hushed)
       and (account.held() == before.held() or is_on_side(assumed_sum(@accounts), @target, @side))
   }
 
   claim @has_kept_checks(old self, now)
 
+  proof totals_are_right(self)
   reserve = room(@assumed_total(), @target, @side)
   if reserve >= 0 and not @is_worth_recalling(reserve) {
     grant_released(edit @accounts, edit @digest, now, @side, reserve)
@@ -572,7 +649,7 @@ fn Coordinator.rebalance(edit self, now: Duration) -> Alert? {
   }
 
   // A new recall isn't always awaited, since it may have taken the place of an overdue roll call.
-  if reserve >= 0 or @is_awaiting() { return none }
+  if reserve >= 0 or @is_awaiting(now) { return none }
 
   // There's nothing left to grant or to recall. The offices that can be reached go on reporting, so
   // this is looked at again until the others answer, or aren't needed.
@@ -660,9 +737,11 @@ fn Coordinator.unreachable_offices(self, now: Duration) -> List<OfficeId> {
 
 fn recall_all(edit accounts: [Account], edit digest: Digest, now: Duration) {
   proved require every account in accounts {
-    if account.standing is :recalled(_, _) { account.call is none }
+    if account.standing is :recalled(_, _) { account.call is none and not account.is_hushed }
   }
 
+  claim digest.describes(accounts) and digest.timeout == old digest.timeout
+  claim not is_any_hushed(accounts)
   claim every office, account in accounts {
     before = (old accounts)[office]
     account.may_follow(before)
@@ -690,6 +769,9 @@ fn grant_released(
   reserve: Int,
 ) {
   require reserve >= 0
+  proved require digest.describes(accounts)
+  proved require every account in accounts { not account.is_hushed }
+  claim digest.describes(accounts) and digest.timeout == old digest.timeout
   claim every office, account in accounts {
     is_granted_if_released(account, (old accounts)[office], side)
   }
@@ -706,14 +788,18 @@ fn grant_released(
 
     if not accounts[office].is_released() { continue }
 
-    before = accounts[office]
-    accounts[office].grant(now, side, extras[office])
-    digest.update(office, before, accounts[office])
+    var account = copy accounts[office]
+    account.grant(now, side, extras[office])
+    digest.put(edit accounts, office, account)
   }
 }
 
 spec fn is_granted_if_released(account: Account, before: Account, side: Side) -> Bool {
   account.may_follow(before)
+    and account.call == before.call
+    and account.is_lost == before.is_lost
+    and account.is_left_out == before.is_left_out
+    and not account.is_hushed
     and if before.is_released() {
       account.standing is :granted(allowance) and allowance.side == side
     } else {
@@ -731,7 +817,8 @@ pub fn Coordinator.take_orders(edit self, now: Duration) -> List<Order> {
     and @side == old @side
     and is_only_rescheduled(@accounts, old @accounts)
   claim @checks == old @checks and @checks_begun == old @checks_begun
-  claim @is_assuming == old @is_assuming
+  claim @is_assuming == old @is_assuming and @assumed_at == old @assumed_at
+  claim assumed_sum(@accounts) == assumed_sum(old @accounts)
   claim is_contact_announced([], old @accounts, @accounts)
   claim every office, account in @accounts { account.call == (old @accounts)[office].call }
   claim every order in result { is_latest(order, @accounts) }
@@ -741,12 +828,24 @@ pub fn Coordinator.take_orders(edit self, now: Duration) -> List<Order> {
     }
   }
 
+  due = @digest.alarms.due(now)
+  prove every office, account in @accounts {
+    if account.next_send is some(retry) and retry.due <= now { due.has(office) }
+  }
+
   var orders = List<Order>()
-  for office in @digest.alarms.due(now) {
-    before = @accounts[office]
-    if @accounts[office].take_due(now, @timeout) is some(instruction) {
-      @digest.update(office, before, @accounts[office])
-      orders.push(Order { office, serial: @accounts[office].serial, instruction })
+  for done, office in due {
+    invariant every id, before in old @accounts {
+      if before.next_send is some(retry) and retry.due <= now {
+        (any order in orders { order.office == id })
+          or (@accounts[id].next_send == before.next_send and due[done..].has(id))
+      }
+    }
+
+    var account = copy @accounts[office]
+    if account.take_due(now, @timeout) is some(instruction) {
+      @digest.put(edit @accounts, office, account)
+      orders.push(Order { office, serial: account.serial, instruction })
     }
   }
 
@@ -763,11 +862,26 @@ pub fn Coordinator.take_calls(edit self, now: Duration) -> List<OfficeId> {
       and result.has(office) == (before.call is some(call) and call.next_send.due <= now)
   }
 
+  due = @digest.alarms.due(now)
+  prove every office, account in @accounts {
+    if account.call is some(call) and call.next_send.due <= now { due.has(office) }
+  }
+
   var offices = List<OfficeId>()
-  for office in @digest.alarms.due(now) {
-    before = @accounts[office]
-    if @accounts[office].take_due_call(now, @timeout) {
-      @digest.update(office, before, @accounts[office])
+  for done, office in due {
+    invariant every id, before in old @accounts {
+      is_due = before.call is some(call) and call.next_send.due <= now
+      @accounts[id].call?.since == before.call?.since
+        and if offices.has(id) {
+          is_due
+        } else {
+          @accounts[id].call == before.call and (not is_due or due[done..].has(id))
+        }
+    }
+
+    var account = copy @accounts[office]
+    if account.take_due_call(now, @timeout) {
+      @digest.put(edit @accounts, office, account)
       offices.push(office)
     }
   }
@@ -782,6 +896,7 @@ pub spec fn is_only_rescheduled(accounts: [Account], before: [Account]) -> Bool 
       and account.count == before[office].count
       and account.changes == before[office].changes
       and account.is_left_out == before[office].is_left_out
+      and account.is_hushed == before[office].is_hushed
   }
 }
 

@@ -18,6 +18,17 @@ pub data Totals {
   returned: Int = 0,  // Lost by their latest contact line, but owing no answer.
 }
 
+pub spec fn Totals.describes(self, accounts: [Account]) -> Bool {
+  @assumed_count == accounts.sum(account => account.assumed_count())
+    and @released_count == accounts.sum(account => account.released_count())
+    and @recallable == accounts.sum(account => account.recallable())
+    and @released == accounts.count(account => account.is_released())
+    and @granted == accounts.count(account => account.standing is :granted(_))
+    and @hushed == accounts.count(account => account.is_hushed)
+    and @awaited == accounts.count(account => account.is_awaited())
+    and @returned == accounts.count(account => account.has_returned())
+}
+
 // Adds the account, or takes it away if `sign` is -1.
 fn Totals.add(edit self, account: Account, sign: Int) {
   @assumed_count += sign * account.assumed_count()
@@ -43,13 +54,36 @@ fn Debts.add(edit self, account: Account) {
   }
 }
 
+spec fn Debts.covers(self, account: Account) -> Bool {
+  if account.asked_at() is some(since) {
+    if account.is_lost {
+      @latest_lost is some(latest) and since <= latest
+    } else {
+      @earliest_in_contact is some(earliest) and earliest <= since
+    }
+  }
+}
+
 pub data Digest { timeout: Timeout, totals: Totals, debts: Debts, alarms: Alarms }
+
+pub spec fn Digest.describes(self, accounts: [Account]) -> Bool {
+  opaque
+  @totals.describes(accounts)
+    and @alarms.offices() == accounts.size
+    and every office, account in accounts {
+      @debts.covers(account) and @alarms.alarm(office) == account.next_wake(@timeout)
+    }
+}
 
 pub fn Digest.of(accounts: [Account], timeout: Timeout) -> Digest {
   require accounts.size >= 1
+  claim result.describes(accounts) and result.timeout == timeout
 
   var totals = Totals {}, debts = Debts {}
-  for account in accounts {
+  for done, account in accounts {
+    invariant totals.describes(accounts[..done])
+    invariant every office in 0..done { debts.covers(accounts[office]) }
+
     totals.add(account, 1)
     debts.add(account)
   }
@@ -58,12 +92,18 @@ pub fn Digest.of(accounts: [Account], timeout: Timeout) -> Digest {
   Digest { timeout, totals, debts, alarms }
 }
 
-// Takes in a change to one office's account.
-pub fn Digest.update(edit self, office: OfficeId, before: Account, after: Account) {
-  @totals.add(before, -1)
-  @totals.add(after, 1)
-  @debts.add(after)
-  @alarms.set(office, after.next_wake(@timeout))
+// Replaces one office's account, and takes in the change.
+pub fn Digest.put(edit self, edit accounts: [Account], office: OfficeId, account: Account) {
+  require office < accounts.size
+  proved require @describes(accounts)
+  claim @describes(accounts) and @timeout == old @timeout
+  claim identical(accounts, (old accounts).with_item_at(office, account))
+
+  @totals.add(accounts[office], -1)
+  @totals.add(account, 1)
+  @debts.add(account)
+  @alarms.set(office, account.next_wake(@timeout))
+  accounts[office] = account
 }
 
 // If this is false, no office has been lost or is back since its latest contact line.

@@ -5,9 +5,19 @@ part of cluster
 spec fn agree(office: Office, account: Account) -> Bool {
   office.serial <= account.serial
     and (office.allowance is none or office.allowance == account.held())
+    and (if office.is_hushed { allows_for_hush(office, account) })
     and if account.standing is :released(span) {
       office.serial == account.serial and span == office.before_order
     }
+}
+
+// The coordinator either knows that the office may be hushed, or is recalling it.
+spec fn allows_for_hush(office: Office, account: Account) -> Bool {
+  if office.serial == account.serial {
+    account.is_hushed
+  } else {
+    account.standing is :recalled(_, _)
+  }
 }
 
 // Delivering the message now would leave its office and that office's account in agreement.
@@ -20,9 +30,13 @@ spec fn is_harmless(message: Message, offices: [Office], accounts: [Account]) ->
   }
 }
 
-// A grant that the office would still obey is on the books.
+// A grant or a hush that the office would still obey is on the books.
 spec fn is_order_harmless(order: Order, office: Office, account: Account) -> Bool {
   order.serial <= account.serial
+    and (if order.instruction is :hush {
+      order.serial < office.serial
+        or (order.serial == office.serial and allows_for_hush(office, account))
+    })
     and if order.serial > office.serial and order.instruction is :grant(allowance) {
       account.held() == allowance
     }
