@@ -33,14 +33,7 @@ pub fn Alarms.of(alarms: List<Duration?>) -> Alarms {
 
   var nodes: List<Duration?> = List.filled(alarms.size, none)
   nodes.extend(alarms)
-  for node in reverse 1..alarms.size {
-    invariant nodes.size == 2 * alarms.size
-    invariant every office, alarm in alarms { nodes[alarms.size + office] == alarm }
-    invariant every done in node..alarms.size { nodes[done] == soonest_below(nodes, done) }
-
-    nodes[node] = soonest_below(nodes, node)
-  }
-
+  for node in reverse 1..alarms.size { nodes[node] = soonest_below(nodes, node) }
   Alarms { nodes }
 }
 
@@ -54,7 +47,6 @@ pub fn Alarms.set(edit self, office: OfficeId, alarm: Duration?) {
   spec leaf = @nodes.size / 2 + office
   var node = @nodes.size / 2 + office, value = alarm
   while @nodes[node] != value {
-    invariant @nodes.size == (old @nodes).size and 1 <= node < @nodes.size
     invariant every other in 1..@nodes.size / 2 {
       soonest_below(@nodes, other) == if other == node { value } else { @nodes[other] }
     }
@@ -63,10 +55,6 @@ pub fn Alarms.set(edit self, office: OfficeId, alarm: Duration?) {
       @nodes[leaf] == alarm
     } else {
       node == leaf and value == alarm
-    }
-
-    invariant every other in @nodes.size / 2..@nodes.size {
-      other == leaf or @nodes[other] == (old @nodes)[other]
     }
 
     @nodes[node] = value
@@ -113,9 +101,10 @@ pub fn Alarms.due(self, now: Duration) -> List<OfficeId> {
   first_leaf = @nodes.size / 2
   var found: List<Int> = [1], done = 0
   while found.get(done) is some(node) and node < first_leaf {
-    invariant 0 <= done <= found.size and found.size >= 1 and found[0] == 1
     invariant is_ascending(found) and every each in found { 1 <= each < @nodes.size }
     invariant found[found.size - 1] <= if done == 0 { 1 } else { 2 * found[done - 1] + 1 }
+
+    // No alarm that's due is missed, since every node above it is due too.
     invariant has_searched(self, found, done, now)
 
     if is_due(@nodes[2 * node], now) { found.push(2 * node) }

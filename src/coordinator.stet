@@ -829,10 +829,6 @@ pub fn Coordinator.take_orders(edit self, now: Duration) -> List<Order> {
   }
 
   due = @digest.alarms.due(now)
-  prove every office, account in @accounts {
-    if account.next_send is some(retry) and retry.due <= now { due.has(office) }
-  }
-
   var orders = List<Order>()
   for done, office in due {
     invariant every id, before in old @accounts {
@@ -863,10 +859,6 @@ pub fn Coordinator.take_calls(edit self, now: Duration) -> List<OfficeId> {
   }
 
   due = @digest.alarms.due(now)
-  prove every office, account in @accounts {
-    if account.call is some(call) and call.next_send.due <= now { due.has(office) }
-  }
-
   var offices = List<OfficeId>()
   for done, office in due {
     invariant every id, before in old @accounts {

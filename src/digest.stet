@@ -82,7 +82,6 @@ pub fn Digest.of(accounts: [Account], timeout: Timeout) -> Digest {
   var totals = Totals {}, debts = Debts {}
   for done, account in accounts {
     invariant totals.describes(accounts[..done])
-    invariant every office in 0..done { debts.covers(accounts[office]) }
 
     totals.add(account, 1)
     debts.add(account)

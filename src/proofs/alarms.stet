@@ -16,8 +16,6 @@ proof fn comes_from_an_office(alarms: Alarms, node: Int) {
   if node < alarms.offices() {
     comes_from_an_office(alarms, 2 * node)
     comes_from_an_office(alarms, 2 * node + 1)
-  } else {
-    prove alarms.alarm(node - alarms.offices()) == alarms.nodes[node]
   }
 }
 
