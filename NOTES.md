@@ -51,7 +51,9 @@ None.
   the dips add up to more than the total's margin, a lasting crossing isn't confirmed.
 - Nothing is guessed beyond an allowance. If an unreachable office books more than it was allowed,
   that crossing may be seen only when the office is back.
-- A thousand offices are enough. More are accepted, but are slow.
+- A thousand offices are enough. More are accepted, but tens of thousands are slow.
+- Outages and storms may overlap, touch, repeat and come in any order. The heading lists them as
+  given.
 - If the total crosses several times before a check, the delay counts from the last of them.
 - "Saved so far" leaves out the orders that go out with that alert.
 - The heading gives times exactly. Lengths of time in the results are rounded up: to a millisecond

@@ -70,9 +70,19 @@ $ out/quietwatch --offices 2 --target 12 --duration 5m --trace
 
 The watch saves most when the target is far off, and can cost more than it saves while the total
 hovers at it, or with very many offices. Ten million changes take about two seconds to simulate, or
-nearly twice that if a group cancels, since the run is first searched for a count below 0. The time
-also grows with the square of the number of offices: 1,000 take under a second, or about two with a
-roll call every minute, and 4,000 take about three.
+twice that if a group cancels, since the run is first searched for a count below 0. Ten million
+messages take about five more. Beyond a few thousand offices each costs more, since every grant is
+shared out by all their paces. These were timed on a release build:
+
+| Run | Messages | Time |
+|-|-:|-:|
+| 1,000 offices | 52,000 | 0.1 s |
+| 4,000 offices | 215,000 | 0.3 s |
+| 65,535 offices | 3.5 million | 12 s |
+| 1,000 offices, with a roll call every minute | 6 million | 2 s |
+| 1,000 offices, with a rise that's assumed for five days, at 100ms latency | 11 million | 6 s |
+| 1,000 offices, with a total that hovers at the target, at 100ms latency | 26 million | 13 s |
+| 50 offices for a year, with a roll call every 10m and 18,250 outages | 6 million | 3.5 s |
 
 ## How it works
 1. Three quarters of the distance is shared out by each office's recent pace, net of cancellations.
@@ -94,6 +104,8 @@ A timeout is twice `--latency`, plus a second.
 
 The nodes' rules are in src/office.stet, src/coordinator.stet and src/check.stet, and their orders
 and reports in src/protocol.stet. src/cluster.stet joins them, and src/simulation.stet drives that.
+The coordinator keeps running totals in src/digest.stet, so that a report doesn't cost a look at
+every office.
 
 ## What's proved, and what's tested
 These are proved for any number of offices and any bookings, however messages are lost, repeated,
@@ -125,11 +137,18 @@ that no office cancels more than it has booked. That last one is checked on ever
   change no allowance or count themselves.
 - While the true total isn't on the side that was last confirmed, some office has a report scheduled.
 - A recall stays scheduled until it's answered. Once every office has answered, a check begins if
-  their counts have crossed, and otherwise each is granted an allowance, which may be empty.
+  their counts have crossed, and otherwise each is granted an allowance, which may be empty. But if
+  that or a confirmed fall ends the quiet, a recall comes first.
 - If some offices are unreachable and there's nothing left to recall, a check for a rise begins when
   the estimate has crossed and the others reach the target by themselves.
 - A check whose answers prove a crossing confirms it, once no office still has time to answer a
   recall.
+- No office is hushed until one fall has stood as assumed for two hours. From then on, whenever the
+  coordinator is woken and no office still has time to answer a recall, it hushes each that has
+  answered and isn't hushed yet. A hush changes no allowance, and puts off the office's next report
+  for at least an hour, unless a newer order reaches it.
+- An office stays hushed only while a fall stands as assumed, or while the recall that will end its
+  hush is being repeated.
 - A node that's woken sends each report, order or roll call that's due, and an office answers each
   new recall that reaches it. A report gives the office's true count.
 - The total is the offices' table's bookings less its cancellations. Each change that's recorded
@@ -147,6 +166,9 @@ These are only tested, by examples and by random runs:
   NOTES.md.
 - On a network that loses nothing, a rise is confirmed within 50 timeouts once the offices that
   aren't cut off have the target between them, each at its lowest.
+- During a long assumed fall, an office in reach reports about once an hour at most, apart from
+  answering and repeating what was lost. If the counts recover, the fall is withdrawn within an hour
+  and 50 timeouts, with no loss.
 - A report or a recall is repeated on time, and an office's answer to a check doesn't overstate how
   far its count swung.
 - A check stays open while newer ones begin, so that a very lossy network still confirms a rise.
@@ -158,6 +180,8 @@ These are only tested, by examples and by random runs:
 - Groups happen in order, even at an office that's cut off, and leave the made-up changes as they
   were. A run with valid options is refused exactly if they'd take an office below 0.
 - Busy offices get more allowance, and messages are saved.
+- A message costs about as much to simulate with a thousand offices, or thousands of outages or
+  storms, as in a small run. The scripts in test/ time that.
 - The made-up bookings and faults, the wording of the output, and that the options take effect.
 
 Overflow and indexes are checked at run time where the compiler can't rule them out, and so are the
