@@ -898,7 +898,8 @@ pub spec fn is_latest(order: Order, accounts: [Account]) -> Bool {
     and order.serial == accounts[order.office].serial
     and match order.instruction {
       :grant(allowance) => accounts[order.office].standing == :granted(allowance)
-      :recall => accounts[order.office].standing is not :granted(_)
+      :recall =>
+        accounts[order.office].standing is not :granted(_) and not accounts[order.office].is_hushed
       :hush => accounts[order.office].is_hushed
     }
 }
