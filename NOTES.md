@@ -83,7 +83,7 @@ None.
 - The first hushes go out when the coordinator next wakes or gets a report after those two hours, and
   no answer is awaited. They go to each office that has answered its latest order.
 - Each report from a hushed office gets another hush, and is repeated every 32 timeouts until one
-  arrives. If 32 timeouts are an hour or more, it needs none and gets none.
+  arrives. If 32 timeouts are an hour or more, it gets one only if it last reported within the hour.
 - A hush isn't answered, so it never makes an office lost. It meets the same faults as other
   messages, and counts in every figure for messages.
 - When the hushed offices' counts seem to have recovered, they're recalled, and their answers decide.

@@ -124,9 +124,9 @@ pub fn Account.receive(edit self, now: Duration, report: Report, timeout: Timeou
     @standing = :released(report.span)
     @is_left_out = false
 
-    // On a very slow network, the office's retries are far enough apart without another hush.
-    needs_hush = @is_hushed and longest_wait(timeout) < quiet_time
-    @next_send = if needs_hush { Retry.after(now, 0s) } else { none }
+    // On a very slow network, retries that are already far enough apart stay so without a hush.
+    stays_quiet = longest_wait(timeout) >= quiet_time and now - @reported_at >= quiet_time
+    @next_send = if @is_hushed and not stays_quiet { Retry.after(now, 0s) } else { none }
     @pace = @pace.after(report.count - @count, now - @reported_at)
     @count = report.count
     @changes = report.changes

@@ -415,3 +415,9 @@ test "a small office that's cut off for days during a fall doesn't cost all the 
     and fell.at <= 168h + 5m
   expect card.messages() < 25_000
 }
+
+test "on a very slow network, a hush that's lost is still made up for" {
+  scenario = long_fall(-27234909167687168)
+  expect scenario.faults.latency == 1m and scenario.faults.loss > 0
+  _ = audited(scenario)
+}
