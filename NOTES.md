@@ -44,9 +44,9 @@ None.
   isn't assumed by then, it's announced as assumed as that check begins.
 - An office that comes back during a check that began without it counts as 0 in that check. The alert
   names only the offices that are still missing, which may be none.
-- A check stays open until all that it asked have answered, something is granted or a crossing is
-  confirmed, even if a newer check begins. An office that answered it and was lost afterwards isn't
-  named after "without".
+- A check stays open until all that it asked have answered, something is granted, hushed offices'
+  counts seem to have recovered, or a crossing is confirmed, even if a newer check begins. An office
+  that answered it and was lost afterwards isn't named after "without".
 - The offices share no clock, so a check supposes that all their dips came at the same moment. While
   the dips add up to more than the total's margin, a lasting crossing isn't confirmed.
 - Nothing is guessed beyond an allowance. If an unreachable office books more than it was allowed,

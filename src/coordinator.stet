@@ -517,7 +517,9 @@ pub fn Coordinator.decide(edit self, now: Duration) -> News {
   proof totals_are_right(self)
 
   // A hushed office's count may be an hour old, so it's recalled before any withdrawal or grant.
+  // Any check is dropped, or it could confirm a fall while that recall is still unanswered.
   if @digest.totals.hushed > 0 and not @has_reason_for_quiet() {
+    @checks.clear()
     recall_all(edit @accounts, edit @digest, now)
     if @is_awaiting(now) { return News { contacts, confirmation } }
   }

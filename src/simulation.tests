@@ -421,3 +421,7 @@ test "on a very slow network, a hush that's lost is still made up for" {
   expect scenario.faults.latency == 1m and scenario.faults.loss > 0
   _ = audited(scenario)
 }
+
+test "a check from before the quiet ended doesn't confirm a fall while a recall is unanswered" {
+  _ = audited(long_fall(57347))
+}
