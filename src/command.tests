@@ -1,0 +1,11 @@
+// Helpers that run the real main on a simulated machine.
+import server/scenarios { CommandResult, run_command }
+import ./main
+
+pub fn with_tool(scene: fn()) { scenarios.run(main.main, autostart: false, scene) }
+
+pub fn expect_output(arguments: Str, output: Str) {
+  with_tool(() => {
+    expect run_command(arguments) == CommandResult { stdout: "{output}\n" }
+  })
+}
