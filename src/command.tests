@@ -9,3 +9,11 @@ pub fn expect_output(arguments: Str, output: Str) {
     expect run_command(arguments) == CommandResult { stdout: "{output}\n" }
   })
 }
+
+// A refusal prints nothing but its message, and exits with 2.
+pub fn expect_refused(arguments: Str, message: Str) {
+  with_tool(() => {
+    expect run_command(arguments)
+      == CommandResult { exit_code: 2, stderr: "quietwatch: {message} (see --help)\n" }
+  })
+}

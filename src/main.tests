@@ -1,7 +1,8 @@
-// These tests run the real main on a simulated machine. The owner's examples are in examples/.
+// These tests run the real main on a simulated machine. The owner's examples are in examples/, and
+// the command lines that are refused are in refusals.tests.
 import server/scenarios { CommandResult, run_command }
 import ./audit
-import ./command { with_tool }
+import ./command { expect_refused, with_tool }
 import ./samples { random_scenario, with_any_groups, with_groups }
 
 const storm_output: [u8] = embed "../test/storm.out"
@@ -105,13 +106,11 @@ test "the command plays the scenario that its options describe" (seed: Int) with
 test "the command plays any groups, unless they'd take an office below 0" (seed: Int)
     with scenarios {
   scenario = if seed % 2 == 0 { with_groups(seed) } else { with_any_groups(seed) }
-  if audit.first_below_zero(scenario) is none {
-    expect_played(arguments_for(scenario), scenario)
+  if audit.first_below_zero(scenario) is some((change, count)) {
+    shortfall = simulation.Shortfall { at: change.at, office: change.office, count }
+    expect_refused(arguments_for(scenario), summary.describe_shortfall(shortfall))
   } else {
-    with_tool(() => {
-      run = run_command(arguments_for(scenario))
-      expect run.exit_code == 2 and run.stdout == "" and run.stderr.contains("--group cancels")
-    })
+    expect_played(arguments_for(scenario), scenario)
   }
 }
 
@@ -137,81 +136,4 @@ test "the seed, every storm and every outage reach the run" with scenarios {
       seed: 7,
     },
   )
-}
-
-table Mistake | arguments: Str      | message: Str {
-  no_offices  | "--offices 0"       | "--offices: must be at least 1"
-  no_target   | "--target 0"        | "--target: must be at least 1"
-  no_time     | "--duration 0s"     | "--duration: must be more than 0s"
-  no_latency  | "--latency 0s"      | "--latency: must be at least 1ms"
-  too_lossy   | "--loss 101"        | "--loss: must be from 0 to 100"
-  stranger    | "--outage 9:1h..2h" | "--outage names an office above --offices"
-  hasty       | "--roll-call 59s"   | "--roll-call: must be at least 1m"
-  backward    | "--storm 2h..1h"    | "--storm must be a start and a later end, such as 90m..2h"
-}
-
-test "a wrong option is refused with exit code 2" with scenarios {
-  mistake = each(Mistake.all)
-  with_tool(() => {
-    expect run_command(mistake.arguments)
-      == CommandResult { exit_code: 2, stderr: "quietwatch: {mistake.message} (see --help)\n" }
-  })
-}
-
-test "each outage has to name an office that exists" with scenarios {
-  with_tool(() => {
-    expect run_command("--outage 1:1h..2h --outage 9:1h..2h") == CommandResult {
-      exit_code: 2,
-      stderr: "quietwatch: {Mistake.stranger.message} (see --help)\n",
-    }
-  })
-}
-
-fn expect_refused(arguments: Str, message: Str) {
-  with_tool(() => {
-    expect run_command(arguments)
-      == CommandResult { exit_code: 2, stderr: "quietwatch: {message} (see --help)\n" }
-  })
-}
-
-test "each group has to name an office that exists" with scenarios {
-  expect_refused("--group 8:1h:5 --group 9:1h:5", "--group names an office above --offices")
-}
-
-test "each group has to come before the bookings end" with scenarios {
-  arguments = each("--group 3:48h:400", "--group 1:1h:5 --group 1:2h:5 --duration 2h")
-  expect_refused(arguments, "--group must come before --duration ends")
-}
-
-test "a group that's badly written is refused" with scenarios {
-  expect_refused(
-    "--group {each("3:20h:0", "3:20h:1000001", "3:-1s:5", "0:1h:5", "3:20h")}",
-    "--group must be an office, a time and 1 to 1,000,000 seats, such as 3:20h:400 or 3:30h:-400",
-  )
-}
-
-test "a group that cancels more than its office has is refused before anything is printed"
-    with scenarios {
-  expect_refused(
-    "--rate 0 --trace --group 3:1h:300 --group 3:2h:-1500",
-    "--group cancels too many: office 3's net bookings would be -1,200 at 2:00:00",
-  )
-}
-
-test "a number that's too large for its option is refused" with scenarios {
-  arguments = each("--offices 65536", "--target 4294967296", "--rate 4294967296")
-  with_tool(() => {
-    expect run_command(arguments) is CommandResult { exit_code: 2, stdout: "", .. }
-  })
-}
-
-test "a run is refused if a group takes an office below 0, at once or later" with scenarios {
-  arguments = each(
-    "--offices 2 --rate 0 --duration 1h --group 1:10m:5 --group 1:20m:-6",
-    "--group 1:24h:-2000 --storm 26h..48h",
-  )
-  with_tool(() => {
-    run = run_command(arguments)
-    expect run.exit_code == 2 and run.stdout == "" and run.stderr.contains("--group")
-  })
 }
