@@ -61,3 +61,10 @@ test "a run is refused if a group takes an office below 0, at once or later" {
     "--group cancels too many: office 1's net bookings would be -1 at 36:51:07.30002",
   )
 }
+
+test "a group can't cancel what the next group at its instant books" {
+  expect_refused(
+    "--offices 2 --rate 0 --duration 1h --group 2:10m:-50 --group 2:10m:50",
+    "--group cancels too many: office 2's net bookings would be -50 at 0:10:00",
+  )
+}

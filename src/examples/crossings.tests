@@ -76,3 +76,23 @@ test "a total that hovers at the target can cost more than it saves" {
     Sent 7,259 messages, against 713 to report every change: none saved, and 6,546 extra.
     """)
 }
+
+test "a rise that no message could report is owned up to at the end" {
+  arguments = "--offices 2 --duration 1h --target 100 --loss 100"
+  expect_output(arguments, """
+    Target:   100 net bookings
+    Demand:   2 offices for 1h, 600 changes an hour, 15% cancellations
+    Network:  up to 2s a message, 100% lost, 2% repeated
+    Seed:     1
+
+    No crossing was detected.
+
+    office  bookings  cancellations  messages
+         1        64              9        50
+         2       292             49        50
+
+    The total ended at 298, with 0 crossings confirmed.
+    The rise at 0:19:44 was still unconfirmed when the run ended.
+    Sent 100 messages, against 414 to report every change: 314 saved (75.8%).
+    """)
+}

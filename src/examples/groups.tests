@@ -182,3 +182,30 @@ test "a group at an office that's cut off is timed from when it was booked" {
     Sent 104 messages, against 1,838 to report every change: 1,734 saved (94.3%).
     """)
 }
+
+test "a group comes before a roll call at its instant, and a grant doesn't replace the call" {
+  arguments = "--offices 1 --rate 0 --duration 15m --target 200 --latency 1ms --loss 0"
+    + " --duplicates 0 --trace --roll-call 10m --group 1:10m:160"
+  expect_output(arguments, """
+    Target:   200 net bookings
+    Demand:   1 office for 15m, 0 changes an hour, 15% cancellations
+    Network:  up to 1ms a message, 0% lost, 0% repeated
+    Calls:    every 10m
+    Group:    office 1, 160 booked at 0:10:00
+    Seed:     1
+
+    0:00:00.000 to office 1: #1 allowed up to 150
+    0:10:00.000 from office 1: at 160, nothing kept after #1
+    0:10:00.000 to office 1: roll call
+    0:10:00.000 from office 1: here
+    0:10:00.000 to office 1: #2 allowed up to 190
+
+    No crossing was detected.
+
+    office  bookings  cancellations  messages
+         1       160              0         5
+
+    The total ended at 160, with 0 crossings confirmed.
+    Sent 5 messages, against 1 to report every change: none saved, and 4 extra.
+    """)
+}

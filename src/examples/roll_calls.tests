@@ -76,3 +76,35 @@ test "a roll call finds the offices that are cut off" {
     Sent 413 messages, against 1,344 to report every change: 931 saved (69.2%).
     """)
 }
+
+test "offices that are lost together are named lowest first, and can be done without" {
+  arguments = "--offices 6 --duration 12h --target 2000 --roll-call 2h --outage 5:1h..20h"
+    + " --outage 3:1h..20h"
+  expect_output(arguments, """
+    Target:   2,000 net bookings
+    Demand:   6 offices for 12h, 600 changes an hour, 15% cancellations
+    Network:  up to 2s a message, 5% lost, 2% repeated
+    Calls:    every 2h
+    Outage:   office 5, 1:00:00 to 20:00:00
+    Outage:   office 3, 1:00:00 to 20:00:00
+    Seed:     1
+
+       time  true total    delay  saved so far  alert
+    2:00:35         680        -           958  lost contact: office 3
+    2:00:35         680        -           958  lost contact: office 5
+    5:10:57       1,913        -         2,420  assumed rise: offices 3, 5 unreachable
+    6:30:42       2,478  1h6m27s         2,999  confirmed: reached the target without offices 3, 5
+
+    office  bookings  cancellations  messages
+         1     2,666            449        78
+         2     1,633            311        73
+         3       421             87       319
+         4       908            155        79
+         5       451             78       446
+         6       309             55        60
+
+    The total ended at 5,253, with 1 crossing confirmed.
+    Still unreachable when the run ended: offices 3, 5.
+    Sent 1,055 messages, against 7,523 to report every change: 6,468 saved (85.9%).
+    """)
+}
