@@ -19,11 +19,12 @@ fn Coordinator.describe_orders(edit self, now: Duration) -> Text {
     .join(" ")
 }
 
-// The office reports, having obeyed its latest order.
-fn Coordinator.hear(edit self, now: Duration, office: Size, count: Int) {
+// The office answers its latest order with this count. Its span is just that, or goes from `low`.
+fn Coordinator.hear(edit self, now: Duration, office: Size, count: Int, low: Int? = none) {
   serial = @accounts[office].serial
   changes = @accounts[office].changes + 1
-  @receive(now, Report { office, serial, count, changes, span: Span.at(count) })
+  span = if low is some(dip) { Span { low: dip, high: max(count, dip) } } else { Span.at(count) }
+  @receive(now, Report { office, serial, count, changes, span })
 }
 
 // Two offices, which may each book 37 of the 99 that stay below the target.
@@ -313,22 +314,9 @@ fn checking_without_one() -> Coordinator {
   coordinator
 }
 
-// The office answers its latest order with this count, having been as low as `low`.
-fn Coordinator.hear_dip(edit self, now: Duration, office: Size, count: Int, low: Int) {
-  serial = @accounts[office].serial
-  changes = @accounts[office].changes + 1
-  @receive(now, Report {
-    office,
-    serial,
-    count,
-    changes,
-    span: Span { low, high: max(count, low) },
-  })
-}
-
 fn risen_without_one() -> Coordinator {
   var coordinator = checking_without_one()
-  coordinator.hear_dip(201s, 0, 108, low: 100)
+  coordinator.hear(201s, 0, 108, low: 100)
   expect coordinator.alerts_at(201s) == [:confirmed(:above, 200s, [1])]
   expect coordinator.describe_orders(201s) == "0:>=105"
   coordinator
@@ -360,13 +348,13 @@ test "if the others fall short, the fall is only assumed until it's back" {
 
 test "one answer can confirm a rise, and give grounds to assume a fall" {
   var coordinator = checking_without_one()
-  coordinator.hear_dip(201s, 0, 99, low: 100)
+  coordinator.hear(201s, 0, 99, low: 100)
   expect coordinator.alerts_at(201s) == [:confirmed(:above, 200s, [1]), :assumed(:below, [1])]
 }
 
 test "a dip below the target keeps a rise from being confirmed without the missing" {
   var coordinator = checking_without_one()
-  coordinator.hear_dip(201s, 0, 100, low: 99)
+  coordinator.hear(201s, 0, 100, low: 99)
   expect coordinator.orders_at(201s) == "0:recall"
 }
 
@@ -375,7 +363,7 @@ test "an office that comes back during a check that didn't ask it adds nothing t
   var coordinator = checking_without_one()
   coordinator.hear(201s, 1, 30)
   expect coordinator.alerts_at(201s) == [:back(1)]
-  coordinator.hear_dip(202s, 0, 100, low)
+  coordinator.hear(202s, 0, 100, low)
   expect coordinator.decide(202s).confirmation
     == if low == 100 { :confirmed(:above, 200s, []) } else { none }
   expect coordinator.accounts[1].assumed_count() > 0
@@ -391,7 +379,7 @@ test "an office that's lost during a check is done without, if the others are en
 
 test "a late answer completes its check, though a newer one has begun" {
   var coordinator = checking()
-  coordinator.hear_dip(102s, 0, 100, low: 70)
+  coordinator.hear(102s, 0, 100, low: 70)
   expect coordinator.alerts_at(108s) == [:lost(1), :assumed(:above, [1])]
   expect coordinator.describe_orders(108s) == "0:recall 1:recall"
 

@@ -1,5 +1,5 @@
 // With a target of 1, the total crosses at each of these times.
-fn crossing_at(times: [Duration]) -> Scorecard {
+pub fn crossing_at(times: [Duration]) -> Scorecard {
   var card = Scorecard.new(1, 1)
   for index, at in times {
     card.note_change(Change { at, office: 0, net: if index % 2 == 0 { 1 } else { -1 } })

@@ -215,9 +215,11 @@ test "a random run's alerts and results follow from its bookings and messages" (
   _ = audited(random_scenario(seed))
 }
 
-test "so do those of a random run with groups" (seed: Int) { _ = audited(with_groups(seed)) }
+test "with groups, a run's alerts and results follow from its bookings and messages" (seed: Int) {
+  _ = audited(with_groups(seed))
+}
 
-test "so do those of a run in which a fall is assumed for hours" (seed: Int) {
+test "a long fall's alerts and results follow from its bookings and messages" (seed: Int) {
   set_time_limit(120s)
   _ = audited(long_fall(seed))
 }

@@ -2,6 +2,7 @@ import ./bookings { Change }
 import ./network { Latency, Outage }
 import ./protocol { Allowance, Order, Report, Span }
 import ./samples { random_scenario, with_groups }
+import ./scorecard { crossing_at }
 import ./simulation
 
 test describe_alert {
@@ -15,16 +16,6 @@ test describe_alert {
   :withdrawn(:below)             => "assumed fall withdrawn"
   :lost(2)                       => "lost contact: office 3"
   :back(2)                       => "back in contact: office 3"
-}
-
-// With a target of 1, the total crosses at each of these times.
-fn crossing_at(times: [Duration]) -> Scorecard {
-  var card = Scorecard.new(1, 1)
-  for index, at in times {
-    card.note_change(Change { at, office: 0, net: if index % 2 == 0 { 1 } else { -1 } })
-  }
-
-  card
 }
 
 test "the line on undone crossings gives their number, and the longest" {
