@@ -298,6 +298,20 @@ test "when a late answer confirms a fall, the hushed are recalled before anythin
   expect coordinator.describe_orders(5h) == "0:recall 1:recall"
 }
 
+test "once the hushed are recalled, a late answer to an older check doesn't confirm the fall" {
+  var coordinator = quiet()
+  coordinator.hear(3h, 1, 33)
+  expect coordinator.alerts_at(3h) == [:back(1)]
+  coordinator.hear(3h, 0, 66)
+  expect coordinator.alerts_at(4h) == [:lost(1)]
+
+  // Office 0 recovers, and is lost before it can answer the recall.
+  coordinator.hear(5h, 0, 67)
+  expect coordinator.orders_at(5h) == "0:recall 1:recall"
+  coordinator.hear(5h + 1s, 1, 33)
+  expect coordinator.alerts_at(5h + 7s) == [:lost(0), :back(1), :withdrawn(:below)]
+}
+
 test "an office stays lost until it answers the recall, whatever else it says" {
   var coordinator = assuming()
   coordinator.receive(1h, Report { office: 1, serial: 1, count: 38, changes: 38, span: Span.at(0) })

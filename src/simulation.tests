@@ -29,7 +29,7 @@ fn total_at(scenario: Scenario, at: Duration) -> Int {
 }
 
 fn with_outage(scenario: Scenario, office: OfficeId, from: Duration, to: Duration) -> Scenario {
-  outages = [Outage { office, period: Period { from, to } }]
+  outages = scenario.faults.outages + [Outage { office, period: Period { from, to } }]
   Scenario { ..scenario, faults: Faults { ..scenario.faults, outages } }
 }
 
@@ -418,12 +418,64 @@ test "a small office that's cut off for days during a fall doesn't cost all the 
   expect card.messages() < 25_000
 }
 
-test "on a very slow network, a hush that's lost is still made up for" {
-  scenario = long_fall(-27234909167687168)
-  expect scenario.faults.latency == 1m and scenario.faults.loss > 0
-  _ = audited(scenario)
+fn with_group(scenario: Scenario, office: OfficeId, at: Duration, seats: Int) -> Scenario {
+  Scenario { ..scenario, groups: scenario.groups + [Group { office, at, seats }] }
 }
 
-test "a check from before the quiet ended doesn't confirm a fall while a recall is unanswered" {
-  _ = audited(long_fall(57347))
+// Three offices rise to 1,500 against a target of 1,400. Then office 1 cancels 200, while office 0
+// is cut off until `back_at`. The network is so slow that 32 timeouts are over an hour.
+fn slow_fall(back_at: Duration) -> Scenario {
+  demand = Demand { offices: 3, duration: 9h, per_hour: 0, cancellations: 0 }
+  var scenario = Scenario { ..calm, target: 1400, demand, faults: Faults { latency: 1m } }
+  for office in 0..3 { scenario = with_group(scenario, office, 0s, 500) }
+  with_outage(with_group(scenario, 1, 30m, -200), 0, 15m, back_at)
+}
+
+fn when_back(scenario: Scenario, office: OfficeId) -> Duration {
+  play(scenario).entries.first_where(entry => entry.alert == :back(office))?.at
+    else panic("the office never came back")
+}
+
+// The messages to and from an office, from that time on.
+fn exchange_with(scenario: Scenario, office: OfficeId, from: Duration) -> List<Sending> {
+  record(scenario)
+    .flat_map(step => step.sendings)
+    .filter(sending => sending.message.office() == office and sending.at >= from)
+}
+
+fn is_hush(sending: Sending) -> Bool {
+  sending.message is :order(order) and order.instruction is :hush
+}
+
+test "on a very slow network, a hush that's lost is still made up for" {
+  // Office 2 is cut off too, and answers its recall hours into the fall. So its retries are still
+  // close together when it's hushed, and a short outage loses that hush.
+  late = with_outage(slow_fall(back_at: 100h), 2, 15m, 4h)
+  hushed_at = when_back(late, 2)
+  scenario = with_outage(late, 2, hushed_at + 1us, hushed_at + 2m)
+  _ = audited(scenario)
+
+  [lost, soon, made_up, hourly, ..] = exchange_with(scenario, 2, hushed_at) else panic("too few")
+  expect is_hush(lost) and lost.copies == 0
+  expect soon.message is :report(_) and soon.at < hushed_at + 10m
+  expect is_hush(made_up) and made_up.copies == 1
+  expect hourly.message is :report(_) and hourly.at >= soon.at + 1h
+}
+
+test "a check from before the hush ended doesn't confirm a fall while a recall is unanswered" {
+  // Office 0 is back just long enough for a check to begin. The others answer it, and are hushed.
+  var scenario = slow_fall(back_at: 4h)
+  scenario = with_outage(scenario, 0, when_back(scenario, 0) + 1us, 8h)
+
+  // Office 1's count recovers, so the hushed are recalled. It cancels again before it answers, so
+  // the fall stands. Office 2 is cut off by then, and never answers.
+  scenario = with_group(with_outage(scenario, 2, 6h, 100h), 1, 6h, 200)
+  [recovered, recall, ..] = exchange_with(scenario, 1, 6h) else panic("too few")
+  expect recovered.message is :report(report) and report.count == 500
+  expect recall.message is :order(order) and order.instruction is :recall
+  scenario = with_group(scenario, 1, recall.at, -200)
+
+  // After 8h, office 0 gives the last answer that the old check lacked. Nothing is confirmed.
+  alerts = audited(scenario).entries.map(entry => entry.alert)
+  expect alerts[1..] == [:lost(0), :assumed(:below, [0]), :back(0), :lost(0), :lost(2), :back(0)]
 }
