@@ -5,12 +5,13 @@ import ./audit { Step }
 import ./bookings { Change }
 import ./cluster { Message, MessageId }
 import ./coordinator { Alert }
-import ./protocol { Allowance, OfficeId, Order, Side }
+import ./protocol { Allowance, OfficeId, Order, Report, Side }
 import ./simulation { Scenario, Sending }
 
-// What the messages have shown about one office.
-type Link {
+// What the coordinator should know about an office, from what it has sent, heard and announced.
+type Known {
   serial: Int = 0,                // The latest order that was sent.
+  ordered_at: Duration = 0s,      // When an order or a hush was last sent, or sent again.
   bound: Int? = none,             // Of a grant that hasn't been confirmed as given up.
   recall_sent: Duration = 0s,     // When the latest recall was first sent.
   recalled_at: Duration? = none,  // Of an unanswered recall, or of the call that it replaced.
@@ -18,18 +19,28 @@ type Link {
   next_call: Duration = 0s,       // When that is to be sent, or sent again.
   answer: MessageId = -1,         // Of the answers that have arrived, the one that was sent last.
   reported: Int = 0,              // The count in that answer.
-  ordered_at: Duration = 0s,      // When an order was last sent, or sent again.
-  obeyed: Int = 0,                // The latest order that arrived.
-  allowance: Allowance? = none,   // What the office really holds.
-  count: Int = 0,                 // Its true net bookings.
-  spoke_at: Duration = 0s,
+  is_lost: Bool = false,          // By its latest contact line.
+  is_left_out: Bool = false,      // Of a confirmed rise, with no answer since.
+}
+
+// What's true at the office, from its bookings and the messages that have reached it.
+type Actual {
+  count: Int = 0,  // Its net bookings.
+  allowance: Allowance? = none,
+  obeyed: Int = 0,          // The latest order that arrived.
+  is_hushed: Bool = false,  // A hush has arrived since that order.
+  spoke_at: Duration = 0s,  // When it last reported.
+}
+
+// What it takes to judge a long assumed fall: whether the office had cause to report within the
+// hour, and whether the fall should have been withdrawn.
+type HushRecord {
   was_asked: Bool = false,    // Its last report was the answer to an order.
   was_dropped: Bool = false,  // That report was lost, or some message to it since then.
   low: Int = 0,               // The least that it has counted for since the counts recovered.
-  is_hushed: Bool = false,    // A hush has arrived since its latest order.
-  is_lost: Bool = false,      // By its latest contact line.
-  is_left_out: Bool = false,  // Of a confirmed rise, with no answer since.
 }
+
+type Link { known: Known = Known {}, actual: Actual = Actual {}, hush: HushRecord = HushRecord {} }
 
 type Referee {
   target: Int,
@@ -71,12 +82,8 @@ fn Referee.follow(edit self, step: Step) {
   if step.change is some(change) { @note_change(change, step.sendings) }
   if step.arrival is some(id) { @note_arrival(id) }
   for edit link in @links {
-    if step.is_roll_call and link.recalled_at is none and link.called_at is none {
-      link.called_at = step.at
-      link.next_call = step.at
-    }
-
-    if link.allowance is some(held) and is_overrun(held, link.count) { link.allowance = none }
+    if step.is_roll_call { link.known.note_roll_call(step.at) }
+    if link.actual.has_overrun() { link.actual.allowance = none }
   }
 
   // Each copy of a roll call gets one answer, and nothing else does.
@@ -90,7 +97,8 @@ fn Referee.follow(edit self, step: Step) {
   expect step.alerts.map(alert => @place_of(alert)).is_sorted()
   for alert in step.alerts { @note_alert(step.at, alert) }
   for sending in step.sendings {
-    @check_quiet_is_kept(step, sending)
+    @check_hush_is_kept(step, sending.message)
+    @links[sending.message.office()].hush.note_sending(step, sending)
     @note_sending(step.at, sending.message)
   }
 
@@ -103,33 +111,40 @@ fn Referee.is_long_fall(self, now: Duration) -> Bool {
 
 // Once a fall has stood as assumed for two hours, an office reports once an hour at most, apart
 // from answering and repeating what was lost. It may take one more retry to learn of that.
-fn Referee.check_quiet_is_kept(edit self, step: Step, sending: Sending) {
-  is_quiet_due = @is_long_fall(step.at - @timeout * 40)
-  edit link = @links[sending.message.office()]
+fn Referee.check_hush_is_kept(self, step: Step, message: Message) {
+  if message is not :report(_) or not @is_long_fall(step.at - @timeout * 40) { return }
+
+  // The coordinator may wait 7 timeouts for other answers, and an answer is repeated meanwhile.
+  link = @links[message.office()]
+  is_repeat = link.hush.was_dropped or link.known.recalled_at is not none or link.hush.was_asked
+  if step.arrival is none and not is_repeat { expect step.at - link.actual.spoke_at >= 1h }
+}
+
+fn HushRecord.note_sending(edit self, step: Step, sending: Sending) {
   if sending.message is :report(_) {
-    is_asked = step.arrival is not none
-
-    // The coordinator may wait 7 timeouts for other answers, and an answer is repeated meanwhile.
-    is_repeat = link.was_dropped or link.recalled_at is not none or link.was_asked
-    if is_quiet_due and not is_asked and not is_repeat { expect step.at - link.spoke_at >= 1h }
-
-    link.was_asked = is_asked
-    link.was_dropped = false
+    @was_asked = step.arrival is not none
+    @was_dropped = false
   }
 
-  if sending.copies == 0 { link.was_dropped = true }
+  if sending.copies == 0 { @was_dropped = true }
 }
 
 // The counts have recovered for as long as they reach the target with each office at its lowest.
 // One that can't get through counts for no more than the coordinator has it at.
 fn Referee.note_recovery(edit self, now: Duration) {
   for edit link in @links {
-    is_unheard = link.is_lost or link.was_dropped
-    worth = if is_unheard { min(link.count, link.estimate()) } else { link.count }
-    link.low = if @recovered_at is none { worth } else { min(link.low, worth) }
+    is_unheard = link.known.is_lost or link.hush.was_dropped
+    worth = if is_unheard {
+      min(link.actual.count, link.known.estimate())
+    } else {
+      link.actual.count
+    }
+
+    link.hush.low = if @recovered_at is none { worth } else { min(link.hush.low, worth) }
   }
 
-  has_recovered = @is_assumed and @announced == :above and @links.sum(link => link.low) >= @target
+  has_recovered =
+    @is_assumed and @announced == :above and @links.sum(link => link.hush.low) >= @target
   @recovered_at = if has_recovered { @recovered_at else now } else { none }
 }
 
@@ -138,15 +153,16 @@ fn Referee.place_of(self, alert: Alert) -> Int {
   if alert is :lost(office) | :back(office) { office } else { @links.size }
 }
 
-fn is_overrun(allowance: Allowance, count: Int) -> Bool {
-  if allowance.side == :below { count > allowance.bound } else { count < allowance.bound }
+fn Actual.has_overrun(self) -> Bool {
+  held = @allowance else return false
+  if held.side == :below { @count > held.bound } else { @count < held.bound }
 }
 
 // A change of any size sends one report if it overruns an allowance, and otherwise nothing.
 fn Referee.note_change(edit self, change: Change, sendings: [Sending]) {
   edit link = @links[change.office]
-  link.count += change.net
-  if link.allowance is some(held) and is_overrun(held, link.count) {
+  link.actual.count += change.net
+  if link.actual.has_overrun() {
     expect sendings is [Sending { message: :report(report), .. }] and report.office == change.office
   } else {
     expect sendings.is_empty()
@@ -156,24 +172,32 @@ fn Referee.note_change(edit self, change: Change, sendings: [Sending]) {
 fn Referee.note_arrival(edit self, id: MessageId) {
   message = @sent[id]
   edit link = @links[message.office()]
-  if message is :report(_) | :here(_) { link.called_at = none }
   match message {
-    :roll_call(_) | :here(_) => {}
-    :order(order) if order.instruction is :hush => {
-      if order.serial == link.obeyed { link.is_hushed = true }
-    }
-    :order(order) => if order.serial > link.obeyed {
-      link.obeyed = order.serial
-      link.is_hushed = false
-      link.allowance = if order.instruction is :grant(granted) { granted } else { none }
-    }
-    :report(report) => if report.serial == link.serial and id > link.answer {
-      link.bound = none
-      link.recalled_at = none
-      link.is_left_out = false
-      link.answer = id
-      link.reported = report.count
-    }
+    :order(order) => link.actual.receive(order)
+    :roll_call(_) => {}
+    :report(report) => link.known.receive(id, report)
+    :here(_) => link.known.called_at = none
+  }
+}
+
+fn Actual.receive(edit self, order: Order) {
+  if order.instruction is :hush {
+    if order.serial == @obeyed { @is_hushed = true }
+  } else if order.serial > @obeyed {
+    @obeyed = order.serial
+    @is_hushed = false
+    @allowance = if order.instruction is :grant(granted) { granted } else { none }
+  }
+}
+
+fn Known.receive(edit self, id: MessageId, report: Report) {
+  @called_at = none
+  if report.serial == @serial and id > @answer {
+    @bound = none
+    @recalled_at = none
+    @is_left_out = false
+    @answer = id
+    @reported = report.count
   }
 }
 
@@ -182,20 +206,28 @@ fn Referee.note_sending(edit self, now: Duration, message: Message) {
   if message is :order(order) and order.instruction is :hush { expect @is_long_fall(now) }
   edit link = @links[message.office()]
   match message {
-    :order(order) => link.note_order(now, order)
+    :order(order) => link.known.note_order(now, order)
     :report(report) => {
-      expect link.allowance is none and report.count == link.count
-      link.spoke_at = now
+      expect link.actual.allowance is none and report.count == link.actual.count
+      link.actual.spoke_at = now
     }
     :roll_call(_) => {
-      expect link.called_at is not none and now == link.next_call
-      link.next_call += min(now - (link.called_at else now) + @timeout, @timeout * 32)
+      edit known = link.known
+      expect known.called_at is not none and now == known.next_call
+      known.next_call += min(now - (known.called_at else now) + @timeout, @timeout * 32)
     }
     :here(_) => {}
   }
 }
 
-fn Link.note_order(edit self, now: Duration, order: Order) {
+fn Known.note_roll_call(edit self, now: Duration) {
+  if @recalled_at is none and @called_at is none {
+    @called_at = now
+    @next_call = now
+  }
+}
+
+fn Known.note_order(edit self, now: Duration, order: Order) {
   @ordered_at = now
   if order.serial == @serial { return }
 
@@ -218,16 +250,19 @@ fn Referee.note_alert(edit self, now: Duration, alert: Alert) {
     :confirmed(side, as_of, without) => {
       expect side != @announced and as_of < now and not @is_waiting(now)
       if side == :below {
-        expect without.is_empty() and @links.all(link => link.recalled_at is none)
+        expect without.is_empty() and @links.all(link => link.known.recalled_at is none)
       }
 
       for office, link in @links {
         // An office that has owed an answer since the check began can't have answered it.
-        if link.recalled_at is not none and link.recall_sent <= as_of { expect without.has(office) }
-        expect if without.has(office) { link.is_lost } else { link.bound is none }
+        if link.known.recalled_at is not none and link.known.recall_sent <= as_of {
+          expect without.has(office)
+        }
+
+        expect if without.has(office) { link.known.is_lost } else { link.known.bound is none }
       }
 
-      for office in without { @links[office].is_left_out = true }
+      for office in without { @links[office].known.is_left_out = true }
       @announced = side
       @is_assumed = false
     }
@@ -242,12 +277,12 @@ fn Referee.note_alert(edit self, now: Duration, alert: Alert) {
       @is_assumed = false
     }
     :lost(office) => {
-      expect not @links[office].is_lost and @unreachable(now).has(office)
-      @links[office].is_lost = true
+      expect not @links[office].known.is_lost and @unreachable(now).has(office)
+      @links[office].known.is_lost = true
     }
     :back(office) => {
-      expect @links[office].is_lost and not @unreachable(now).has(office)
-      @links[office].is_lost = false
+      expect @links[office].known.is_lost and not @unreachable(now).has(office)
+      @links[office].known.is_lost = false
     }
   }
 }
@@ -257,35 +292,36 @@ fn Referee.check_nothing_is_late(self, now: Duration) {
   if @recovered_at is some(at) { expect now - at < 1h + @timeout * 50 }
   unreachable = @unreachable(now)
   for office, link in @links {
-    expect link.is_lost == unreachable.has(office)
-    if link.called_at is not none { expect now < link.next_call }
-    if link.recalled_at is not none { expect now - link.ordered_at < @timeout * 32 }
+    Link { known, actual, .. } = link
+    expect known.is_lost == unreachable.has(office)
+    if known.called_at is not none { expect now < known.next_call }
+    if known.recalled_at is not none { expect now - known.ordered_at < @timeout * 32 }
 
-    // The quiet ends with the assumption, and an office that doesn't know yet is being recalled.
-    is_excused = link.is_hushed and (@is_long_fall(now) or link.recalled_at is not none)
+    // A hush ends with the assumption, and an office that doesn't know yet is being recalled.
+    is_excused = actual.is_hushed and (@is_long_fall(now) or known.recalled_at is not none)
     longest_silence = if is_excused { 1h + @timeout * 33 } else { @timeout * 32 }
-    if link.allowance is none { expect now - link.spoke_at < longest_silence }
+    if actual.allowance is none { expect now - actual.spoke_at < longest_silence }
   }
 }
 
 // An office has used all that it hasn't given up, or is at 0 if a rise was confirmed without it.
-fn Link.estimate(self) -> Int {
+fn Known.estimate(self) -> Int {
   if @is_left_out { 0 } else { @bound else @reported }
 }
 
 fn Referee.has_crossed(self) -> Bool {
-  (@links.sum(link => link.estimate()) >= @target) == (@announced == :below)
+  (@links.sum(link => link.known.estimate()) >= @target) == (@announced == :below)
 }
 
 fn Referee.unreachable(self, now: Duration) -> List<OfficeId> {
   List.filled_by(@links.size, office => OfficeId(office)).filter(office => {
-    asked_at = @links[office].recalled_at else @links[office].called_at
+    asked_at = @links[office].known.recalled_at else @links[office].known.called_at
     asked_at is some(at) and now >= at + @timeout * 7
   })
 }
 
 fn Referee.is_waiting(self, now: Duration) -> Bool {
-  @links.any(link => link.recalled_at is some(at) and now < at + @timeout * 7)
+  @links.any(link => link.known.recalled_at is some(at) and now < at + @timeout * 7)
 }
 
 // On a network that loses nothing, no rise stays unconfirmed for 50 timeouts while the offices that
