@@ -1,5 +1,5 @@
 // What the coordinator knows about one office.
-import ./protocol { Allowance, Instruction, Report, Side, Span, quiet_time }
+import ./protocol { Allowance, Hush, Message, OfficeId, Order, Report, Side, Span, hush_time }
 import ./retry { Retry, Timeout, longest_wait }
 import ./shares { Pace }
 
@@ -125,7 +125,7 @@ pub fn Account.receive(edit self, now: Duration, report: Report, timeout: Timeou
     @is_left_out = false
 
     // On a very slow network, retries that are already far enough apart stay so without a hush.
-    stays_quiet = longest_wait(timeout) >= quiet_time and now - @reported_at >= quiet_time
+    stays_quiet = longest_wait(timeout) >= hush_time and now - @reported_at >= hush_time
     @next_send = if @is_hushed and not stays_quiet { Retry.after(now, 0s) } else { none }
     @pace = @pace.after(report.count - @count, now - @reported_at)
     @count = report.count
@@ -163,23 +163,23 @@ pub fn Account.hush(edit self, now: Duration) {
   @next_send = Retry.after(now, 0s)
 }
 
-// Returns the latest instruction, if it's time to send it. A grant or a hush needs no answer, since
-// an office that misses one reports again.
-pub fn Account.take_due(edit self, now: Duration, timeout: Timeout) -> Instruction? {
+// Returns the latest order or hush, if it's time to send it. A grant or a hush needs no answer,
+// since an office that misses one reports again.
+pub fn Account.take_due(edit self, office: OfficeId, now: Duration, timeout: Timeout) -> Message? {
   retry = try @next_send
   if now < retry.due { return none }
   if @standing is :granted(allowance) {
     @next_send = none
-    return :grant(allowance)
+    return :order(Order { office, serial: @serial, instruction: :grant(allowance) })
   }
 
   if @is_hushed {
     @next_send = none
-    return :hush
+    return :hush(Hush { office, serial: @serial })
   }
 
   @next_send = retry.next(now, timeout)
-  :recall
+  :order(Order { office, serial: @serial, instruction: :recall })
 }
 
 pub fn Account.call_roll(edit self, now: Duration) {

@@ -8,25 +8,10 @@ import ./coordinator {
   is_only_about_calls,
 }
 import ./office { Office }
-import ./protocol { OfficeId, Order, Report, Side, is_on_side }
+import ./protocol { Hush, Message, OfficeId, Order, Report, Side, is_on_side }
 import ./retry { Timeout }
 
 part proofs/cluster
-
-pub type Message =
-  | order(Order)
-  | report(Report)
-  | roll_call(OfficeId)
-  | here(OfficeId)  // The answer to a roll call.
-
-// The office that the message is to or from.
-pub fn Message.office(self) -> OfficeId {
-  match self {
-    :order(order) => order.office
-    :report(report) => report.office
-    :roll_call(office) | :here(office) => office
-  }
-}
 
 // Messages are numbered from 0, in the order they're sent.
 pub type MessageId = Int
@@ -121,12 +106,12 @@ pub spec fn Cluster.has_reported(self, office: OfficeId, id: MessageId) -> Bool 
   @in_flight.get(id) is some(:report(report)) and @offices[office].is_truthful(report)
 }
 
-// The office's latest order is in flight, with a number of at least `first`.
+// The office's latest order or hush is in flight, with a number of at least `first`.
 pub spec fn Cluster.has_ordered(self, office: OfficeId, first: MessageId) -> Bool {
   any id in first..@sent {
-    @in_flight.get(id) is some(:order(order))
-      and order.office == office
-      and is_latest(order, @coordinator.accounts)
+    @in_flight.get(id) is some(message)
+      and message.office() == office
+      and is_latest(message, @coordinator.accounts)
   }
 }
 
@@ -255,17 +240,15 @@ pub fn Cluster.wake_coordinator(edit self, now: Duration) -> News {
   prove every order in orders { is_latest(order, @coordinator.accounts) }
   for at, order in orders {
     invariant @sent == old @sent + at
-    invariant every done in 0..at { @in_flight.get(old @sent + done) == :order(orders[done]) }
+    invariant every done in 0..at { @in_flight.get(old @sent + done) == orders[done] }
 
-    @send(:order(order))
+    @send(order)
   }
 
   spec first_call = @sent
   for at, office in calls {
     invariant @sent == first_call + at
-    invariant every done in 0..orders.size {
-      @in_flight.get(old @sent + done) == :order(orders[done])
-    }
+    invariant every done in 0..orders.size { @in_flight.get(old @sent + done) == orders[done] }
 
     invariant every done in 0..at { @in_flight.get(first_call + done) == :roll_call(calls[done]) }
 
@@ -318,6 +301,11 @@ pub fn Cluster.deliver(edit self, now: Duration, id: MessageId) -> News {
     }
   }
 
+  // A hush gets no answer, and changes no allowance.
+  claim if (old @in_flight)[id] is :hush(hush) {
+    @sent == old @sent and @offices[hush.office].allowance == (old @offices)[hush.office].allowance
+  }
+
   // The coordinator takes in the first answer to its latest order, and any with a newer count.
   claim if (old @in_flight)[id] is :report(report) {
     before = (old @coordinator).accounts[report.office]
@@ -342,6 +330,10 @@ pub fn Cluster.deliver(edit self, now: Duration, id: MessageId) -> News {
   match @in_flight[id] {
     :order(order) => {
       if @offices[order.office].receive(now, order) is some(report) { @send(:report(report)) }
+      News {}
+    }
+    :hush(hush) => {
+      @offices[hush.office].receive_hush(now, hush)
       News {}
     }
     :report(report) => {

@@ -14,7 +14,7 @@
 import ./account { Account }
 import ./check { Answer, Check }
 import ./digest { Digest }
-import ./protocol { OfficeId, Order, Report, Side, Span, is_on_side }
+import ./protocol { Message, OfficeId, Report, Side, Span, is_on_side }
 import ./retry { Timeout }
 import ./shares
 
@@ -813,8 +813,8 @@ spec fn toward(side: Side, change: Int) -> Int {
   if side == :below { change } else { -change }
 }
 
-// Returns the orders that are due to be sent.
-pub fn Coordinator.take_orders(edit self, now: Duration) -> List<Order> {
+// Returns the orders and hushes that are due to be sent, lowest office first.
+pub fn Coordinator.take_orders(edit self, now: Duration) -> List<Message> {
   claim @target == old @target
     and @side == old @side
     and is_only_rescheduled(@accounts, old @accounts)
@@ -826,24 +826,24 @@ pub fn Coordinator.take_orders(edit self, now: Duration) -> List<Order> {
   claim every order in result { is_latest(order, @accounts) }
   claim every office, before in old @accounts {
     if before.next_send is some(retry) and retry.due <= now {
-      any order in result { order.office == office }
+      any order in result { order.office() == office }
     }
   }
 
   due = @digest.alarms.due(now)
-  var orders = List<Order>()
+  var orders = List<Message>()
   for done, office in due {
     invariant every id, before in old @accounts {
       if before.next_send is some(retry) and retry.due <= now {
-        (any order in orders { order.office == id })
+        (any order in orders { order.office() == id })
           or (@accounts[id].next_send == before.next_send and due[done..].has(id))
       }
     }
 
     var account = copy @accounts[office]
-    if account.take_due(now, @timeout) is some(instruction) {
+    if account.take_due(office, now, @timeout) is some(order) {
       @digest.put(edit @accounts, office, account)
-      orders.push(Order { office, serial: account.serial, instruction })
+      orders.push(order)
     }
   }
 
@@ -894,16 +894,18 @@ pub spec fn is_only_rescheduled(accounts: [Account], before: [Account]) -> Bool 
   }
 }
 
-// The order has its office's latest number. It's the grant or hush on the books, or else a recall.
-pub spec fn is_latest(order: Order, accounts: [Account]) -> Bool {
-  order.office < accounts.size
-    and order.serial == accounts[order.office].serial
-    and match order.instruction {
-      :grant(allowance) => accounts[order.office].standing == :granted(allowance)
-      :recall =>
-        accounts[order.office].standing is not :granted(_) and not accounts[order.office].is_hushed
-      :hush => accounts[order.office].is_hushed
+// The message has its office's latest number. It's the grant or hush on the books, or else a
+// recall.
+pub spec fn is_latest(message: Message, accounts: [Account]) -> Bool {
+  account = accounts.get(message.office()) else return false
+  match message {
+    :order(order) => order.serial == account.serial and match order.instruction {
+      :grant(allowance) => account.standing == :granted(allowance)
+      :recall => account.standing is not :granted(_) and not account.is_hushed
     }
+    :hush(hush) => hush.serial == account.serial and account.is_hushed
+    :report(_) | :roll_call(_) | :here(_) => false
+  }
 }
 
 pub fn Coordinator.next_wake(self) -> Duration? {

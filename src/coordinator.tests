@@ -9,14 +9,16 @@ fn Coordinator.orders_at(edit self, now: Duration) -> Text {
 fn Coordinator.alerts_at(edit self, now: Duration) -> List<Alert> { @decide(now).in_order() }
 
 fn Coordinator.describe_orders(edit self, now: Duration) -> Text {
-  @take_orders(now)
-    .map(order => match order.instruction {
-      :grant(allowance) if allowance.side == :below => "{order.office}:<={allowance.bound}"
-      :grant(allowance) => "{order.office}:>={allowance.bound}"
-      :recall => "{order.office}:recall"
-      :hush => "{order.office}:hush"
-    })
-    .join(" ")
+  @take_orders(now).map(message => "{message.office()}:{describe_order(message)}").join(" ")
+}
+
+fn describe_order(message: Message) -> Text {
+  if message is :hush(_) { return "hush" }
+  :order(order) = message else panic("it's neither an order nor a hush")
+  match order.instruction {
+    :grant(allowance) => "{if allowance.side == :below { "<=" } else { ">=" }}{allowance.bound}"
+    :recall => "recall"
+  }
 }
 
 // The office answers its latest order with this count. Its span is just that, or goes from `low`.

@@ -4,7 +4,7 @@
 //
 // A hush puts its next report off for an hour. That report is repeated as usual until it's hushed
 // again, so losing a hush costs messages, and nothing worse.
-import ./protocol { Allowance, OfficeId, Order, Report, Span, quiet_time }
+import ./protocol { Allowance, Hush, OfficeId, Order, Report, Span, hush_time }
 import ./retry { Retry, Timeout }
 
 // An answer to a recall is repeated only after this many timeouts, since the coordinator may be
@@ -74,7 +74,7 @@ pub fn Office.book(edit self, now: Duration, change: Int) -> Report? {
 pub fn Office.receive(edit self, now: Duration, order: Order) -> Report? {
   claim @count == old @count and @changes == old @changes
 
-  spec is_new = order.serial > old @serial and order.instruction is not :hush
+  spec is_new = order.serial > old @serial
 
   // It keeps its allowance until a newer order comes, and takes any new one that covers its count.
   claim @allowance
@@ -97,23 +97,8 @@ pub fn Office.receive(edit self, now: Duration, order: Order) -> Report? {
 
   claim @is_truthful(result)
 
-  // A hush keeps it quiet for an hour, unless a newer order has overtaken that hush.
-  claim if order.serial == old @serial and order.instruction is :hush {
-    @is_hushed and (@next_wake() else (now + 1h)) >= now + 1h
-  } else if is_new {
-    not @is_hushed
-  } else {
-    identical(self, old self)
-  }
-
-  if order.instruction is :hush {
-    if order.serial == @serial {
-      @retry = @retry.put_off(now + quiet_time, @timeout)
-      @is_hushed = proof_only(true)
-    }
-
-    return none
-  }
+  // A new order ends any hush, and an old one changes nothing.
+  claim if is_new { not @is_hushed } else { identical(self, old self) }
 
   if order.serial <= @serial {
     // If the latest recall is repeated, the answer to it may have been lost.
@@ -131,11 +116,26 @@ pub fn Office.receive(edit self, now: Duration, order: Order) -> Report? {
       return none
     }
     :grant(_) => @retry = Retry.after(now, @timeout)  // It ran out while it was on its way.
-    else => @retry = Retry.after(now, @timeout * recall_timeouts)
+    :recall => @retry = Retry.after(now, @timeout * recall_timeouts)
   }
 
   @allowance = none
   @report()
+}
+
+pub fn Office.receive_hush(edit self, now: Duration, hush: Hush) {
+  claim @count == old @count and @changes == old @changes and @allowance == old @allowance
+
+  // It makes no report for an hour, unless a newer order has overtaken the hush.
+  claim if hush.serial == old @serial {
+    @is_hushed and (@next_wake() else (now + 1h)) >= now + 1h
+  } else {
+    identical(self, old self)
+  }
+
+  if hush.serial != @serial { return }
+  @retry = @retry.put_off(now + hush_time, @timeout)
+  @is_hushed = proof_only(true)
 }
 
 // Reports again if the office has waited too long for an allowance.

@@ -96,15 +96,15 @@ test "the wait between an office's reports doubles, up to 32 timeouts" {
   expect recalled.retry_times() == [104, 112, 128, 160, 192, 224, 256]
 }
 
-fn hush(serial: Int) -> Order { Order { office: 0, serial, instruction: :hush } }
+fn hush(serial: Int) -> Hush { Hush { office: 0, serial } }
 
 test "a hush puts the next report off for an hour, and a new order ends that" {
   var office = office_allowed(9)
   _ = office.receive(100s, recall(2))
-  expect office.receive(101s, hush(2)) is none
+  office.receive_hush(101s, hush(2))
   expect office.retry_times()[..3] == [3701, 3733, 3765]
 
-  _ = office.receive(2h, hush(2))
+  office.receive_hush(2h, hush(2))
   expect office.receive(2h, recall(3)) is not none
   expect office.next_wake() == 2h + 4s
 }
@@ -112,6 +112,6 @@ test "a hush puts the next report off for an hour, and a new order ends that" {
 test "a hush that a new order has overtaken is ignored" {
   var office = office_allowed(9)
   _ = office.receive(100s, recall(3))
-  expect office.receive(101s, hush(2)) is none
+  office.receive_hush(101s, hush(2))
   expect office.next_wake() == 104s
 }

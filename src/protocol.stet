@@ -59,14 +59,17 @@ pub fn Span.including(self, count: Int) -> Span {
   Span { low: min(@low, count), high: max(@high, count) }
 }
 
-// An office that's hushed makes no report for this long, unless a new order comes.
-pub const quiet_time = 1h
-
-pub type Instruction = grant(Allowance) | recall | hush
+pub type Instruction = grant(Allowance) | recall
 
 // From the coordinator. Each new order to an office has the next serial number, and replaces all
-// the earlier ones. A hush isn't a new order, and has the number of the one that was answered.
+// the earlier ones.
 pub data Order { office: OfficeId, serial: Int, instruction: Instruction }
+
+// From the coordinator, to an office that has answered order number `serial`. The office makes no
+// report for `hush_time`, unless a newer order comes.
+pub data Hush { office: OfficeId, serial: Int }
+
+pub const hush_time = 1h
 
 // From an office. Only an office with no allowance speaks, so each report also confirms that it has
 // given up all that it was granted, up to and including order number `serial`.
@@ -76,6 +79,23 @@ pub data Report {
   count: Int,    // Its net bookings when it sent the report.
   changes: Int,  // How many changes had gone into that count. The newer of two counts has more.
   span: Span,    // Its net bookings from the order that it obeyed before that one, until that one.
+}
+
+pub type Message =
+  | order(Order)
+  | hush(Hush)
+  | report(Report)
+  | roll_call(OfficeId)
+  | here(OfficeId)  // The answer to a roll call.
+
+// The office that the message is to or from.
+pub fn Message.office(self) -> OfficeId {
+  match self {
+    :order(order) => order.office
+    :hush(hush) => hush.office
+    :report(report) => report.office
+    :roll_call(office) | :here(office) => office
+  }
 }
 
 expect side_of(9, 10) == :below and side_of(10, 10) == :above

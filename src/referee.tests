@@ -3,15 +3,15 @@
 // are woken on time and their alerts are passed on, and this checks that the simulation does so.
 import ./audit { Step }
 import ./bookings { Change }
-import ./cluster { Message, MessageId }
+import ./cluster { MessageId }
 import ./coordinator { Alert }
-import ./protocol { Allowance, OfficeId, Order, Report, Side }
+import ./protocol { Allowance, Message, OfficeId, Order, Report, Side }
 import ./simulation { Scenario, Sending }
 
 // What the coordinator should know about an office, from what it has sent, heard and announced.
 type Known {
   serial: Int = 0,                // The latest order that was sent.
-  ordered_at: Duration = 0s,      // When an order or a hush was last sent, or sent again.
+  ordered_at: Duration = 0s,      // When an order was last sent, or sent again.
   bound: Int? = none,             // Of a grant that hasn't been confirmed as given up.
   recall_sent: Duration = 0s,     // When the latest recall was first sent.
   recalled_at: Duration? = none,  // Of an unanswered recall, or of the call that it replaced.
@@ -174,6 +174,7 @@ fn Referee.note_arrival(edit self, id: MessageId) {
   edit link = @links[message.office()]
   match message {
     :order(order) => link.actual.receive(order)
+    :hush(hush) => if hush.serial == link.actual.obeyed { link.actual.is_hushed = true }
     :roll_call(_) => {}
     :report(report) => link.known.receive(id, report)
     :here(_) => link.known.called_at = none
@@ -181,9 +182,7 @@ fn Referee.note_arrival(edit self, id: MessageId) {
 }
 
 fn Actual.receive(edit self, order: Order) {
-  if order.instruction is :hush {
-    if order.serial == @obeyed { @is_hushed = true }
-  } else if order.serial > @obeyed {
+  if order.serial > @obeyed {
     @obeyed = order.serial
     @is_hushed = false
     @allowance = if order.instruction is :grant(granted) { granted } else { none }
@@ -203,10 +202,11 @@ fn Known.receive(edit self, id: MessageId, report: Report) {
 
 fn Referee.note_sending(edit self, now: Duration, message: Message) {
   @sent.push(message)
-  if message is :order(order) and order.instruction is :hush { expect @is_long_fall(now) }
+  is_long_fall = @is_long_fall(now)
   edit link = @links[message.office()]
   match message {
     :order(order) => link.known.note_order(now, order)
+    :hush(hush) => { expect is_long_fall and hush.serial == link.known.serial }
     :report(report) => {
       expect link.actual.allowance is none and report.count == link.actual.count
       link.actual.spoke_at = now
@@ -241,7 +241,6 @@ fn Known.note_order(edit self, now: Duration, order: Order) {
       @recall_sent = now
       @recalled_at = @called_at.take() else now
     }
-    :hush => panic("a hush is never a new order")
   }
 }
 

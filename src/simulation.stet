@@ -1,11 +1,11 @@
 // Runs a cluster on a stream of bookings and a faulty network, in simulated time.
 import random
 import ./bookings { Change, Demand, Stream }
-import ./cluster { Cluster, Message, MessageId }
+import ./cluster { Cluster, MessageId }
 import ./coordinator { News, Target }
 import ./group { Group }
 import ./network { Faults, Network }
-import ./protocol { OfficeId }
+import ./protocol { Message, OfficeId }
 import ./scorecard { Scorecard }
 
 // How long the nodes get to finish after the bookings end.
@@ -137,7 +137,7 @@ fn Simulation.handle(edit self, now: Duration, event: Event) -> News {
       message = @cluster.in_flight[id]
       news = @cluster.deliver(now, id)
       if is_last_copy { @cluster.forget(id) }
-      if message is :order(order) and order.instruction is :hush { @set_office_alarm(order.office) }
+      if message is :hush(hush) { @set_office_alarm(hush.office) }
 
       // An answer to a roll call that brings no news can only leave the alarm too early.
       if message is :report(_) or news != News {} { @set_coordinator_alarm() }

@@ -443,10 +443,6 @@ fn exchange_with(scenario: Scenario, office: OfficeId, from: Duration) -> List<S
     .filter(sending => sending.message.office() == office and sending.at >= from)
 }
 
-fn is_hush(sending: Sending) -> Bool {
-  sending.message is :order(order) and order.instruction is :hush
-}
-
 test "on a very slow network, a hush that's lost is still made up for" {
   // Office 2 is cut off too, and answers its recall hours into the fall. So its retries are still
   // close together when it's hushed, and a short outage loses that hush.
@@ -456,9 +452,9 @@ test "on a very slow network, a hush that's lost is still made up for" {
   _ = audited(scenario)
 
   [lost, soon, made_up, hourly, ..] = exchange_with(scenario, 2, hushed_at) else panic("too few")
-  expect is_hush(lost) and lost.copies == 0
+  expect lost.message is :hush(_) and lost.copies == 0
   expect soon.message is :report(_) and soon.at < hushed_at + 10m
-  expect is_hush(made_up) and made_up.copies == 1
+  expect made_up.message is :hush(_) and made_up.copies == 1
   expect hourly.message is :report(_) and hourly.at >= soon.at + 1h
 }
 

@@ -6,7 +6,7 @@ import ./coordinator { Alert }
 import ./group { Group }
 import ./network { Faults }
 import ./period { Period }
-import ./protocol { Instruction, OfficeId, Side, quiet_time }
+import ./protocol { Instruction, OfficeId, Side, hush_time }
 import ./scorecard { Entry, Scorecard }
 import ./simulation { Scenario, Sending, Shortfall }
 
@@ -150,6 +150,7 @@ pub fn describe_sending(sending: Sending) -> Text {
   office = name_offices([sending.message.office()])
   content = match sending.message {
     :order(order) => "to {office}: #{order.serial} {describe_instruction(order.instruction)}"
+    :hush(hush) => "to {office}: #{hush.serial} stay quiet for {exact_length(hush_time)}"
     :report(report) =>
       "from {office}: at {report.count.with_commas()}, nothing kept after #{report.serial}"
     :roll_call(_) => "to {office}: roll call"
@@ -172,7 +173,6 @@ fn describe_instruction(instruction: Instruction) -> Text {
       "allowed {direction} to {allowance.bound.with_commas()}"
     }
     :recall => "recall"
-    :hush => "stay quiet for {exact_length(quiet_time)}"
   }
 }
 

@@ -1,6 +1,6 @@
 import ./bookings { Change }
 import ./network { Latency, Outage }
-import ./protocol { Allowance, Order, Report, Span }
+import ./protocol { Hush, Report, Span }
 import ./samples { random_scenario, with_groups }
 import ./scorecard { crossing_at }
 import ./simulation
@@ -85,8 +85,8 @@ test "a line of the trace gives the time, the office, the message and its fate" 
 }
 
 test "the trace shows a hush" {
-  hush = Order { office: 2, serial: 7, instruction: :hush }
-  expect describe_sending(Sending { at: 3h, message: :order(hush), copies: 1 })
+  hush = Hush { office: 2, serial: 7 }
+  expect describe_sending(Sending { at: 3h, message: :hush(hush), copies: 1 })
     == "3:00:00.000 to office 3: #7 stay quiet for 1h"
 }
 

@@ -25,21 +25,25 @@ spec fn is_harmless(message: Message, offices: [Office], accounts: [Account]) ->
   id = message.office()
   id < offices.size and id < accounts.size and match message {
     :order(order) => is_order_harmless(order, offices[id], accounts[id])
+    :hush(hush) => is_hush_harmless(hush, offices[id], accounts[id])
     :report(report) => is_report_true(report, offices[id])
     :roll_call(_) | :here(_) => true
   }
 }
 
-// A grant or a hush that the office would still obey is on the books.
+// A grant that the office would still obey is on the books.
 spec fn is_order_harmless(order: Order, office: Office, account: Account) -> Bool {
   order.serial <= account.serial
-    and (if order.instruction is :hush {
-      order.serial < office.serial
-        or (order.serial == office.serial and allows_for_hush(office, account))
-    })
     and if order.serial > office.serial and order.instruction is :grant(allowance) {
       account.held() == allowance
     }
+}
+
+// The hush has been overtaken, or else the coordinator allows for it.
+spec fn is_hush_harmless(hush: Hush, office: Office, account: Account) -> Bool {
+  hush.serial <= account.serial
+    and (hush.serial < office.serial
+      or (hush.serial == office.serial and allows_for_hush(office, account)))
 }
 
 // The office holds nothing, unless it has obeyed a later order.
