@@ -26,7 +26,7 @@ pub data Account {
   call: Call? = none,
   is_lost: Bool = false,      // Its latest contact line says that it's unreachable.
   is_left_out: Bool = false,  // A rise was confirmed without it, and it hasn't answered since.
-  is_hushed: Bool = false,    // It's being kept quiet, until it's recalled.
+  is_hushed: Bool = false,    // It has been told to report hourly, and not recalled since.
 }
 
 // The allowance that the office may be holding, for all that the coordinator knows.
@@ -123,10 +123,7 @@ pub fn Account.receive(edit self, now: Duration, report: Report, timeout: Timeou
 
     @standing = :released(report.span)
     @is_left_out = false
-
-    // On a very slow network, retries that are already far enough apart stay so without a hush.
-    stays_quiet = longest_wait(timeout) >= hush_time and now - @reported_at >= hush_time
-    @next_send = if @is_hushed and not stays_quiet { Retry.after(now, 0s) } else { none }
+    @next_send = if @needs_another_hush(now, timeout) { Retry.after(now, 0s) } else { none }
     @pace = @pace.after(report.count - @count, now - @reported_at)
     @count = report.count
     @changes = report.changes
@@ -136,6 +133,14 @@ pub fn Account.receive(edit self, now: Duration, report: Report, timeout: Timeou
     // since it's answered, and the two could echo each other.
     @next_send = Retry.after(now, 0s)
   }
+}
+
+// A hushed office that reports now will repeat that report until it's hushed again. On a very slow
+// network its longest wait is as good as a hush, but one that last reported too recently hasn't
+// reached that wait, since it missed its hush.
+fn Account.needs_another_hush(self, now: Duration, timeout: Timeout) -> Bool {
+  is_slow_enough = longest_wait(timeout) >= hush_time and now - @reported_at >= hush_time
+  @is_hushed and not is_slow_enough
 }
 
 // Allows the office to move `extra` toward the target from the count that it last reported.

@@ -42,7 +42,7 @@ pub type Cluster {
     }
   }
 
-  // The quiet never outlives the assumption. An office is hushed only while a fall stands as
+  // A hush never outlives the assumption. An office is hushed only while a fall stands as
   // assumed, or while the coordinator is repeating a recall that will end its hush.
   claim every id, office in @offices {
     if office.is_hushed {
@@ -131,7 +131,7 @@ pub fn Cluster.new(offices: Size, target: Target, timeout: Timeout) -> Cluster {
 pub fn Cluster.true_total(self) -> Int { @offices.sum(office => office.count) }
 
 // Whether every office is within an allowance.
-pub fn Cluster.is_quiet(self) -> Bool {
+pub fn Cluster.is_within_allowances(self) -> Bool {
   claim result
     == every office in @offices { office.allowance is some(held) and held.covers(office.count) }
 
@@ -347,7 +347,7 @@ pub fn Cluster.deliver(edit self, now: Duration, id: MessageId) -> News {
     :here(office) => {
       @coordinator.receive_here(office)
 
-      // Waking it looks at every office, and most answers give it nothing to do or to say.
+      // The answer changes no count, so there's something to decide only if its office was lost.
       if @coordinator.accounts[office].is_lost { @wake_coordinator(now) } else { News {} }
     }
   }

@@ -74,7 +74,7 @@ fn Trial.observe(edit self, news: News) {
   for alert in news.in_order() { @note_alert(alert) }
 
   expect @cluster.true_total() == @total
-  if @cluster.is_quiet() { expect @true_side() == @announced and not @is_assumed }
+  if @cluster.is_within_allowances() { expect @true_side() == @announced and not @is_assumed }
   for id, office in @cluster.offices {
     account = @cluster.coordinator.accounts[id]
     expect account.count == @answers[id].count
@@ -139,7 +139,7 @@ fn Trial.settle(edit self) {
     @observe(@cluster.wake_coordinator(@now))
   }
 
-  expect @cluster.is_quiet() and @cluster.in_flight.is_empty()
+  expect @cluster.is_within_allowances() and @cluster.in_flight.is_empty()
   expect @cluster.coordinator.next_wake() is none and @lost.is_empty()
 }
 

@@ -6,8 +6,8 @@
 // seem to have crossed, the coordinator checks: it asks every office again. It checks a rise
 // without the unreachable offices if the others' counts alone reach the target.
 //
-// A fall can't be confirmed without them, so after two hours it hushes the others. It ends that
-// quiet with a recall, which is repeated until it's answered, and brings their counts up to date.
+// A fall can't be confirmed without them, so after two hours it hushes the others. It ends a
+// hush with a recall, which is repeated until it's answered, and brings their counts up to date.
 //
 // Its driver calls `decide`, and then `take_orders` and `take_calls`: at the start, after each
 // `receive` and `call_roll`, after `receive_here` from an office that's lost, and at `next_wake`.
@@ -289,7 +289,7 @@ pub spec fn is_any_hushed(accounts: [Account]) -> Bool {
   any account in accounts { account.is_hushed }
 }
 
-// Offices are kept quiet only while a fall stands as assumed.
+// Offices are hushed only while a fall stands as assumed.
 pub spec fn Coordinator.hushes_only_for_a_fall(self) -> Bool {
   if is_any_hushed(@accounts) { @is_assuming and @side == :above }
 }
@@ -518,7 +518,7 @@ pub fn Coordinator.decide(edit self, now: Duration) -> News {
 
   // A hushed office's count may be an hour old, so it's recalled before any withdrawal or grant.
   // Any check is dropped, or it could confirm a fall while that recall is still unanswered.
-  if @digest.totals.hushed > 0 and not @has_reason_for_quiet() {
+  if @digest.totals.hushed > 0 and not @has_reason_to_hush() {
     @checks.clear()
     recall_all(edit @accounts, edit @digest, now)
     if @is_awaiting(now) { return News { contacts, confirmation } }
@@ -530,7 +530,7 @@ pub fn Coordinator.decide(edit self, now: Duration) -> News {
 }
 
 // A crossing is still assumed, and the latest counts bear it out.
-fn Coordinator.has_reason_for_quiet(self) -> Bool {
+fn Coordinator.has_reason_to_hush(self) -> Bool {
   @is_assuming and room(@assumed_total(), @target, @side) < 0
 }
 

@@ -238,7 +238,7 @@ test "an assumed fall is checked when the office is back" {
 }
 
 // The fall has stood as assumed for two hours, and office 0 is hushed.
-fn quiet() -> Coordinator {
+fn hushing() -> Coordinator {
   var coordinator = assuming_a_fall()
   expect coordinator.orders_at(2h + 207s - 1us) == "1:recall"
   expect coordinator.orders_at(2h + 207s) == "0:hush"
@@ -246,7 +246,7 @@ fn quiet() -> Coordinator {
 }
 
 test "a hushed office is hushed again each time that it reports, and at no other time" {
-  var coordinator = quiet()
+  var coordinator = hushing()
   expect coordinator.orders_at(3h) == "1:recall"
   coordinator.hear(3h, 0, 60)
   expect coordinator.orders_at(3h) == "0:hush"
@@ -258,7 +258,7 @@ test "nobody is hushed during an assumed rise" {
 }
 
 test "a hushed office is recalled before a fall is withdrawn, and its fresh count decides" {
-  var coordinator = quiet()
+  var coordinator = hushing()
   coordinator.hear(3h, 0, 67)
   expect coordinator.orders_at(3h) == "0:recall 1:recall"
   expect coordinator.orders_at(3h + 1s) == "0:recall"
@@ -279,7 +279,7 @@ test "a fall that's assumed again has two hours of its own" {
 }
 
 test "an office that's back is checked at once, along with the hushed" {
-  var coordinator = quiet()
+  var coordinator = hushing()
   coordinator.hear(3h, 1, 33)
   expect coordinator.alerts_at(3h) == [:back(1)]
   expect coordinator.describe_orders(3h) == "0:recall 1:recall"
@@ -288,7 +288,7 @@ test "an office that's back is checked at once, along with the hushed" {
 }
 
 test "when a late answer confirms a fall, the hushed are recalled before anything is granted" {
-  var coordinator = quiet()
+  var coordinator = hushing()
   coordinator.hear(3h, 1, 33)
   expect coordinator.alerts_at(3h) == [:back(1)]
   coordinator.hear(3h, 0, 66)
@@ -301,7 +301,7 @@ test "when a late answer confirms a fall, the hushed are recalled before anythin
 }
 
 test "once the hushed are recalled, a late answer to an older check doesn't confirm the fall" {
-  var coordinator = quiet()
+  var coordinator = hushing()
   coordinator.hear(3h, 1, 33)
   expect coordinator.alerts_at(3h) == [:back(1)]
   coordinator.hear(3h, 0, 66)

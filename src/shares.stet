@@ -83,7 +83,7 @@ test "above the target, the offices that are cancelling get more" {
     == divide(2400, per_hour([90, 30, 0]), :below)
 }
 
-test "the pace follows an office that goes quiet" {
+test "the pace follows an office that goes idle" {
   was_busy = Pace {}.after(100, 1h).after(0, 1h).after(0, 1h)
   is_busy = Pace {}.after(0, 1h).after(0, 1h).after(100, 1h)
   shares = divide(1000, [was_busy, is_busy], :below)

@@ -4,7 +4,7 @@ import ../command { expect_output }
 
 with scenarios
 
-test "a fall that's assumed for less than two hours makes nobody quiet" {
+test "a fall that's assumed for less than two hours hushes nobody" {
   arguments = "--storm 27h..48h --outage 8:26h..31h"
   expect_output(arguments, """
     Target:   10,000 net bookings
