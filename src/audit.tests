@@ -22,10 +22,8 @@ pub data Step {
 // Every change that the scenario asks for. The sort is stable, so groups at one instant stay in the
 // order given, and before a made-up change.
 pub fn changes_of(scenario: Scenario) -> List<Change> {
-  groups =
-    scenario.groups.map(group => Change { at: group.at, office: group.office, net: group.seats })
   made_up = Stream.new(scenario.demand, random.stream(scenario.seed, 0)).list()
-  (groups + made_up).sorted_by(change => change.at)
+  (scenario.groups.map(group => Change { ..group }) + made_up).sorted_by(change => change.at)
 }
 
 // The first change that leaves its office below 0, and that office's net bookings after it.

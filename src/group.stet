@@ -5,16 +5,11 @@ import ./protocol { OfficeId }
 
 const max_seats = 1_000_000
 
-// Seats that are booked, or cancelled if it's negative.
-pub type Seats = Int where -max_seats <= it <= max_seats and it != 0
-
 // It's written as OFFICE:TIME:SEATS, as in 3:20h:-400, where the first office is 1.
-pub data Group { office: OfficeId, at: Duration, seats: Seats } where at >= 0s
-
-pub fn Group.change(self) -> Change { Change { at: @at, office: @office, net: @seats } }
+pub type Group = Change where it.at >= 0s and it.net != 0 and -max_seats <= it.net <= max_seats
 
 pub Group is Shown {
-  fn text(self) -> Text { "{@office + 1}:{time.format_duration(@at)}:{@seats}" }
+  fn text(self) -> Text { "{@office + 1}:{time.format_duration(@at)}:{@net}" }
 }
 
 pub Group is FromText {
@@ -25,7 +20,6 @@ pub Group is FromText {
     office = try OfficeId.of(try number.parse_digits(10) - 1)
     at = try time.parse_duration(moment)
     size = try amount.trim_prefix("-").parse_digits(10)
-    seats = try Seats.of(if amount.starts_with("-") { -size } else { size })
-    if at >= 0s { Group { office, at, seats } } else { none }
+    Group.of(Change { at, office, net: if amount.starts_with("-") { -size } else { size } })
   }
 }

@@ -85,9 +85,7 @@ fn arguments_for(scenario: Scenario) -> Text {
     text += " --outage {outage.office + 1}:{outage.period.from}..{outage.period.to}"
   }
 
-  for group in scenario.groups {
-    text += " --group {group.office + 1}:{group.at}:{group.seats}"
-  }
+  for group in scenario.groups { text += " --group {group.office + 1}:{group.at}:{group.net}" }
 
   text
 }

@@ -1,7 +1,7 @@
 // Scenarios for the random runs in other tests.
 import random
 import ./audit
-import ./bookings { Demand }
+import ./bookings { Change, Demand }
 import ./group { Group }
 import ./network { Faults, Outage }
 import ./period { Period }
@@ -42,10 +42,10 @@ pub fn with_any_groups(seed: Int) -> Scenario {
   var scenario = random_scenario(seed), rng = random.stream(seed, 2)
   for _ in 0..rng.between(1, 8) {
     size = rng.between(1, pick(edit rng, [3, 30, 30, 100, 1_000_000]))
-    group = Group {
+    group = Change {
       office: rng.below(scenario.demand.offices),
       at: random_instant(edit rng, scenario),
-      seats: if rng.chance(0.5) { size } else { -size },
+      net: if rng.chance(0.5) { size } else { -size },
     }
 
     scenario.groups.push(group)
@@ -53,7 +53,7 @@ pub fn with_any_groups(seed: Int) -> Scenario {
     // Some are undone, at once or later.
     if rng.chance(0.3) {
       at = max(group.at, random_instant(edit rng, scenario))
-      scenario.groups.push(Group { ..group, at, seats: -group.seats })
+      scenario.groups.push(Change { ..group, at, net: -group.net })
     }
   }
 
@@ -77,15 +77,15 @@ pub fn with_groups(seed: Int) -> Scenario {
 pub fn long_fall(seed: Int) -> Scenario {
   var rng = random.new(seed), groups = List<Group>()
   offices = rng.between(2, 4)
-  for office in 0..offices { groups.push(Group { office, at: 0s, seats: 500 }) }
+  for office in 0..offices { groups.push(Change { office, at: 0s, net: 500 }) }
 
   // Each swing is a cancellation, and then a booking that may or may not make up for it.
   for office in 1..offices {
     var at = rng.between(20 * 60, 40 * 60) * 1s
     for _ in 0..2 {
-      groups.push(Group { office, at, seats: -200 })
+      groups.push(Change { office, at, net: -200 })
       at += rng.between(100 * 60, 210 * 60) * 1s
-      groups.push(Group { office, at, seats: pick(edit rng, [20, 150, 200, 400]) })
+      groups.push(Change { office, at, net: pick(edit rng, [20, 150, 200, 400]) })
       at += rng.between(1, 20 * 60) * 1s
     }
   }

@@ -31,7 +31,7 @@ pub data Shortfall { at: Duration, office: OfficeId, count: Int }
 // The first time that the groups would leave an office below 0. That may be long after a group,
 // since the made-up cancellations take no account of it.
 pub fn Scenario.find_shortfall(self) -> Shortfall? {
-  if @groups.all(group => group.seats > 0) { return none }
+  if @groups.all(group => group.net > 0) { return none }
 
   groups = @groups.sorted_by(group => group.at)
   var stream = @stream(), counts = List.filled(@demand.offices, 0)
@@ -39,7 +39,7 @@ pub fn Scenario.find_shortfall(self) -> Shortfall? {
   loop {
     change = if groups.get(groups_done) is some(group) and group.at <= (made_up?.at else group.at) {
       groups_done += 1
-      group.change()
+      group
     } else {
       try replace(edit made_up, stream.next())
     }
@@ -130,7 +130,7 @@ fn Simulation.handle(edit self, now: Duration, event: Event) -> News {
       News {}
     }
     :group(group) => {
-      @book(group.change())
+      @book(group)
       News {}
     }
     :arrival(id, is_last_copy) => {

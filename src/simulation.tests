@@ -182,7 +182,7 @@ fn record(scenario: Scenario) -> List<Step> {
       at: next.at,
       change: match next.event {
         :change(change) => change
-        :group(group) => group.change()
+        :group(group) => group
         else => none
       },
       arrival: if next.event is :arrival(id, _) { id } else { none },
@@ -335,7 +335,7 @@ fn sendings_at(scenario: Scenario, at: Duration) -> List<Sending> {
 
 test "a group is reported once, at once, if it overruns the allowance, and otherwise not at all" {
   seats = each(1, 75, 76, 1_000_000)
-  scenario = only_groups([Group { office: 1, at: 10m, seats }])
+  scenario = only_groups([Change { office: 1, at: 10m, net: seats }])
   if seats <= 75 {
     expect play(scenario).messages() == 2
   } else {
@@ -345,24 +345,24 @@ test "a group is reported once, at once, if it overruns the allowance, and other
 }
 
 test "a group at an office that's cut off counts at once, and is confirmed when the office is back" {
-  scenario = with_outage(only_groups([Group { office: 1, at: 10m, seats: 400 }]), 1, 5m, 30m)
+  scenario = with_outage(only_groups([Change { office: 1, at: 10m, net: 400 }]), 1, 5m, 30m)
   expect sendings_at(scenario, 10m).map(sending => sending.copies) == [0]
   expect audited(scenario).entries is [entry] and entry.at > 30m and entry.delay == entry.at - 10m
 }
 
 test "a group at 0s comes before any allowance, and is reported when one arrives" {
-  card = audited(only_groups([Group { office: 0, at: 0s, seats: 200 }]))
+  card = audited(only_groups([Change { office: 0, at: 0s, net: 200 }]))
   expect card.entries is [entry] and entry.delay == entry.at and entry.at < 20s
 }
 
 test "groups at one instant come in the order given, so a crossing may last no time at all" {
-  group = Group { office: 0, at: 10m, seats: 200 }
-  card = audited(only_groups([group, Group { ..group, seats: -1 }]))
+  group = Change { office: 0, at: 10m, net: 200 }
+  card = audited(only_groups([group, Change { ..group, net: -1 }]))
   expect card.entries.is_empty() and card.undone() == [0s]
 }
 
 test "a group comes before a roll call at its instant" {
-  scenario = only_groups([Group { office: 0, at: 20m, seats: 80 }])
+  scenario = only_groups([Change { office: 0, at: 20m, net: 80 }])
   expect sendings_at(Scenario { ..scenario, roll_call: 10m }, 20m).map(sending => sending.message)
     is [:report(_), :roll_call(0), :roll_call(1)]
 }
@@ -375,21 +375,21 @@ test "a shortfall is found exactly when an office would go below 0" (seed: Int) 
 }
 
 test "a group may cancel all that its own office has by then, and no more" {
-  booking = Group { office: 0, at: 10m, seats: 50 }
-  undo = Group { ..booking, seats: -50 }
+  booking = Change { office: 0, at: 10m, net: 50 }
+  undo = Change { ..booking, net: -50 }
   expect only_groups([booking, undo]).find_shortfall() is none
-  expect only_groups([Group { ..undo, at: 20m }, booking]).find_shortfall() is none
+  expect only_groups([Change { ..undo, at: 20m }, booking]).find_shortfall() is none
   expect only_groups([undo, booking]).find_shortfall()
     == Shortfall { at: 10m, office: 0, count: -50 }
-  expect only_groups([booking, Group { ..undo, seats: -51 }]).find_shortfall()
+  expect only_groups([booking, Change { ..undo, net: -51 }]).find_shortfall()
     == Shortfall { at: 10m, office: 0, count: -1 }
-  expect only_groups([booking, Group { ..undo, office: 1 }]).find_shortfall()
+  expect only_groups([booking, Change { ..undo, office: 1 }]).find_shortfall()
     == Shortfall { at: 10m, office: 1, count: -50 }
 }
 
 test "a group can't cancel a made-up booking of its own instant" {
   first = audit.changes_of(calm)[0]
-  group = Group { office: first.office, at: first.at, seats: -1 }
+  group = Change { office: first.office, at: first.at, net: -1 }
   expect Scenario { ..calm, groups: [group] }.find_shortfall()
     == Shortfall { at: first.at, office: first.office, count: -1 }
 }
@@ -397,7 +397,7 @@ test "a group can't cancel a made-up booking of its own instant" {
 test "a group has to leave enough for the made-up cancellations that follow it" {
   storm = Period { from: 6h, to: 12h }
   stormy = Scenario { ..calm, demand: Demand { ..calm.demand, storms: [storm] } }
-  groups = [Group { office: 0, at: 5h, seats: -1 }]
+  groups: List<Group> = [Change { office: 0, at: 5h, net: -1 }]
   expect Scenario { ..calm, groups }.find_shortfall() is none
   expect Scenario { ..stormy, groups }.find_shortfall()
       is some(Shortfall { at, office: 0, count: -1 })
@@ -419,7 +419,7 @@ test "a small office that's cut off for days during a fall doesn't cost all the 
 }
 
 fn with_group(scenario: Scenario, office: OfficeId, at: Duration, seats: Int) -> Scenario {
-  Scenario { ..scenario, groups: scenario.groups + [Group { office, at, seats }] }
+  Scenario { ..scenario, groups: scenario.groups + [Change { office, at, net: seats }] }
 }
 
 // Three offices rise to 1,500 against a target of 1,400. Then office 1 cancels 200, while office 0

@@ -40,7 +40,7 @@ fn describe_period(period: Period) -> Text {
 }
 
 fn describe_group(group: Group) -> Text {
-  seats = "{group.seats.abs().with_commas()} {if group.seats > 0 { "booked" } else { "cancelled" }}"
+  seats = "{group.net.abs().with_commas()} {if group.net > 0 { "booked" } else { "cancelled" }}"
   "{name_offices([group.office])}, {seats} at {exact_clock(group.at)}"
 }
 

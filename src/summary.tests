@@ -58,8 +58,8 @@ test "the heading lists every storm, outage and group" {
     seed: 42,
     roll_call: 90.5s,
     groups: [
-      Group { office: 2, at: 20h, seats: 1200 },
-      Group { office: 0, at: 1s + 1us, seats: -1_000_000 },
+      Change { office: 2, at: 20h, net: 1200 },
+      Change { office: 0, at: 1s + 1us, net: -1_000_000 },
     ],
   }
 
