@@ -7,6 +7,7 @@ import ./group { Group }
 import ./network { Faults, Network }
 import ./protocol { Message, OfficeId }
 import ./scorecard { Scorecard }
+import ./timeline { Timeline }
 
 // How long the nodes get to finish after the bookings end.
 const overtime = 1h
@@ -23,7 +24,9 @@ pub data Scenario {
 }
 
 // The bookings have a generator of their own, so that other faults can be tried on the same ones.
-fn Scenario.stream(self) -> Stream { Stream.new(@demand, random.stream(@seed, 0)) }
+fn Scenario.timeline(self) -> Timeline {
+  Timeline.new(@groups, Stream.new(@demand, random.stream(@seed, 0)))
+}
 
 // An office's net bookings would be `count`, which is below 0, at this time.
 pub data Shortfall { at: Duration, office: OfficeId, count: Int }
@@ -33,23 +36,16 @@ pub data Shortfall { at: Duration, office: OfficeId, count: Int }
 pub fn Scenario.find_shortfall(self) -> Shortfall? {
   if @groups.all(group => group.net > 0) { return none }
 
-  groups = @groups.sorted_by(group => group.at)
-  var stream = @stream(), counts = List.filled(@demand.offices, 0)
-  var made_up = stream.next(), groups_done = 0
-  loop {
-    change = if groups.get(groups_done) is some(group) and group.at <= (made_up?.at else group.at) {
-      groups_done += 1
-      group
-    } else {
-      try replace(edit made_up, stream.next())
-    }
-
+  var counts = List.filled(@demand.offices, 0)
+  for change in @timeline() {
     counts[change.office] += change.net
     count = counts[change.office]
     if count < 0 {
       return Shortfall { at: change.at, office: change.office, count }
     }
   }
+
+  none
 }
 
 // A message, and how many copies of it will arrive.
@@ -57,27 +53,30 @@ pub data Sending { at: Duration, message: Message, copies: Int }
 
 type Event =
   | change(Change)
-  | group(Group)
   | arrival(id: MessageId, is_last_copy: Bool)
   | wake_office(OfficeId)
   | wake_coordinator
   | roll_call
 
-// Events that are due at the same time happen in the order they were scheduled.
-type Appointment { at: Duration, number: Int, event: Event }
+// Events that are due at the same time take turns, which are given out from 0 as they're scheduled.
+type Appointment { at: Duration, turn: Int, event: Event }
 
-fn is_earlier(a: Appointment, b: Appointment) -> Bool { (a.at, a.number) < (b.at, b.number) }
+// A group comes before anything else at its instant.
+const group_turn = -1
+
+fn is_earlier(a: Appointment, b: Appointment) -> Bool { (a.at, a.turn) < (b.at, b.turn) }
 
 type Simulation {
   cluster: Cluster,
-  stream: Stream,
+  timeline: Timeline,
   network: Network,
   roll_call: CallInterval?,
   bookings_end: Duration,
   luck: random.Rng,
   scorecard: Scorecard,
   agenda: Heap<Appointment> = Heap.of(List<Appointment>(), is_earlier),
-  scheduled: Int = 0,
+  turns_given: Int = 0,
+  held_turn: Int? = none,  // The next made-up change's, while groups come before it.
   coordinator_alarm: Duration? = 0s,
 }
 
@@ -99,7 +98,7 @@ fn Simulation.new(scenario: Scenario) -> Simulation {
   offices = scenario.demand.offices
   var simulation = Simulation {
     cluster: Cluster.new(offices, scenario.target, scenario.faults.timeout()),
-    stream: scenario.stream(),
+    timeline: scenario.timeline(),
     network: Network.new(offices, scenario.faults),
     roll_call: scenario.roll_call,
     bookings_end: scenario.demand.duration,
@@ -107,8 +106,6 @@ fn Simulation.new(scenario: Scenario) -> Simulation {
     scorecard: Scorecard.new(offices, scenario.target),
   }
 
-  // The groups are scheduled first, so each comes before anything else at its instant.
-  for group in scenario.groups { simulation.schedule(group.at, :group(group)) }
   simulation.schedule(0s, :wake_coordinator)
   for office in 0..Int(offices) { simulation.set_office_alarm(office) }
   simulation.schedule_next_change()
@@ -125,12 +122,9 @@ fn Simulation.step(edit self, now: Duration, event: Event, on_send: fn(Sending))
 fn Simulation.handle(edit self, now: Duration, event: Event) -> News {
   match event {
     :change(change) => {
-      @book(change)
+      @cluster.book(now, change.office, change.net)
+      @scorecard.note_change(change)
       @schedule_next_change()
-      News {}
-    }
-    :group(group) => {
-      @book(group)
       News {}
     }
     :arrival(id, is_last_copy) => {
@@ -158,11 +152,6 @@ fn Simulation.handle(edit self, now: Duration, event: Event) -> News {
       @wake_coordinator(now)
     }
   }
-}
-
-fn Simulation.book(edit self, change: Change) {
-  @cluster.book(change.at, change.office, change.net)
-  @scorecard.note_change(change)
 }
 
 fn Simulation.wake_coordinator(edit self, now: Duration) -> News {
@@ -196,8 +185,13 @@ fn Simulation.set_coordinator_alarm(edit self) {
   @coordinator_alarm = wanted
 }
 
+// The agenda has one change at a time, so the timeline alone orders them. A made-up change keeps
+// its turn while groups come first, so that they don't move it past anything that it ties with.
 fn Simulation.schedule_next_change(edit self) {
-  if @stream.next() is some(change) { @schedule(change.at, :change(change)) }
+  var turn = @held_turn.take() else @give_turn()
+  if @timeline.is_group_next() { @held_turn = replace(edit turn, group_turn) }
+  change = @timeline.next() else return
+  @agenda.push(Appointment { at: change.at, turn, event: :change(change) }, is_earlier)
 }
 
 fn Simulation.schedule_next_roll_call(edit self, now: Duration) {
@@ -207,6 +201,11 @@ fn Simulation.schedule_next_roll_call(edit self, now: Duration) {
 }
 
 fn Simulation.schedule(edit self, at: Duration, event: Event) {
-  @agenda.push(Appointment { at, number: @scheduled, event }, is_earlier)
-  @scheduled += 1
+  turn = @give_turn()
+  @agenda.push(Appointment { at, turn, event }, is_earlier)
+}
+
+fn Simulation.give_turn(edit self) -> Int {
+  @turns_given += 1
+  @turns_given - 1
 }

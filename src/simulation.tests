@@ -180,11 +180,7 @@ fn record(scenario: Scenario) -> List<Step> {
     simulation.step(next.at, next.event, sending => sendings.push(sending))
     steps.push(Step {
       at: next.at,
-      change: match next.event {
-        :change(change) => change
-        :group(group) => group
-        else => none
-      },
+      change: if next.event is :change(change) { change } else { none },
       arrival: if next.event is :arrival(id, _) { id } else { none },
       is_roll_call: next.event is :roll_call,
       alerts: simulation.scorecard.entries[alerts..].map(entry => entry.alert),
@@ -365,6 +361,16 @@ test "a group comes before a roll call at its instant" {
   scenario = only_groups([Change { office: 0, at: 20m, net: 80 }])
   expect sendings_at(Scenario { ..scenario, roll_call: 10m }, 20m).map(sending => sending.message)
     is [:report(_), :roll_call(0), :roll_call(1)]
+}
+
+test "an earlier group doesn't move a made-up change past a roll call that it ties with" {
+  sparse = Scenario { ..calm, demand: Demand { ..calm.demand, duration: 3h, per_hour: 2 } }
+  tie = audit.changes_of(sparse)[0].at
+  plain = Scenario { ..sparse, roll_call: tie }
+  for scenario in [plain, with_group(plain, 0, 1s, 1)] {
+    expect record(scenario).filter(step => step.at == tie).map(step => step.is_roll_call)
+      == [false, true]
+  }
 }
 
 test "a shortfall is found exactly when an office would go below 0" (seed: Int) {
