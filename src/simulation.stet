@@ -77,6 +77,7 @@ type Simulation {
   agenda: Heap<Appointment> = Heap.of(List<Appointment>(), is_earlier),
   turns_given: Int = 0,
   held_turn: Int? = none,  // The next made-up change's, while groups come before it.
+  office_alarms: List<Duration?>,
   coordinator_alarm: Duration? = 0s,
 }
 
@@ -104,6 +105,7 @@ fn Simulation.new(scenario: Scenario) -> Simulation {
     bookings_end: scenario.demand.duration,
     luck: random.stream(scenario.seed, 1),
     scorecard: Scorecard.new(offices, scenario.target),
+    office_alarms: List.filled(offices, none),
   }
 
   simulation.schedule(0s, :wake_coordinator)
@@ -119,26 +121,34 @@ fn Simulation.step(edit self, now: Duration, event: Event, on_send: fn(Sending))
   for id in first_new..@cluster.sent { on_send(@route(now, id)) }
 }
 
+// Each node that an event wakes or reaches has its alarm set here, before any message is routed.
 fn Simulation.handle(edit self, now: Duration, event: Event) -> News {
   match event {
     :change(change) => {
       @cluster.book(now, change.office, change.net)
       @scorecard.note_change(change)
       @schedule_next_change()
+      @set_office_alarm(change.office)
       News {}
     }
     :arrival(id, is_last_copy) => {
       message = @cluster.in_flight[id]
       news = @cluster.deliver(now, id)
       if is_last_copy { @cluster.forget(id) }
-      if message is :hush(hush) { @set_office_alarm(hush.office) }
+      match message {
+        :order(_) | :hush(_) | :roll_call(_) => @set_office_alarm(message.office())
+        :report(_) => @set_coordinator_alarm()
 
-      // An answer to a roll call that brings no news can only leave the alarm too early.
-      if message is :report(_) or news != News {} { @set_coordinator_alarm() }
+        // An answer that changes nobody's contact leaves the alarm to ring for the retry that's no
+        // longer needed. That shows in the output, since any wake may send the first hushes.
+        :here(_) => if not news.contacts.is_empty() { @set_coordinator_alarm() }
+      }
+
       news
     }
     :wake_office(office) => {
       @cluster.wake_office(now, office)
+      @set_office_alarm(office)
       News {}
     }
     :wake_coordinator => {
@@ -165,18 +175,17 @@ fn Simulation.route(edit self, now: Duration, id: MessageId) -> Sending {
   message = @cluster.in_flight[id]
   office = message.office()
   @scorecard.note_message(office)
-
-  // An office's alarm only moves when it reports or is hushed. It ignores one that rings early.
-  if message is :report(_) { @set_office_alarm(office) }
-
   arrivals = @network.arrivals(edit @luck, now, office)
   for index, at in arrivals { @schedule(at, :arrival(id, index == arrivals.size - 1)) }
   if arrivals.is_empty() { @cluster.forget(id) }
   Sending { at: now, message, copies: arrivals.size }
 }
 
+// The alarm that this replaces still rings, and the office ignores it.
 fn Simulation.set_office_alarm(edit self, office: OfficeId) {
-  if @cluster.offices[office].next_wake() is some(at) { @schedule(at, :wake_office(office)) }
+  wanted = @cluster.offices[office].next_wake()
+  if wanted != @office_alarms[office] and wanted is some(at) { @schedule(at, :wake_office(office)) }
+  @office_alarms[office] = wanted
 }
 
 fn Simulation.set_coordinator_alarm(edit self) {

@@ -437,9 +437,9 @@ fn slow_fall(back_at: Duration) -> Scenario {
   with_outage(with_group(scenario, 1, 30m, -200), 0, 15m, back_at)
 }
 
-fn when_back(scenario: Scenario, office: OfficeId) -> Duration {
-  play(scenario).entries.first_where(entry => entry.alert == :back(office))?.at
-    else panic("the office never came back")
+fn time_of(scenario: Scenario, alert: Alert) -> Duration {
+  play(scenario).entries.first_where(entry => entry.alert == alert)?.at
+    else panic("that alert is never raised")
 }
 
 // The messages to and from an office, from that time on.
@@ -449,11 +449,23 @@ fn exchange_with(scenario: Scenario, office: OfficeId, from: Duration) -> List<S
     .filter(sending => sending.message.office() == office and sending.at >= from)
 }
 
+test "the alarm for a roll call that has been answered still rings, and can send the first hushes" {
+  // The answers are in just before the fall is two hours old, and the retry would be due just
+  // after.
+  fall = slow_fall(back_at: 100h)
+  called_at = time_of(fall, :assumed(:below, [0])) + 2h - 120.5s
+  expect exchange_with(Scenario { ..fall, roll_call: called_at }, 1, called_at)
+      is [_, answer, hush, ..]
+    and answer.message is :here(_)
+    and hush.message is :hush(_)
+    and hush.at == called_at + 121s
+}
+
 test "on a very slow network, a hush that's lost is still made up for" {
   // Office 2 is cut off too, and answers its recall hours into the fall. So its retries are still
   // close together when it's hushed, and a short outage loses that hush.
   late = with_outage(slow_fall(back_at: 100h), 2, 15m, 4h)
-  hushed_at = when_back(late, 2)
+  hushed_at = time_of(late, :back(2))
   scenario = with_outage(late, 2, hushed_at + 1us, hushed_at + 2m)
   _ = audited(scenario)
 
@@ -467,7 +479,7 @@ test "on a very slow network, a hush that's lost is still made up for" {
 test "a check from before the hush ended doesn't confirm a fall while a recall is unanswered" {
   // Office 0 is back just long enough for a check to begin. The others answer it, and are hushed.
   var scenario = slow_fall(back_at: 4h)
-  scenario = with_outage(scenario, 0, when_back(scenario, 0) + 1us, 8h)
+  scenario = with_outage(scenario, 0, time_of(scenario, :back(0)) + 1us, 8h)
 
   // Office 1's count recovers, so the hushed are recalled. It cancels again before it answers, so
   // the fall stands. Office 2 is cut off by then, and never answers.
