@@ -47,7 +47,7 @@ pub type Cluster {
   claim every id, office in @offices {
     if office.is_hushed {
       account = @coordinator.accounts[id]
-      (@coordinator.is_assuming and @coordinator.side == :above)
+      (@coordinator.is_assuming() and @coordinator.side == :above)
         or (account.standing is :recalled(_, _) and account.serial > office.serial)
     }
   }
@@ -118,7 +118,7 @@ pub spec fn Cluster.has_ordered(self, office: OfficeId, first: MessageId) -> Boo
 pub fn Cluster.new(offices: Size, target: Target, timeout: Timeout) -> Cluster {
   require offices >= 1
   claim result.coordinator.target == target and result.coordinator.side == :below
-  claim result.coordinator.timeout == timeout and not result.coordinator.is_assuming
+  claim result.coordinator.timeout == timeout and not result.coordinator.is_assuming()
   claim result.offices.size == offices and every office in result.offices { office.count == 0 }
 
   Cluster {
@@ -141,7 +141,7 @@ pub fn Cluster.is_within_allowances(self) -> Bool {
   }
 
   // No crossing stands as assumed then, either.
-  claim if result { not @coordinator.is_assuming }
+  claim if result { not @coordinator.is_assuming() }
 
   // Otherwise, some office has a report scheduled. So the watch never falls silent on the wrong
   // side.
@@ -190,7 +190,11 @@ pub fn Cluster.call_roll(edit self, now: Duration) {
 
 pub fn Cluster.wake_coordinator(edit self, now: Duration) -> News {
   claim is_announced(result.confirmation, old @coordinator.side, @coordinator.side)
-  claim is_assumption_announced(result, old @coordinator.is_assuming, @coordinator.is_assuming)
+  claim is_assumption_announced(
+    result,
+    (old @coordinator).is_assuming(),
+    @coordinator.is_assuming(),
+  )
   claim is_contact_announced(result.contacts, old @coordinator.accounts, @coordinator.accounts)
   claim @coordinator.has_grounds_for(result.assumption, now)
   claim is_borne_out(result.confirmation, old @snapshots, @coordinator.target)
@@ -262,7 +266,11 @@ pub fn Cluster.wake_coordinator(edit self, now: Duration) -> News {
 pub fn Cluster.deliver(edit self, now: Duration, id: MessageId) -> News {
   require @in_flight.has(id)
   claim is_announced(result.confirmation, old @coordinator.side, @coordinator.side)
-  claim is_assumption_announced(result, old @coordinator.is_assuming, @coordinator.is_assuming)
+  claim is_assumption_announced(
+    result,
+    (old @coordinator).is_assuming(),
+    @coordinator.is_assuming(),
+  )
   claim is_contact_announced(result.contacts, old @coordinator.accounts, @coordinator.accounts)
   claim @coordinator.has_grounds_for(result.assumption, now)
   claim is_borne_out(result.confirmation, old @snapshots, @coordinator.target)

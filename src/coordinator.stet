@@ -64,9 +64,8 @@ pub type Coordinator {
   // late, and each check would be replaced just before it could confirm anything.
   pub readonly checks: List<Check> = [],
   pub readonly checks_begun: Int = 0,
-  // An assumed crossing is neither confirmed nor withdrawn.
-  pub readonly is_assuming: Bool = false,
-  pub readonly assumed_at: Duration = 0s,  // When the latest crossing was assumed.
+  // When the crossing that stands as assumed was announced, until it's confirmed or withdrawn.
+  pub readonly assumed_at: Duration? = none,
 }
   claim @accounts.size >= 1
   claim @digest.describes(@accounts) and @digest.timeout == @timeout
@@ -88,7 +87,7 @@ pub type Coordinator {
   }
 
   // Nothing is granted while a crossing is assumed, and some office has no allowance.
-  claim if @is_assuming {
+  claim if @is_assuming() {
     (every account in @accounts { account.standing is not :granted(_) })
       and any account in @accounts { account.held() is none }
   }
@@ -177,7 +176,7 @@ spec fn is_waiting(accounts: [Account], now: Duration, timeout: Timeout) -> Bool
 pub spec fn Coordinator.has_acted(self, now: Duration) -> Bool {
   has_crossed = not is_on_side(assumed_sum(@accounts), @target, @side)
   if not is_waiting(@accounts, now, @timeout) {
-    @is_assuming == has_crossed
+    @is_assuming() == has_crossed
       and (has_crossed or every account in @accounts { not account.is_released() })
   }
 }
@@ -265,6 +264,20 @@ pub spec fn is_assumption_announced(news: News, was_assuming: Bool, is_assuming:
   }
 }
 
+// An assumption dates from the alert that began it.
+spec fn Coordinator.has_dated_assumption(
+  self,
+  alert: Alert?,
+  before: Duration?,
+  now: Duration,
+) -> Bool {
+  if alert is some(:assumed(_, _)) {
+    @assumed_at == now
+  } else {
+    @assumed_at is none or @assumed_at == before
+  }
+}
+
 // There's a contact line for each office that has been lost or is back, lowest first, and no other.
 pub spec fn is_contact_announced(lines: [Alert], before: [Account], accounts: [Account]) -> Bool {
   accounts.size == before.size
@@ -291,13 +304,13 @@ pub spec fn is_any_hushed(accounts: [Account]) -> Bool {
 
 // Offices are hushed only while a fall stands as assumed.
 pub spec fn Coordinator.hushes_only_for_a_fall(self) -> Bool {
-  if is_any_hushed(@accounts) { @is_assuming and @side == :above }
+  if is_any_hushed(@accounts) { @is_assuming() and @side == :above }
 }
 
 // An office is hushed only once one fall has stood as assumed for two hours. From then on, each
 // that has answered is, unless some office still has time to answer a recall.
 pub spec fn Coordinator.has_hushed_when_due(self, before: [Account], now: Duration) -> Bool {
-  is_due = @is_assuming and @side == :above and now - @assumed_at >= 2h
+  is_due = @side == :above and @assumed_at is some(since) and now - since >= 2h
   @accounts.size == before.size and every office, account in @accounts {
     if is_due and not is_waiting(@accounts, now, @timeout) {
       account.is_hushed == account.is_released()
@@ -310,7 +323,7 @@ pub spec fn Coordinator.has_hushed_when_due(self, before: [Account], now: Durati
 pub fn Coordinator.new(offices: Size, target: Target, timeout: Timeout) -> Coordinator {
   require offices >= 1
   claim result.target == target and result.side == :below and result.accounts.size == offices
-  claim result.checks_begun == 0 and not result.is_assuming and result.timeout == timeout
+  claim result.checks_begun == 0 and not result.is_assuming() and result.timeout == timeout
   claim every account in result.accounts {
     account.serial == 0 and account.standing == :released(Span.at(0))
   }
@@ -321,6 +334,8 @@ pub fn Coordinator.new(offices: Size, target: Target, timeout: Timeout) -> Coord
   accounts = List.filled(offices, Account {})
   Coordinator { target, timeout, digest: Digest.of(accounts, timeout), accounts }
 }
+
+pub fn Coordinator.is_assuming(self) -> Bool { @assumed_at is not none }
 
 // The worldwide total, if every office has used all that it may be holding.
 pub fn Coordinator.assumed_total(self) -> Int { @digest.totals.assumed_count }
@@ -336,8 +351,7 @@ fn room(total: Int, target: Target, side: Side) -> Int {
 pub fn Coordinator.receive(edit self, now: Duration, report: Report) {
   require report.office < @accounts.size
   claim @target == old @target and @side == old @side and @accounts.size == (old @accounts).size
-  claim @checks_begun == old @checks_begun and @is_assuming == old @is_assuming
-  claim @assumed_at == old @assumed_at
+  claim @checks_begun == old @checks_begun and @assumed_at == old @assumed_at
 
   // A report releases an office's allowance only if it's that office's answer to its latest order.
   // Of several answers to that order, the one with the newest count stands.
@@ -414,7 +428,6 @@ pub spec fn is_only_about_calls(after: Coordinator, before: Coordinator) -> Bool
     and after.side == before.side
     and after.checks == before.checks
     and after.checks_begun == before.checks_begun
-    and after.is_assuming == before.is_assuming
     and after.assumed_at == before.assumed_at
     and after.accounts.size == before.accounts.size
     and every office, account in after.accounts {
@@ -446,7 +459,7 @@ pub fn Coordinator.decide(edit self, now: Duration) -> News {
   claim @has_grounds_for(result.assumption, now)
   claim @has_acted(now)
   claim are_new_orders_due(@accounts, old @accounts, now)
-  claim is_assumption_announced(result, old @is_assuming, @is_assuming)
+  claim is_assumption_announced(result, (old self).is_assuming(), @is_assuming())
   claim @has_told_who_is_lost(now)
   claim is_contact_announced(result.contacts, old @accounts, @accounts)
   claim every office, account in @accounts { is_wait_kept(account, (old @accounts)[office], now) }
@@ -493,7 +506,7 @@ pub fn Coordinator.decide(edit self, now: Duration) -> News {
     }
   }
 
-  claim @assumed_at == if result.assumption is some(:assumed(_, _)) { now } else { old @assumed_at }
+  claim @has_dated_assumption(result.assumption, old @assumed_at, now)
   claim @has_hushed_when_due(old @accounts, now)
   claim @hushes_only_for_a_fall()
 
@@ -531,11 +544,11 @@ pub fn Coordinator.decide(edit self, now: Duration) -> News {
 
 // A crossing is still assumed, and the latest counts bear it out.
 fn Coordinator.has_reason_to_hush(self) -> Bool {
-  @is_assuming and room(@assumed_total(), @target, @side) < 0
+  @is_assuming() and room(@assumed_total(), @target, @side) < 0
 }
 
 fn Coordinator.is_long_fall(self, now: Duration) -> Bool {
-  @is_assuming and @side == :above and now - @assumed_at >= long_fall
+  @side == :above and @assumed_at is some(since) and now - since >= long_fall
 }
 
 fn Coordinator.hush_released(edit self, now: Duration) {
@@ -608,12 +621,12 @@ fn note_contacts(edit accounts: [Account], now: Duration, timeout: Timeout) -> L
 fn Coordinator.rebalance(edit self, now: Duration) -> Alert? {
   proved require not is_waiting(@accounts, now, @timeout) and @has_told_who_is_lost(now)
   proved require if is_any_hushed(@accounts) {
-    @is_assuming and not is_on_side(assumed_sum(@accounts), @target, @side)
+    @is_assuming() and not is_on_side(assumed_sum(@accounts), @target, @side)
   }
 
   claim @has_told_who_is_lost(now)
-  claim @assumed_at == if result is some(:assumed(_, _)) { now } else { old @assumed_at }
-  claim if is_any_hushed(old @accounts) { @is_assuming }
+  claim @has_dated_assumption(result, old @assumed_at, now)
+  claim if is_any_hushed(old @accounts) { @is_assuming() }
   claim @has_acted(now) and @has_grounds_for(result, now)
   claim @has_checked_when_due(old @accounts, old @checks_begun)
   claim if are_all_released(old @accounts)
@@ -623,7 +636,11 @@ fn Coordinator.rebalance(edit self, now: Duration) -> Alert? {
 
   claim @target == old @target and @timeout == old @timeout and @side == old @side
   claim are_new_orders_due(@accounts, old @accounts, now)
-  claim is_assumption_announced(News { assumption: result }, old @is_assuming, @is_assuming)
+  claim is_assumption_announced(
+    News { assumption: result },
+    (old self).is_assuming(),
+    @is_assuming(),
+  )
   claim every office, account in @accounts {
     before = (old @accounts)[office]
     account.may_follow(before)
@@ -641,7 +658,7 @@ fn Coordinator.rebalance(edit self, now: Duration) -> Alert? {
   if reserve >= 0 and not @is_worth_recalling(reserve) {
     grant_released(edit @accounts, edit @digest, now, @side, reserve)
     @checks.clear()
-    return if replace(edit @is_assuming, false) { :withdrawn(@side.opposite()) } else { none }
+    return if @assumed_at.take() is not none { :withdrawn(@side.opposite()) } else { none }
   }
 
   if @digest.totals.released == @accounts.size {
@@ -658,7 +675,7 @@ fn Coordinator.rebalance(edit self, now: Duration) -> Alert? {
   if @can_rise_without_the_missing() { @begin_check(now) }
 
   // That check may fail again and again, so it doesn't hold this alert back.
-  if replace(edit @is_assuming, true) { return none }
+  if @is_assuming() { return none }
   @assumed_at = now
   :assumed(@side.opposite(), @unreachable_offices(now))
 }
@@ -691,7 +708,7 @@ fn Coordinator.conclude_check(edit self) -> Alert? {
   began = check.began
   @checks.clear()
   @side = @side.opposite()
-  @is_assuming = false
+  @assumed_at = none
   :confirmed(@side, began, missing)
 }
 
@@ -819,7 +836,7 @@ pub fn Coordinator.take_orders(edit self, now: Duration) -> List<Message> {
     and @side == old @side
     and is_only_rescheduled(@accounts, old @accounts)
   claim @checks == old @checks and @checks_begun == old @checks_begun
-  claim @is_assuming == old @is_assuming and @assumed_at == old @assumed_at
+  claim @assumed_at == old @assumed_at
   claim assumed_sum(@accounts) == assumed_sum(old @accounts)
   claim is_contact_announced([], old @accounts, @accounts)
   claim every office, account in @accounts { account.call == (old @accounts)[office].call }

@@ -191,7 +191,7 @@ test "an assumed crossing is checked when the office is back" {
   expect coordinator.describe_orders(1h) == "0:recall 1:recall"
   for office, count in [70, 30] { coordinator.hear(1h, office, count) }
   expect coordinator.alerts_at(1h) == [:confirmed(:above, 1h, [])]
-  expect not coordinator.is_assuming
+  expect not coordinator.is_assuming()
 }
 
 test "an assumed alert names every office that's unreachable, and none that answered" {
