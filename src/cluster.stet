@@ -26,14 +26,14 @@ pub type Cluster {
   pub readonly sent: Int = 0,
   pub readonly snapshots: ProofOnly<List<Snapshot>> = proof_only([]),
 }
-  claim @offices.size == @coordinator.accounts.size
+  claim @offices.size == @coordinator.ledger.accounts.size
 
   // Whatever allowance an office holds, the coordinator is counting it as used in full. So none is
   // ever reassigned while it's held, however long its holder has been unreachable. A ceiling from
   // before a confirmed rise counts as 0, and only floors are granted until it's given up.
   claim every id, office in @offices {
     if office.allowance is some(held) {
-      counted = @coordinator.accounts[id].assumed_count()
+      counted = @coordinator.ledger.accounts[id].assumed_count()
       if held.side == @coordinator.side {
         counted == held.bound
       } else {
@@ -46,7 +46,7 @@ pub type Cluster {
   // assumed, or while the coordinator is repeating a recall that will end its hush.
   claim every id, office in @offices {
     if office.is_hushed {
-      account = @coordinator.accounts[id]
+      account = @coordinator.ledger.accounts[id]
       (@coordinator.is_assuming() and @coordinator.side == :above)
         or (account.standing is :recalled(_, _) and account.serial > office.serial)
     }
@@ -55,14 +55,16 @@ pub type Cluster {
   // These make all that so, whichever message arrives next.
   claim @coordinator.hushes_only_for_a_fall()
   claim every id, office in @offices {
-    office.id == id and agree(office, @coordinator.accounts[id])
+    office.id == id and agree(office, @coordinator.ledger.accounts[id])
   }
-  claim every _, message in @in_flight { is_harmless(message, @offices, @coordinator.accounts) }
+  claim every _, message in @in_flight {
+    is_harmless(message, @offices, @coordinator.ledger.accounts)
+  }
 
   // Each check has a snapshot of the moment when it began, which its answers' spans will include.
   claim @snapshots.size == @coordinator.checks_begun
   claim every check in @coordinator.checks {
-    is_faithful(check, @snapshots[check.number], @offices, @coordinator.accounts)
+    is_faithful(check, @snapshots[check.number], @offices, @coordinator.ledger.accounts)
   }
 
   // A snapshot is never changed, and any new one is of the true counts.
@@ -111,7 +113,7 @@ pub spec fn Cluster.has_ordered(self, office: OfficeId, first: MessageId) -> Boo
   any id in first..@sent {
     @in_flight.get(id) is some(message)
       and message.office() == office
-      and is_latest(message, @coordinator.accounts)
+      and is_latest(message, @coordinator.ledger.accounts)
   }
 }
 
@@ -183,7 +185,7 @@ pub fn Cluster.wake_office(edit self, now: Duration, office: OfficeId) {
 // The calls go out when the coordinator is next woken.
 pub fn Cluster.call_roll(edit self, now: Duration) {
   claim is_only_about_calls(@coordinator, old @coordinator) and @offices == old @offices
-  claim every account in @coordinator.accounts { account.asked_at() is not none }
+  claim every account in @coordinator.ledger.accounts { account.asked_at() is not none }
 
   @coordinator.call_roll(now)
 }
@@ -195,33 +197,38 @@ pub fn Cluster.wake_coordinator(edit self, now: Duration) -> News {
     (old @coordinator).is_assuming(),
     @coordinator.is_assuming(),
   )
-  claim is_contact_announced(result.contacts, old @coordinator.accounts, @coordinator.accounts)
+  claim is_contact_announced(
+    result.contacts,
+    old @coordinator.ledger.accounts,
+    @coordinator.ledger.accounts,
+  )
   claim @coordinator.has_grounds_for(result.assumption, now)
   claim is_borne_out(result.confirmation, old @snapshots, @coordinator.target)
   claim @snapshots == old @snapshots or @snapshots.last()?.at == now
   claim @coordinator.has_acted(now) and @coordinator.has_told_who_is_lost(now)
-  claim @coordinator.has_hushed_when_due((old @coordinator).accounts, now)
+  claim @coordinator.has_hushed_when_due((old @coordinator).ledger.accounts, now)
   claim @offices == old @offices
-  claim every office, account in @coordinator.accounts {
-    account.count == (old @coordinator).accounts[office].count
+  claim every office, account in @coordinator.ledger.accounts {
+    account.count == (old @coordinator).ledger.accounts[office].count
   }
 
   // Each new order or hush is sent, and so is each old one that's due to be repeated.
-  claim every office, account in @coordinator.accounts {
-    before = (old @coordinator).accounts[office]
+  claim every office, account in @coordinator.ledger.accounts {
+    before = (old @coordinator).ledger.accounts[office]
     is_due = before.next_send is some(retry) and retry.due <= now
     is_new = account.serial != before.serial or account.is_hushed != before.is_hushed
     if is_new or is_due { @has_ordered(office, old @sent) }
   }
 
   // Waking it never starts a roll call.
-  claim every office, account in @coordinator.accounts {
-    account.call is none or account.call?.since == (old @coordinator).accounts[office].call?.since
+  claim every office, account in @coordinator.ledger.accounts {
+    account.call is none
+      or account.call?.since == (old @coordinator).ledger.accounts[office].call?.since
   }
 
   // Each roll call that's due is sent, unless a recall has taken its place.
-  claim every office, account in @coordinator.accounts {
-    before = (old @coordinator).accounts[office]
+  claim every office, account in @coordinator.ledger.accounts {
+    before = (old @coordinator).ledger.accounts[office]
     if account.call is not none and before.call is some(call) and call.next_send.due <= now {
       any id in old @sent..@sent { @in_flight.get(id) == :roll_call(office) }
     }
@@ -229,7 +236,10 @@ pub fn Cluster.wake_coordinator(edit self, now: Duration) -> News {
 
   proof checks_are_sound(self)
   news = @coordinator.decide(now)
-  prove every _, message in @in_flight { is_harmless(message, @offices, @coordinator.accounts) }
+  prove every _, message in @in_flight {
+    is_harmless(message, @offices, @coordinator.ledger.accounts)
+  }
+
   @snapshots = proof_only(
     if @coordinator.checks_begun > @snapshots.size {
       @snapshots + [Snapshot { at: now, counts: @offices.map(office => office.count) }]
@@ -238,10 +248,16 @@ pub fn Cluster.wake_coordinator(edit self, now: Duration) -> News {
     }
   )
   orders = @coordinator.take_orders(now)
-  prove every _, message in @in_flight { is_harmless(message, @offices, @coordinator.accounts) }
+  prove every _, message in @in_flight {
+    is_harmless(message, @offices, @coordinator.ledger.accounts)
+  }
+
   calls = @coordinator.take_calls(now)
-  prove every _, message in @in_flight { is_harmless(message, @offices, @coordinator.accounts) }
-  prove every order in orders { is_latest(order, @coordinator.accounts) }
+  prove every _, message in @in_flight {
+    is_harmless(message, @offices, @coordinator.ledger.accounts)
+  }
+
+  prove every order in orders { is_latest(order, @coordinator.ledger.accounts) }
   for at, order in orders {
     invariant @sent == old @sent + at
     invariant every done in 0..at { @in_flight.get(old @sent + done) == orders[done] }
@@ -271,7 +287,11 @@ pub fn Cluster.deliver(edit self, now: Duration, id: MessageId) -> News {
     (old @coordinator).is_assuming(),
     @coordinator.is_assuming(),
   )
-  claim is_contact_announced(result.contacts, old @coordinator.accounts, @coordinator.accounts)
+  claim is_contact_announced(
+    result.contacts,
+    old @coordinator.ledger.accounts,
+    @coordinator.ledger.accounts,
+  )
   claim @coordinator.has_grounds_for(result.assumption, now)
   claim is_borne_out(result.confirmation, old @snapshots, @coordinator.target)
   claim @snapshots == old @snapshots or @snapshots.last()?.at == now
@@ -282,7 +302,7 @@ pub fn Cluster.deliver(edit self, now: Duration, id: MessageId) -> News {
   // An answer to a roll call brings a lost office back, unless a recall is overdue too. From any
   // other office it changes nothing but the call.
   claim if (old @in_flight)[id] is :here(office) {
-    if (old @coordinator).accounts[office].is_lost {
+    if (old @coordinator).ledger.accounts[office].is_lost {
       @coordinator.has_acted(now) and @coordinator.has_told_who_is_lost(now)
     } else {
       is_only_about_calls(@coordinator, old @coordinator) and @sent == old @sent
@@ -316,10 +336,11 @@ pub fn Cluster.deliver(edit self, now: Duration, id: MessageId) -> News {
 
   // The coordinator takes in the first answer to its latest order, and any with a newer count.
   claim if (old @in_flight)[id] is :report(report) {
-    before = (old @coordinator).accounts[report.office]
+    before = (old @coordinator).ledger.accounts[report.office]
     is_news = report.serial == before.serial
       and (not before.is_released() or report.changes >= before.changes)
-    @coordinator.accounts[report.office].count == if is_news { report.count } else { before.count }
+    @coordinator.ledger.accounts[report.office].count
+      == if is_news { report.count } else { before.count }
   }
 
   // An office answers each copy of a roll call with one message, and nothing else changes.
@@ -332,7 +353,7 @@ pub fn Cluster.deliver(edit self, now: Duration, id: MessageId) -> News {
 
   // Any message from an office answers its roll call.
   claim if (old @in_flight)[id] is :report(_) | :here(_) {
-    @coordinator.accounts[(old @in_flight)[id].office()].call is none
+    @coordinator.ledger.accounts[(old @in_flight)[id].office()].call is none
   }
 
   match @in_flight[id] {
@@ -356,7 +377,7 @@ pub fn Cluster.deliver(edit self, now: Duration, id: MessageId) -> News {
       @coordinator.receive_here(office)
 
       // The answer changes no count, so there's something to decide only if its office was lost.
-      if @coordinator.accounts[office].is_lost { @wake_coordinator(now) } else { News {} }
+      if @coordinator.ledger.accounts[office].is_lost { @wake_coordinator(now) } else { News {} }
     }
   }
 }
@@ -370,7 +391,7 @@ pub fn Cluster.forget(edit self, id: MessageId) {
 }
 
 fn Cluster.send(edit self, message: Message) {
-  proved require is_harmless(message, @offices, @coordinator.accounts)
+  proved require is_harmless(message, @offices, @coordinator.ledger.accounts)
 
   @in_flight[@sent] = message
   @sent += 1

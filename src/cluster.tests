@@ -76,7 +76,7 @@ fn Trial.observe(edit self, news: News) {
   expect @cluster.true_total() == @total
   if @cluster.is_within_allowances() { expect @true_side() == @announced and not @is_assumed }
   for id, office in @cluster.offices {
-    account = @cluster.coordinator.accounts[id]
+    account = @cluster.coordinator.ledger.accounts[id]
     expect account.count == @answers[id].count
     if office.allowance is some(held) {
       expect account.assumed_count() == if held.side == @announced { held.bound } else { 0 }
@@ -96,7 +96,7 @@ fn Trial.book(edit self, office: Size, wanted: Int) {
 
 fn Trial.deliver(edit self, id: MessageId) {
   if @cluster.in_flight[id] is :report(report) {
-    is_answer = report.serial == @cluster.coordinator.accounts[report.office].serial
+    is_answer = report.serial == @cluster.coordinator.ledger.accounts[report.office].serial
     if is_answer and id > @answers[report.office].id {
       @answers[report.office] = Newest { id, count: report.count }
     }

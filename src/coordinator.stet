@@ -13,7 +13,7 @@
 // `receive` and `call_roll`, after `receive_here` from an office that's lost, and at `next_wake`.
 import ./account { Account }
 import ./check { Answer, Check }
-import ./digest { Digest }
+import ./ledger { Ledger }
 import ./protocol { Message, OfficeId, Report, Side, Span, is_on_side }
 import ./retry { Timeout }
 import ./shares
@@ -57,8 +57,7 @@ pub fn News.in_order(self) -> List<Alert> {
 pub type Coordinator {
   pub readonly target: Target,
   pub readonly timeout: Timeout,
-  pub readonly accounts: List<Account>,
-  digest: Digest,
+  pub readonly ledger: Ledger,
   pub readonly side: Side = :below,  // Where the total was last confirmed to be.
   // A new check doesn't replace one that's still open. On a lossy network some answer is always
   // late, and each check would be replaced just before it could confirm anything.
@@ -67,40 +66,41 @@ pub type Coordinator {
   // When the crossing that stands as assumed was announced, until it's confirmed or withdrawn.
   pub readonly assumed_at: Duration? = none,
 }
-  claim @accounts.size >= 1
-  claim @digest.describes(@accounts) and @digest.timeout == @timeout
+  claim @ledger.timeout == @timeout
 
   // Only an office that was left out of a rise may hold an allowance from before it, and it's still
   // being asked to give that up.
-  claim every account in @accounts {
+  claim every account in @ledger.accounts {
     (if account.held() is some(held) { (held.side == @side) != account.is_left_out })
       and if account.is_left_out { @side == :above and account.standing is :recalled(_, _) }
   }
 
   // Every check is over as soon as anything is granted.
-  claim every check in @checks { 0 <= check.number < @checks_begun and fits(check, @accounts) }
+  claim every check in @checks {
+    0 <= check.number < @checks_begun and fits(check, @ledger.accounts)
+  }
   claim @checks_begun >= 0
 
   // If every office may be holding an allowance, then using them all up doesn't cross the target.
-  claim if (every account in @accounts { account.held() is not none }) {
-    is_on_side(assumed_sum(@accounts), @target, @side)
+  claim if (every account in @ledger.accounts { account.held() is not none }) {
+    is_on_side(assumed_sum(@ledger.accounts), @target, @side)
   }
 
   // Nothing is granted while a crossing is assumed, and some office has no allowance.
   claim if @is_assuming() {
-    (every account in @accounts { account.standing is not :granted(_) })
-      and any account in @accounts { account.held() is none }
+    (every account in @ledger.accounts { account.standing is not :granted(_) })
+      and any account in @ledger.accounts { account.held() is none }
   }
 
   // A recall is repeated until it's answered, and takes the place of any roll call.
-  claim every account in @accounts {
+  claim every account in @ledger.accounts {
     if account.standing is :recalled(_, _) {
       account.next_send is not none and account.call is none
     }
   }
 
   // An office is hushed only once it has given up its allowance.
-  claim every account in @accounts {
+  claim every account in @ledger.accounts {
     if account.is_hushed { account.is_released() }
   }
 
@@ -174,10 +174,10 @@ spec fn is_waiting(accounts: [Account], now: Duration, timeout: Timeout) -> Bool
 // crossed with the unreachable at their allowances. That's so on either side of the target. If it
 // hasn't crossed, no office that has given up its allowance is left without a new one.
 pub spec fn Coordinator.has_acted(self, now: Duration) -> Bool {
-  has_crossed = not is_on_side(assumed_sum(@accounts), @target, @side)
-  if not is_waiting(@accounts, now, @timeout) {
+  has_crossed = not is_on_side(assumed_sum(@ledger.accounts), @target, @side)
+  if not is_waiting(@ledger.accounts, now, @timeout) {
     @is_assuming() == has_crossed
-      and (has_crossed or every account in @accounts { not account.is_released() })
+      and (has_crossed or every account in @ledger.accounts { not account.is_released() })
   }
 }
 
@@ -197,7 +197,8 @@ spec fn Coordinator.has_kept_checks(self, before: Coordinator, now: Duration) ->
   (@checks_begun == before.checks_begun or @checks.last()?.number == before.checks_begun)
     and every check in @checks {
       before.checks.has(check)
-        or (check.number == before.checks_begun and is_new(check, now, @accounts, before.accounts))
+        or (check.number == before.checks_begun
+          and is_new(check, now, @ledger.accounts, before.ledger.accounts))
     }
 }
 
@@ -206,10 +207,11 @@ spec fn Coordinator.has_kept_checks(self, before: Coordinator, now: Duration) ->
 pub spec fn Coordinator.has_grounds_for(self, alert: Alert?, now: Duration) -> Bool {
   match alert {
     some(:assumed(side, offices)) => side != @side
-      and is_on_side(assumed_sum(@accounts), @target, side)
+      and is_on_side(assumed_sum(@ledger.accounts), @target, side)
       and offices.size >= 1
-      and lists_overdue(offices, @accounts, now, @timeout)
-    some(:withdrawn(side)) => side != @side and is_on_side(assumed_sum(@accounts), @target, @side)
+      and lists_overdue(offices, @ledger.accounts, now, @timeout)
+    some(:withdrawn(side)) =>
+      side != @side and is_on_side(assumed_sum(@ledger.accounts), @target, @side)
     some(_) => false
     none => true
   }
@@ -295,7 +297,7 @@ spec fn subject(line: Alert) -> Int {
 
 // An office is unreachable exactly when its latest contact line says that it's lost.
 pub spec fn Coordinator.has_told_who_is_lost(self, now: Duration) -> Bool {
-  every account in @accounts { account.is_lost == is_overdue(account, now, @timeout) }
+  every account in @ledger.accounts { account.is_lost == is_overdue(account, now, @timeout) }
 }
 
 pub spec fn is_any_hushed(accounts: [Account]) -> Bool {
@@ -304,15 +306,15 @@ pub spec fn is_any_hushed(accounts: [Account]) -> Bool {
 
 // Offices are hushed only while a fall stands as assumed.
 pub spec fn Coordinator.hushes_only_for_a_fall(self) -> Bool {
-  if is_any_hushed(@accounts) { @is_assuming() and @side == :above }
+  if is_any_hushed(@ledger.accounts) { @is_assuming() and @side == :above }
 }
 
 // An office is hushed only once one fall has stood as assumed for two hours. From then on, each
 // that has answered is, unless some office still has time to answer a recall.
 pub spec fn Coordinator.has_hushed_when_due(self, before: [Account], now: Duration) -> Bool {
   is_due = @side == :above and @assumed_at is some(since) and now - since >= 2h
-  @accounts.size == before.size and every office, account in @accounts {
-    if is_due and not is_waiting(@accounts, now, @timeout) {
+  @ledger.accounts.size == before.size and every office, account in @ledger.accounts {
+    if is_due and not is_waiting(@ledger.accounts, now, @timeout) {
       account.is_hushed == account.is_released()
     } else {
       not account.is_hushed or before[office].is_hushed
@@ -322,23 +324,22 @@ pub spec fn Coordinator.has_hushed_when_due(self, before: [Account], now: Durati
 
 pub fn Coordinator.new(offices: Size, target: Target, timeout: Timeout) -> Coordinator {
   require offices >= 1
-  claim result.target == target and result.side == :below and result.accounts.size == offices
+  claim result.target == target and result.side == :below and result.ledger.accounts.size == offices
   claim result.checks_begun == 0 and not result.is_assuming() and result.timeout == timeout
-  claim every account in result.accounts {
+  claim every account in result.ledger.accounts {
     account.serial == 0 and account.standing == :released(Span.at(0))
   }
 
-  claim every account in result.accounts { account.call is none and not account.is_lost }
-  claim not is_any_hushed(result.accounts)
+  claim every account in result.ledger.accounts { account.call is none and not account.is_lost }
+  claim not is_any_hushed(result.ledger.accounts)
 
-  accounts = List.filled(offices, Account {})
-  Coordinator { target, timeout, digest: Digest.of(accounts, timeout), accounts }
+  Coordinator { target, timeout, ledger: Ledger.of(List.filled(offices, Account {}), timeout) }
 }
 
 pub fn Coordinator.is_assuming(self) -> Bool { @assumed_at is not none }
 
 // The worldwide total, if every office has used all that it may be holding.
-pub fn Coordinator.assumed_total(self) -> Int { @digest.totals.assumed_count }
+pub fn Coordinator.assumed_total(self) -> Int { @ledger.totals.assumed_count }
 
 // How far `total` can move toward the target without crossing it. It's negative if it has crossed.
 fn room(total: Int, target: Target, side: Side) -> Int {
@@ -349,14 +350,16 @@ fn room(total: Int, target: Target, side: Side) -> Int {
 }
 
 pub fn Coordinator.receive(edit self, now: Duration, report: Report) {
-  require report.office < @accounts.size
-  claim @target == old @target and @side == old @side and @accounts.size == (old @accounts).size
+  require report.office < @ledger.accounts.size
+  claim @target == old @target
+    and @side == old @side
+    and @ledger.accounts.size == (old @ledger.accounts).size
   claim @checks_begun == old @checks_begun and @assumed_at == old @assumed_at
 
   // A report releases an office's allowance only if it's that office's answer to its latest order.
   // Of several answers to that order, the one with the newest count stands.
-  claim every office, account in @accounts {
-    before = (old @accounts)[office]
+  claim every office, account in @ledger.accounts {
+    before = (old @ledger.accounts)[office]
     is_answer = office == report.office and report.serial == before.serial
     is_news = is_answer and (not before.is_released() or report.changes >= before.changes)
     account.serial == before.serial
@@ -369,8 +372,8 @@ pub fn Coordinator.receive(edit self, now: Duration, report: Report) {
   }
 
   // Any report answers its office's roll call.
-  claim every office, account in @accounts {
-    account.call == if office == report.office { none } else { (old @accounts)[office].call }
+  claim every office, account in @ledger.accounts {
+    account.call == if office == report.office { none } else { (old @ledger.accounts)[office].call }
   }
 
   // An answer to the latest order goes to the check that's waiting for it, however late it is.
@@ -379,26 +382,26 @@ pub fn Coordinator.receive(edit self, now: Duration, report: Report) {
     check.number == before.number
       and check.began == before.began
       and every office, answer in before.answers {
-        is_answer = office == report.office and report.serial == @accounts[office].serial
+        is_answer = office == report.office and report.serial == @ledger.accounts[office].serial
         check.answers[office]
           == if is_answer and answer is :awaited { :given(report.span) } else { answer }
       }
   }
 
-  if report.serial == @accounts[report.office].serial {
+  if report.serial == @ledger.accounts[report.office].serial {
     for edit check in @checks { check.receive(report.office, report.span) }
   }
 
-  var account = copy @accounts[report.office]
+  var account = copy @ledger.accounts[report.office]
   account.receive(now, report, @timeout)
-  @digest.put(edit @accounts, report.office, account)
+  @ledger.put(report.office, account)
 }
 
 // Calls each office that doesn't already owe an answer.
 pub fn Coordinator.call_roll(edit self, now: Duration) {
   claim is_only_about_calls(self, old self)
-  claim every office, account in @accounts {
-    before = (old @accounts)[office]
+  claim every office, account in @ledger.accounts {
+    before = (old @ledger.accounts)[office]
     if before.standing is :recalled(_, _) or before.call is not none {
       account.call == before.call
     } else {
@@ -406,19 +409,18 @@ pub fn Coordinator.call_roll(edit self, now: Duration) {
     }
   }
 
-  for edit account in @accounts { account.call_roll(now) }
-  @digest = Digest.of(@accounts, @timeout)
+  @ledger.edit_each((_, edit account) => account.call_roll(now))
 }
 
 // Takes in an office's answer to a roll call. It doesn't answer a recall.
 pub fn Coordinator.receive_here(edit self, office: OfficeId) {
-  require office < @accounts.size
+  require office < @ledger.accounts.size
   claim is_only_about_calls(self, old self)
-  claim every id, account in @accounts {
-    account.call == if id == office { none } else { (old @accounts)[id].call }
+  claim every id, account in @ledger.accounts {
+    account.call == if id == office { none } else { (old @ledger.accounts)[id].call }
   }
 
-  @digest.put(edit @accounts, office, Account { ..@accounts[office], call: none })
+  @ledger.put(office, Account { ..@ledger.accounts[office], call: none })
 }
 
 // No allowance or count has changed, nor anything else but the roll calls.
@@ -429,23 +431,25 @@ pub spec fn is_only_about_calls(after: Coordinator, before: Coordinator) -> Bool
     and after.checks == before.checks
     and after.checks_begun == before.checks_begun
     and after.assumed_at == before.assumed_at
-    and after.accounts.size == before.accounts.size
-    and every office, account in after.accounts {
-      identical(account, Account { ..before.accounts[office], call: account.call })
+    and after.ledger.accounts.size == before.ledger.accounts.size
+    and every office, account in after.ledger.accounts {
+      identical(account, Account { ..before.ledger.accounts[office], call: account.call })
     }
 }
 
 pub fn Coordinator.decide(edit self, now: Duration) -> News {
   proved require @hushes_only_for_a_fall()
-  claim @target == old @target and @accounts.size == (old @accounts).size
+  claim @target == old @target and @ledger.accounts.size == (old @ledger.accounts).size
 
   // However long an office has been silent, it keeps what it was allowed.
-  claim every office, account in @accounts { account.may_follow((old @accounts)[office]) }
+  claim every office, account in @ledger.accounts {
+    account.may_follow((old @ledger.accounts)[office])
+  }
 
   // A grant leaves room for every office, reachable or not, to use all that it may be holding.
-  claim every office, account in @accounts {
-    if account.held() != (old @accounts)[office].held() {
-      is_on_side(assumed_sum(@accounts), @target, @side)
+  claim every office, account in @ledger.accounts {
+    if account.held() != (old @ledger.accounts)[office].held() {
+      is_on_side(assumed_sum(@ledger.accounts), @target, @side)
     }
   }
 
@@ -458,56 +462,58 @@ pub fn Coordinator.decide(edit self, now: Duration) -> News {
 
   claim @has_grounds_for(result.assumption, now)
   claim @has_acted(now)
-  claim are_new_orders_due(@accounts, old @accounts, now)
+  claim are_new_orders_due(@ledger.accounts, old @ledger.accounts, now)
   claim is_assumption_announced(result, (old self).is_assuming(), @is_assuming())
   claim @has_told_who_is_lost(now)
-  claim is_contact_announced(result.contacts, old @accounts, @accounts)
-  claim every office, account in @accounts { is_wait_kept(account, (old @accounts)[office], now) }
+  claim is_contact_announced(result.contacts, old @ledger.accounts, @ledger.accounts)
+  claim every office, account in @ledger.accounts {
+    is_wait_kept(account, (old @ledger.accounts)[office], now)
+  }
 
   // A crossing is confirmed exactly when a check bears it out, and any answer that's still owed is
   // an unreachable office's. The alert names those that the check did without.
   claim (result.confirmation is not none)
-    == (not is_waiting(old @accounts, now, @timeout)
+    == (not is_waiting(old @ledger.accounts, now, @timeout)
       and any check in old @checks { check.is_proof(old @side, @target) })
   claim if result.confirmation is some(:confirmed(_, as_of, without)) {
     any check in old @checks {
       check.began == as_of
         and check.is_proof(old @side, @target)
-        and lists_missing(without, check, old @accounts)
+        and lists_missing(without, check, old @ledger.accounts)
     }
   }
 
   // An office comes to count as 0 when a rise is confirmed without it, and at no other time.
-  claim every office, account in @accounts {
+  claim every office, account in @ledger.accounts {
     account.is_left_out
       == if result.confirmation is some(:confirmed(_, _, without)) {
         without.has(office)
       } else {
-        (old @accounts)[office].is_left_out
+        (old @ledger.accounts)[office].is_left_out
       }
   }
 
   // A fall that's confirmed while offices are hushed is followed by a recall, and not by a check.
-  claim if not is_waiting(old @accounts, now, @timeout)
-      and not (is_any_hushed(old @accounts) and result.confirmation is not none) {
-    @has_checked_when_due(old @accounts, old @checks_begun)
+  claim if not is_waiting(old @ledger.accounts, now, @timeout)
+      and not (is_any_hushed(old @ledger.accounts) and result.confirmation is not none) {
+    @has_checked_when_due(old @ledger.accounts, old @checks_begun)
   } else {
     @checks_begun == old @checks_begun
   }
 
   // If every office has answered, and their counts haven't crossed, they all get an allowance. If
   // some were hushed, they're all recalled first.
-  claim if are_all_released(old @accounts)
-      and is_on_side(assumed_sum(old @accounts), @target, @side) {
-    if is_any_hushed(old @accounts) {
-      every account in @accounts { account.standing is :recalled(_, _) }
+  claim if are_all_released(old @ledger.accounts)
+      and is_on_side(assumed_sum(old @ledger.accounts), @target, @side) {
+    if is_any_hushed(old @ledger.accounts) {
+      every account in @ledger.accounts { account.standing is :recalled(_, _) }
     } else {
-      every account in @accounts { account.standing is :granted(_) }
+      every account in @ledger.accounts { account.standing is :granted(_) }
     }
   }
 
   claim @has_dated_assumption(result.assumption, old @assumed_at, now)
-  claim @has_hushed_when_due(old @accounts, now)
+  claim @has_hushed_when_due(old @ledger.accounts, now)
   claim @hushes_only_for_a_fall()
 
   claim @has_kept_checks(old self, now)
@@ -518,22 +524,22 @@ pub fn Coordinator.decide(edit self, now: Duration) -> News {
   confirmation = @conclude_check()
 
   // A confirmation changes how an office counts only if it's a rise, and that office is missing.
-  prove if @side == :below or are_all_released(old @accounts) {
-    every office, account in @accounts {
-      account.assumed_count() == (old @accounts)[office].assumed_count()
+  prove if @side == :below or are_all_released(old @ledger.accounts) {
+    every office, account in @ledger.accounts {
+      account.assumed_count() == (old @ledger.accounts)[office].assumed_count()
     }
   }
 
-  prove released_sum(@accounts) == released_sum(old @accounts)
-  prove are_all_released(@accounts) == are_all_released(old @accounts)
-  prove is_any_hushed(@accounts) == is_any_hushed(old @accounts)
+  prove released_sum(@ledger.accounts) == released_sum(old @ledger.accounts)
+  prove are_all_released(@ledger.accounts) == are_all_released(old @ledger.accounts)
+  prove is_any_hushed(@ledger.accounts) == is_any_hushed(old @ledger.accounts)
   proof totals_are_right(self)
 
   // A hushed office's count may be an hour old, so it's recalled before any withdrawal or grant.
   // Any check is dropped, or it could confirm a fall while that recall is still unanswered.
-  if @digest.totals.hushed > 0 and not @has_reason_to_hush() {
+  if @ledger.totals.hushed > 0 and not @has_reason_to_hush() {
     @checks.clear()
-    recall_all(edit @accounts, edit @digest, now)
+    recall_all(edit @ledger, now)
     if @is_awaiting(now) { return News { contacts, confirmation } }
   }
 
@@ -552,8 +558,8 @@ fn Coordinator.is_long_fall(self, now: Duration) -> Bool {
 }
 
 fn Coordinator.hush_released(edit self, now: Duration) {
-  claim every office, account in @accounts {
-    before = (old @accounts)[office]
+  claim every office, account in @ledger.accounts {
+    before = (old @ledger.accounts)[office]
     identical(account, Account {
       ..before,
       is_hushed: before.is_released(),
@@ -561,57 +567,42 @@ fn Coordinator.hush_released(edit self, now: Duration) {
     })
   }
 
-  claim are_new_orders_due(@accounts, old @accounts, now)
-  claim assumed_sum(@accounts) == assumed_sum(old @accounts)
+  claim are_new_orders_due(@ledger.accounts, old @ledger.accounts, now)
+  claim assumed_sum(@ledger.accounts) == assumed_sum(old @ledger.accounts)
 
-  if @digest.totals.hushed == @digest.totals.released { return }
+  if @ledger.totals.hushed == @ledger.totals.released { return }
 
-  for edit account in @accounts { account.hush(now) }
-  @digest = Digest.of(@accounts, @timeout)
+  @ledger.edit_each((_, edit account) => account.hush(now))
 }
 
 fn Coordinator.is_awaiting(self, now: Duration) -> Bool {
   proved require @has_told_who_is_lost(now)
-  claim result == is_waiting(@accounts, now, @timeout)
+  claim result == is_waiting(@ledger.accounts, now, @timeout)
 
-  @digest.totals.awaited > 0
+  @ledger.totals.awaited > 0
 }
 
 fn Coordinator.update_contacts(edit self, now: Duration) -> List<Alert> {
-  claim is_contact_announced(result, old @accounts, @accounts)
-  claim every office, account in @accounts {
-    before = (old @accounts)[office]
+  claim is_contact_announced(result, old @ledger.accounts, @ledger.accounts)
+  claim every office, account in @ledger.accounts {
+    before = (old @ledger.accounts)[office]
     identical(account, Account { ..before, is_lost: is_overdue(before, now, @timeout) })
   }
 
-  claim assumed_sum(@accounts) == assumed_sum(old @accounts)
-  claim released_sum(@accounts) == released_sum(old @accounts)
+  claim assumed_sum(@ledger.accounts) == assumed_sum(old @ledger.accounts)
+  claim released_sum(@ledger.accounts) == released_sum(old @ledger.accounts)
 
-  if not @digest.may_have_contact_news(now) { return [] }
+  if not @ledger.may_have_contact_news(now) { return [] }
 
-  lines = note_contacts(edit @accounts, now, @timeout)
-  @digest = Digest.of(@accounts, @timeout)
-  lines
-}
-
-fn note_contacts(edit accounts: [Account], now: Duration, timeout: Timeout) -> List<Alert> {
-  claim is_contact_announced(result, old accounts, accounts)
-  claim every office, account in accounts {
-    before = (old accounts)[office]
-    identical(account, Account { ..before, is_lost: is_overdue(before, now, timeout) })
-  }
-
-  claim assumed_sum(accounts) == assumed_sum(old accounts)
-  claim released_sum(accounts) == released_sum(old accounts)
-
+  timeout = @timeout
   var lines = List<Alert>()
-  for office in 0..accounts.size {
-    is_lost = accounts[office].is_unreachable(now, timeout)
-    if is_lost == accounts[office].is_lost { continue }
+  @ledger.edit_each((office, edit account) => {
+    is_lost = account.is_unreachable(now, timeout)
+    if is_lost == account.is_lost { return }
 
-    accounts[office].is_lost = is_lost
+    account.is_lost = is_lost
     lines.push(if is_lost { :lost(office) } else { :back(office) })
-  }
+  })
 
   lines
 }
@@ -619,36 +610,37 @@ fn note_contacts(edit accounts: [Account], now: Duration, timeout: Timeout) -> L
 // Grants, recalls or begins a check, once no answer is awaited. It may assume a crossing, or
 // withdraw one.
 fn Coordinator.rebalance(edit self, now: Duration) -> Alert? {
-  proved require not is_waiting(@accounts, now, @timeout) and @has_told_who_is_lost(now)
-  proved require if is_any_hushed(@accounts) {
-    @is_assuming() and not is_on_side(assumed_sum(@accounts), @target, @side)
+  proved require not is_waiting(@ledger.accounts, now, @timeout) and @has_told_who_is_lost(now)
+  proved require if is_any_hushed(@ledger.accounts) {
+    @is_assuming() and not is_on_side(assumed_sum(@ledger.accounts), @target, @side)
   }
 
   claim @has_told_who_is_lost(now)
   claim @has_dated_assumption(result, old @assumed_at, now)
-  claim if is_any_hushed(old @accounts) { @is_assuming() }
+  claim if is_any_hushed(old @ledger.accounts) { @is_assuming() }
   claim @has_acted(now) and @has_grounds_for(result, now)
-  claim @has_checked_when_due(old @accounts, old @checks_begun)
-  claim if are_all_released(old @accounts)
-      and is_on_side(assumed_sum(old @accounts), @target, @side) {
-    every account in @accounts { account.standing is :granted(_) }
+  claim @has_checked_when_due(old @ledger.accounts, old @checks_begun)
+  claim if are_all_released(old @ledger.accounts)
+      and is_on_side(assumed_sum(old @ledger.accounts), @target, @side) {
+    every account in @ledger.accounts { account.standing is :granted(_) }
   }
 
   claim @target == old @target and @timeout == old @timeout and @side == old @side
-  claim are_new_orders_due(@accounts, old @accounts, now)
+  claim are_new_orders_due(@ledger.accounts, old @ledger.accounts, now)
   claim is_assumption_announced(
     News { assumption: result },
     (old self).is_assuming(),
     @is_assuming(),
   )
-  claim every office, account in @accounts {
-    before = (old @accounts)[office]
+  claim every office, account in @ledger.accounts {
+    before = (old @ledger.accounts)[office]
     account.may_follow(before)
       and is_wait_kept(account, before, now)
       and account.is_lost == before.is_lost
       and account.is_left_out == before.is_left_out
       and (before.is_hushed or not account.is_hushed)
-      and (account.held() == before.held() or is_on_side(assumed_sum(@accounts), @target, @side))
+      and (account.held() == before.held()
+        or is_on_side(assumed_sum(@ledger.accounts), @target, @side))
   }
 
   claim @has_kept_checks(old self, now)
@@ -656,15 +648,15 @@ fn Coordinator.rebalance(edit self, now: Duration) -> Alert? {
   proof totals_are_right(self)
   reserve = room(@assumed_total(), @target, @side)
   if reserve >= 0 and not @is_worth_recalling(reserve) {
-    grant_released(edit @accounts, edit @digest, now, @side, reserve)
+    grant_released(edit @ledger, now, @side, reserve)
     @checks.clear()
     return if @assumed_at.take() is not none { :withdrawn(@side.opposite()) } else { none }
   }
 
-  if @digest.totals.released == @accounts.size {
+  if @ledger.totals.released == @ledger.accounts.size {
     @begin_check(now)
-  } else if @digest.totals.granted > 0 {
-    recall_all(edit @accounts, edit @digest, now)
+  } else if @ledger.totals.granted > 0 {
+    recall_all(edit @ledger, now)
   }
 
   // A new recall isn't always awaited, since it may have taken the place of an overdue roll call.
@@ -681,30 +673,29 @@ fn Coordinator.rebalance(edit self, now: Duration) -> Alert? {
 }
 
 fn Coordinator.can_rise_without_the_missing(self) -> Bool {
-  claim result == (@side == :below and released_sum(@accounts) >= @target)
+  claim result == (@side == :below and released_sum(@ledger.accounts) >= @target)
 
-  @side == :below and @digest.totals.released_count >= @target
+  @side == :below and @ledger.totals.released_count >= @target
 }
 
 fn Coordinator.begin_check(edit self, now: Duration) {
   answers: List<Answer> =
-    @accounts.map(account => if account.is_released() { :awaited } else { :not_asked })
+    @ledger.accounts.map(account => if account.is_released() { :awaited } else { :not_asked })
   @checks.retain(check => check.is_open())
   @checks.push(Check.new(@checks_begun, now, answers))
   @checks_begun += 1
-  recall_all(edit @accounts, edit @digest, now)
+  recall_all(edit @ledger, now)
 }
 
 // Whether some office needs an allowance, and the others may be holding far more than the reserve.
 fn Coordinator.is_worth_recalling(self, reserve: Int) -> Bool {
-  @digest.totals.released > 0 and @digest.totals.recallable > reserve * recall_ratio
+  @ledger.totals.released > 0 and @ledger.totals.recallable > reserve * recall_ratio
 }
 
 // Changes sides if a check has shown a crossing.
 fn Coordinator.conclude_check(edit self) -> Alert? {
   check = @checks[try find_latest_proof(@checks, @side, @target)]
-  missing = leave_out_the_missing(edit @accounts, check)
-  @digest = Digest.of(@accounts, @timeout)
+  missing = leave_out_the_missing(edit @ledger, check)
   began = check.began
   @checks.clear()
   @side = @side.opposite()
@@ -726,90 +717,86 @@ fn find_latest_proof(checks: [Check], side: Side, target: Target) -> Size? {
   none
 }
 
-fn leave_out_the_missing(edit accounts: [Account], check: Check) -> List<OfficeId> {
-  require check.answers.size == accounts.size
-  claim lists_missing(result, check, old accounts)
-  claim every office, account in accounts {
-    identical(account, Account { ..(old accounts)[office], is_left_out: result.has(office) })
+fn leave_out_the_missing(edit ledger: Ledger, check: Check) -> List<OfficeId> {
+  require check.answers.size == ledger.accounts.size
+  claim ledger.timeout == old ledger.timeout and ledger.accounts.size == (old ledger.accounts).size
+  claim lists_missing(result, check, old ledger.accounts)
+  claim every office, account in ledger.accounts {
+    identical(account, Account { ..(old ledger.accounts)[office], is_left_out: result.has(office) })
   }
 
   var missing = List<OfficeId>()
-  for office in 0..accounts.size {
-    is_missing = check.answers[office] is not :given(_) and not accounts[office].is_released()
-    accounts[office].is_left_out = is_missing
-    if is_missing { missing.push(office) }
-  }
+  ledger.edit_each((office, edit account) => {
+    account.is_left_out = check.answers[office] is not :given(_) and not account.is_released()
+    if account.is_left_out { missing.push(office) }
+  })
 
   missing
 }
 
 fn Coordinator.unreachable_offices(self, now: Duration) -> List<OfficeId> {
-  claim lists_overdue(result, @accounts, now, @timeout)
+  claim lists_overdue(result, @ledger.accounts, now, @timeout)
 
   var offices = List<OfficeId>()
-  for office, account in @accounts {
+  for office, account in @ledger.accounts {
     if account.is_unreachable(now, @timeout) { offices.push(office) }
   }
 
   offices
 }
 
-fn recall_all(edit accounts: [Account], edit digest: Digest, now: Duration) {
-  proved require every account in accounts {
+fn recall_all(edit ledger: Ledger, now: Duration) {
+  proved require every account in ledger.accounts {
     if account.standing is :recalled(_, _) { account.call is none and not account.is_hushed }
   }
 
-  claim digest.describes(accounts) and digest.timeout == old digest.timeout
-  claim not is_any_hushed(accounts)
-  claim every office, account in accounts {
-    before = (old accounts)[office]
+  claim ledger.timeout == old ledger.timeout
+  claim not is_any_hushed(ledger.accounts)
+  claim every office, account in ledger.accounts {
+    before = (old ledger.accounts)[office]
     account.may_follow(before)
       and account.held() == before.held()
+      and account.is_lost == before.is_lost
+      and account.is_left_out == before.is_left_out
       and account.serial == before.serial + if before.standing is :recalled(_, _) { 0 } else { 1 }
   }
 
-  claim every office, account in accounts {
-    account.standing is :recalled(_, _) and is_wait_kept(account, (old accounts)[office], now)
+  claim every office, account in ledger.accounts {
+    account.standing is :recalled(_, _)
+      and is_wait_kept(account, (old ledger.accounts)[office], now)
   }
 
-  claim are_new_orders_due(accounts, old accounts, now)
-  claim assumed_sum(accounts) == assumed_sum(old accounts) and released_sum(accounts) == 0
+  claim are_new_orders_due(ledger.accounts, old ledger.accounts, now)
+  claim assumed_sum(ledger.accounts) == assumed_sum(old ledger.accounts)
+    and released_sum(ledger.accounts) == 0
 
-  for edit account in accounts { account.recall(now) }
-  digest = Digest.of(accounts, digest.timeout)
+  ledger.edit_each((_, edit account) => account.recall(now))
 }
 
 // Gives each office that has no allowance its share of the reserve.
-fn grant_released(
-  edit accounts: [Account],
-  edit digest: Digest,
-  now: Duration,
-  side: Side,
-  reserve: Int,
-) {
+fn grant_released(edit ledger: Ledger, now: Duration, side: Side, reserve: Int) {
   require reserve >= 0
-  proved require digest.describes(accounts)
-  proved require every account in accounts { not account.is_hushed }
-  claim digest.describes(accounts) and digest.timeout == old digest.timeout
-  claim every office, account in accounts {
-    is_granted_if_released(account, (old accounts)[office], side)
+  proved require every account in ledger.accounts { not account.is_hushed }
+  claim ledger.timeout == old ledger.timeout
+  claim every office, account in ledger.accounts {
+    is_granted_if_released(account, (old ledger.accounts)[office], side)
   }
 
-  claim are_new_orders_due(accounts, old accounts, now)
-  claim toward(side, assumed_sum(accounts) - assumed_sum(old accounts)) <= reserve
+  claim are_new_orders_due(ledger.accounts, old ledger.accounts, now)
+  claim toward(side, assumed_sum(ledger.accounts) - assumed_sum(old ledger.accounts)) <= reserve
 
-  if digest.totals.released == 0 { return }
+  if ledger.totals.released == 0 { return }
 
-  extras = shares.divide(reserve, accounts.map(account => account.pace), side)
-  for office in 0..accounts.size {
-    invariant toward(side, assumed_sum(accounts) - assumed_sum(old accounts))
+  extras = shares.divide(reserve, ledger.accounts.map(account => account.pace), side)
+  for office in 0..ledger.accounts.size {
+    invariant toward(side, assumed_sum(ledger.accounts) - assumed_sum(old ledger.accounts))
       <= extras[..office].sum()
 
-    if not accounts[office].is_released() { continue }
+    if not ledger.accounts[office].is_released() { continue }
 
-    var account = copy accounts[office]
+    var account = copy ledger.accounts[office]
     account.grant(now, side, extras[office])
-    digest.put(edit accounts, office, account)
+    ledger.put(office, account)
   }
 }
 
@@ -834,32 +821,35 @@ spec fn toward(side: Side, change: Int) -> Int {
 pub fn Coordinator.take_orders(edit self, now: Duration) -> List<Message> {
   claim @target == old @target
     and @side == old @side
-    and is_only_rescheduled(@accounts, old @accounts)
+    and is_only_rescheduled(@ledger.accounts, old @ledger.accounts)
   claim @checks == old @checks and @checks_begun == old @checks_begun
   claim @assumed_at == old @assumed_at
-  claim assumed_sum(@accounts) == assumed_sum(old @accounts)
-  claim is_contact_announced([], old @accounts, @accounts)
-  claim every office, account in @accounts { account.call == (old @accounts)[office].call }
-  claim every order in result { is_latest(order, @accounts) }
-  claim every office, before in old @accounts {
+  claim assumed_sum(@ledger.accounts) == assumed_sum(old @ledger.accounts)
+  claim is_contact_announced([], old @ledger.accounts, @ledger.accounts)
+  claim every office, account in @ledger.accounts {
+    account.call == (old @ledger.accounts)[office].call
+  }
+
+  claim every order in result { is_latest(order, @ledger.accounts) }
+  claim every office, before in old @ledger.accounts {
     if before.next_send is some(retry) and retry.due <= now {
       any order in result { order.office() == office }
     }
   }
 
-  due = @digest.alarms.due(now)
+  due = @ledger.alarms.due(now)
   var orders = List<Message>()
   for done, office in due {
-    invariant every id, before in old @accounts {
+    invariant every id, before in old @ledger.accounts {
       if before.next_send is some(retry) and retry.due <= now {
         (any order in orders { order.office() == id })
-          or (@accounts[id].next_send == before.next_send and due[done..].has(id))
+          or (@ledger.accounts[id].next_send == before.next_send and due[done..].has(id))
       }
     }
 
-    var account = copy @accounts[office]
+    var account = copy @ledger.accounts[office]
     if account.take_due(office, now, @timeout) is some(order) {
-      @digest.put(edit @accounts, office, account)
+      @ledger.put(office, account)
       orders.push(order)
     }
   }
@@ -870,29 +860,29 @@ pub fn Coordinator.take_orders(edit self, now: Duration) -> List<Message> {
 // Returns the offices whose roll call is due to be sent.
 pub fn Coordinator.take_calls(edit self, now: Duration) -> List<OfficeId> {
   claim is_only_about_calls(self, old self)
-  claim assumed_sum(@accounts) == assumed_sum(old @accounts)
-  claim every office in result { office < @accounts.size }
-  claim every office, before in old @accounts {
-    @accounts[office].call?.since == before.call?.since
+  claim assumed_sum(@ledger.accounts) == assumed_sum(old @ledger.accounts)
+  claim every office in result { office < @ledger.accounts.size }
+  claim every office, before in old @ledger.accounts {
+    @ledger.accounts[office].call?.since == before.call?.since
       and result.has(office) == (before.call is some(call) and call.next_send.due <= now)
   }
 
-  due = @digest.alarms.due(now)
+  due = @ledger.alarms.due(now)
   var offices = List<OfficeId>()
   for done, office in due {
-    invariant every id, before in old @accounts {
+    invariant every id, before in old @ledger.accounts {
       is_due = before.call is some(call) and call.next_send.due <= now
-      @accounts[id].call?.since == before.call?.since
+      @ledger.accounts[id].call?.since == before.call?.since
         and if offices.has(id) {
           is_due
         } else {
-          @accounts[id].call == before.call and (not is_due or due[done..].has(id))
+          @ledger.accounts[id].call == before.call and (not is_due or due[done..].has(id))
         }
     }
 
-    var account = copy @accounts[office]
+    var account = copy @ledger.accounts[office]
     if account.take_due_call(now, @timeout) {
-      @digest.put(edit @accounts, office, account)
+      @ledger.put(office, account)
       offices.push(office)
     }
   }
@@ -926,20 +916,20 @@ pub spec fn is_latest(message: Message, accounts: [Account]) -> Bool {
 }
 
 pub fn Coordinator.next_wake(self) -> Duration? {
-  claim every account in @accounts {
+  claim every account in @ledger.accounts {
     if account.next_send is some(retry) { result is some(at) and at <= retry.due }
   }
 
-  claim every account in @accounts {
+  claim every account in @ledger.accounts {
     if account.call is some(call) { result is some(at) and at <= call.next_send.due }
   }
 
   // It wakes in time to say that an office is lost.
-  claim every account in @accounts {
+  claim every account in @ledger.accounts {
     if not account.is_lost and account.asked_at() is some(since) {
       result is some(at) and at <= since + @timeout * 7
     }
   }
 
-  @digest.alarms.soonest()
+  @ledger.alarms.soonest()
 }

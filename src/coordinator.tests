@@ -23,8 +23,8 @@ fn describe_order(message: Message) -> Text {
 
 // The office answers its latest order with this count. Its span is just that, or goes from `low`.
 fn Coordinator.hear(edit self, now: Duration, office: Size, count: Int, low: Int? = none) {
-  serial = @accounts[office].serial
-  changes = @accounts[office].changes + 1
+  serial = @ledger.accounts[office].serial
+  changes = @ledger.accounts[office].changes + 1
   span = if low is some(dip) { Span { low: dip, high: max(count, dip) } } else { Span.at(count) }
   @receive(now, Report { office, serial, count, changes, span })
 }
@@ -79,7 +79,7 @@ test "an office that was busy loses its share to one that's busy now" {
   }
 
   expect coordinator.alerts_at(4h) == []
-  extras = coordinator.accounts.map(account => account.assumed_count() - account.count)
+  extras = coordinator.ledger.accounts.map(account => account.assumed_count() - account.count)
   expect extras[1] > 2 * extras[0]
 }
 
@@ -140,7 +140,7 @@ test "counts that reach the target aren't a crossing if one dipped in between" {
   var coordinator = checking()
   coordinator.hear(102s, 0, 70)
   dipped = Span { low: 29, high: 30 }
-  serial = coordinator.accounts[1].serial
+  serial = coordinator.ledger.accounts[1].serial
   coordinator.receive(102s, Report { office: 1, serial, count: 30, changes: 32, span: dipped })
   expect coordinator.orders_at(102s) == "0:recall 1:recall"
   expect coordinator.side == :below
@@ -340,14 +340,14 @@ fn risen_without_one() -> Coordinator {
 
 test "an office that a rise was confirmed without keeps its ceiling, and counts as 0" {
   coordinator = risen_without_one()
-  expect coordinator.accounts[1].held()?.bound == 37 and coordinator.assumed_total() == 105
+  expect coordinator.ledger.accounts[1].held()?.bound == 37 and coordinator.assumed_total() == 105
 }
 
 test "it gets a floor when it's back" {
   var coordinator = risen_without_one()
   coordinator.hear(1h, 1, 50)
   expect coordinator.alerts_at(1h) == [:back(1)]
-  expect coordinator.accounts[1].held()?.side == :above
+  expect coordinator.ledger.accounts[1].held()?.side == :above
 }
 
 test "if the others fall short, the fall is only assumed until it's back" {
@@ -382,7 +382,7 @@ test "an office that comes back during a check that didn't ask it adds nothing t
   coordinator.hear(202s, 0, 100, low)
   expect coordinator.decide(202s).confirmation
     == if low == 100 { :confirmed(:above, 200s, []) } else { none }
-  expect coordinator.accounts[1].assumed_count() > 0
+  expect coordinator.ledger.accounts[1].assumed_count() > 0
 }
 
 test "an office that's lost during a check is done without, if the others are enough" {

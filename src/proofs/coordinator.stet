@@ -1,10 +1,10 @@
 // Why the coordinator's claims hold.
 part of coordinator
 
-// The digest's totals answer each question as a look at every account would.
+// The ledger's totals answer each question as a look at every account would.
 proof fn totals_are_right(coordinator: Coordinator) {
-  spec totals = coordinator.digest.totals
-  spec accounts = coordinator.accounts
+  spec totals = coordinator.ledger.totals
+  spec accounts = coordinator.ledger.accounts
   claim totals.assumed_count == assumed_sum(accounts)
   claim (totals.released == accounts.size) == are_all_released(accounts)
   claim (totals.released > 0) == any account in accounts { account.is_released() }
