@@ -63,18 +63,6 @@ pub fn Account.recallable(self) -> Int {
   }
 }
 
-// What may happen to an account when no report has come: it's left as it was, or the office gets a
-// new order, which changes what it may hold only if it had confirmed that it held nothing.
-// Either way, its count stays as it was reported. Only a recall ends a hush.
-pub spec fn Account.may_follow(self, before: Account) -> Bool {
-  is_same = @serial == before.serial and @standing == before.standing
-  is_new_order = @serial == before.serial + 1 and not @is_released()
-  @count == before.count
-    and @changes == before.changes
-    and (is_same or (is_new_order and (before.is_released() or @held() == before.held())))
-    and if before.is_hushed { @is_hushed or @standing is :recalled(_, _) }
-}
-
 pub fn Account.is_released(self) -> Bool { @standing is :released(_) }
 
 pub fn Account.released_count(self) -> Int {

@@ -18,7 +18,7 @@ import ./protocol { Message, OfficeId, Report, Side, Span, is_on_side }
 import ./retry { Timeout }
 import ./shares
 
-part proofs/coordinator
+part coordinator/messages, coordinator/vocabulary, proofs/coordinator
 
 // Allowances are worth recalling when they add up to more than this many times the reserve.
 const recall_ratio = 16
@@ -104,224 +104,6 @@ pub type Coordinator {
     if account.is_hushed { account.is_released() }
   }
 
-pub spec fn assumed_sum(accounts: [Account]) -> Int {
-  accounts.sum(account => account.assumed_count())
-}
-
-pub spec fn are_all_released(accounts: [Account]) -> Bool {
-  every account in accounts { account.is_released() }
-}
-
-// An office that a check asked holds nothing, and is recalled until it answers.
-spec fn fits(check: Check, accounts: [Account]) -> Bool {
-  check.answers.size == accounts.size and every office, account in accounts {
-    match check.answers[office] {
-      :not_asked => account.standing is not :granted(_)
-      :awaited => account.standing is :recalled(none, _) and not account.is_left_out
-      :given(_) => account.held() is none and not account.is_left_out
-    }
-  }
-}
-
-// The counts of the offices that have answered their latest order.
-spec fn released_sum(accounts: [Account]) -> Int {
-  accounts.sum(account => if account.is_released() { account.count } else { 0 })
-}
-
-// The check began now. It has asked each office that had answered its last order, and no other.
-pub spec fn is_new(check: Check, now: Duration, accounts: [Account], before: [Account]) -> Bool {
-  check.began == now
-    and check.answers.size == accounts.size == before.size
-    and every office, account in accounts {
-      if before[office].is_released() {
-        check.answers[office] == :awaited and account.serial == before[office].serial + 1
-      } else {
-        check.answers[office] == :not_asked
-      }
-    }
-}
-
-// A recall or a roll call has gone unanswered for 7 timeouts. This repeats the rule in NOTES.md,
-// and doesn't use the code's version of it, so that a slip there can't change the claims too.
-spec fn is_overdue(account: Account, now: Duration, timeout: Timeout) -> Bool {
-  if account.standing is :recalled(_, since) {
-    now - since >= timeout * 7
-  } else {
-    account.call is some(call) and now - call.since >= timeout * 7
-  }
-}
-
-// The wait for an answer counts from the recall, or from the roll call whose place it took, and is
-// never started again. Any other call is left as it was.
-spec fn is_wait_kept(account: Account, before: Account, now: Duration) -> Bool {
-  if before.standing is :recalled(_, _) {
-    account.standing == before.standing and account.serial == before.serial and account.call is none
-  } else if account.standing is :recalled(_, since) {
-    account.call is none and since == (before.call?.since else now)
-  } else {
-    account.call == before.call
-  }
-}
-
-// Some office still has time to answer a recall.
-spec fn is_waiting(accounts: [Account], now: Duration, timeout: Timeout) -> Bool {
-  any account in accounts {
-    account.standing is :recalled(_, _) and not is_overdue(account, now, timeout)
-  }
-}
-
-// Unless it's waiting for an answer, a crossing stands as assumed exactly when the total has
-// crossed with the unreachable at their allowances. That's so on either side of the target. If it
-// hasn't crossed, no office that has given up its allowance is left without a new one.
-pub spec fn Coordinator.has_acted(self, now: Duration) -> Bool {
-  has_crossed = not is_on_side(assumed_sum(@ledger.accounts), @target, @side)
-  if not is_waiting(@ledger.accounts, now, @timeout) {
-    @is_assuming() == has_crossed
-      and (has_crossed or every account in @ledger.accounts { not account.is_released() })
-  }
-}
-
-// A check begins when every office has answered and their counts have crossed, or when the rest are
-// unreachable and those that answered reach the target by themselves. It begins at no other time.
-spec fn Coordinator.has_checked_when_due(self, before: [Account], begun_before: Int) -> Bool {
-  is_enough = @side == :below
-    and released_sum(before) >= @target
-    and every account in before { account.standing is not :granted(_) }
-  is_due =
-    (are_all_released(before) or is_enough) and not is_on_side(assumed_sum(before), @target, @side)
-  @checks_begun == begun_before + if is_due { 1 } else { 0 }
-}
-
-// A check that has just begun is on the list, and the others are as they were.
-spec fn Coordinator.has_kept_checks(self, before: Coordinator, now: Duration) -> Bool {
-  (@checks_begun == before.checks_begun or @checks.last()?.number == before.checks_begun)
-    and every check in @checks {
-      before.checks.has(check)
-        or (check.number == before.checks_begun
-          and is_new(check, now, @ledger.accounts, before.ledger.accounts))
-    }
-}
-
-// A crossing is assumed only if the total has crossed, with the unreachable at their allowances.
-// The alert names all of those, and there's at least one. It's withdrawn only if the total hasn't.
-pub spec fn Coordinator.has_grounds_for(self, alert: Alert?, now: Duration) -> Bool {
-  match alert {
-    some(:assumed(side, offices)) => side != @side
-      and is_on_side(assumed_sum(@ledger.accounts), @target, side)
-      and offices.size >= 1
-      and lists_overdue(offices, @ledger.accounts, now, @timeout)
-    some(:withdrawn(side)) =>
-      side != @side and is_on_side(assumed_sum(@ledger.accounts), @target, @side)
-    some(_) => false
-    none => true
-  }
-}
-
-// The list has each office whose answer is overdue, once and in order, and no other.
-spec fn lists_overdue(
-  offices: [OfficeId],
-  accounts: [Account],
-  now: Duration,
-  timeout: Timeout,
-) -> Bool {
-  is_roster(offices, accounts.size) and every office, account in accounts {
-    offices.has(office) == is_overdue(account, now, timeout)
-  }
-}
-
-// The same, for the offices that have answered neither this check nor their latest order.
-spec fn lists_missing(offices: [OfficeId], check: Check, accounts: [Account]) -> Bool {
-  check.answers.size == accounts.size
-    and is_roster(offices, accounts.size)
-    and every office, account in accounts {
-      offices.has(office) == (check.answers[office] is not :given(_) and not account.is_released())
-    }
-}
-
-spec fn is_roster(offices: [OfficeId], size: Int) -> Bool {
-  (every at in 1..offices.size { offices[at - 1] < offices[at] })
-    and every office in offices { office < size }
-}
-
-// Each new order or hush is to be sent at once, and the others when they were going to be.
-spec fn are_new_orders_due(accounts: [Account], before: [Account], now: Duration) -> Bool {
-  accounts.size == before.size and every office, account in accounts {
-    if account.serial == before[office].serial and account.is_hushed == before[office].is_hushed {
-      account.next_send == before[office].next_send
-    } else {
-      account.next_send?.due == now
-    }
-  }
-}
-
-// An alert assumes a crossing only if none is assumed, and withdraws one only if one is. Nothing
-// but an alert starts or ends an assumption, and a confirmation ends it.
-pub spec fn is_assumption_announced(news: News, was_assuming: Bool, is_assuming: Bool) -> Bool {
-  is_standing = was_assuming and news.confirmation is none
-  match news.assumption {
-    some(:assumed(_, _)) => not is_standing and is_assuming
-    some(:withdrawn(_)) => is_standing and not is_assuming
-    some(_) => false
-    none => is_assuming == is_standing
-  }
-}
-
-// An assumption dates from the alert that began it.
-spec fn Coordinator.has_dated_assumption(
-  self,
-  alert: Alert?,
-  before: Duration?,
-  now: Duration,
-) -> Bool {
-  if alert is some(:assumed(_, _)) {
-    @assumed_at == now
-  } else {
-    @assumed_at is none or @assumed_at == before
-  }
-}
-
-// There's a contact line for each office that has been lost or is back, lowest first, and no other.
-pub spec fn is_contact_announced(lines: [Alert], before: [Account], accounts: [Account]) -> Bool {
-  accounts.size == before.size
-    and (every at in 1..lines.size { subject(lines[at - 1]) < subject(lines[at]) })
-    and (every line in lines { 0 <= subject(line) < accounts.size })
-    and every office, account in accounts {
-      lines.has(:lost(office)) == (account.is_lost and not before[office].is_lost)
-        and lines.has(:back(office)) == (before[office].is_lost and not account.is_lost)
-    }
-}
-
-spec fn subject(line: Alert) -> Int {
-  if line is :lost(office) | :back(office) { office } else { -1 }
-}
-
-// An office is unreachable exactly when its latest contact line says that it's lost.
-pub spec fn Coordinator.has_told_who_is_lost(self, now: Duration) -> Bool {
-  every account in @ledger.accounts { account.is_lost == is_overdue(account, now, @timeout) }
-}
-
-pub spec fn is_any_hushed(accounts: [Account]) -> Bool {
-  any account in accounts { account.is_hushed }
-}
-
-// Offices are hushed only while a fall stands as assumed.
-pub spec fn Coordinator.hushes_only_for_a_fall(self) -> Bool {
-  if is_any_hushed(@ledger.accounts) { @is_assuming() and @side == :above }
-}
-
-// An office is hushed only once one fall has stood as assumed for two hours. From then on, each
-// that has answered is, unless some office still has time to answer a recall.
-pub spec fn Coordinator.has_hushed_when_due(self, before: [Account], now: Duration) -> Bool {
-  is_due = @side == :above and @assumed_at is some(since) and now - since >= 2h
-  @ledger.accounts.size == before.size and every office, account in @ledger.accounts {
-    if is_due and not is_waiting(@ledger.accounts, now, @timeout) {
-      account.is_hushed == account.is_released()
-    } else {
-      not account.is_hushed or before[office].is_hushed
-    }
-  }
-}
-
 pub fn Coordinator.new(offices: Size, target: Target, timeout: Timeout) -> Coordinator {
   require offices >= 1
   claim result.target == target and result.side == :below and result.ledger.accounts.size == offices
@@ -336,114 +118,13 @@ pub fn Coordinator.new(offices: Size, target: Target, timeout: Timeout) -> Coord
   Coordinator { target, timeout, ledger: Ledger.of(List.filled(offices, Account {}), timeout) }
 }
 
-pub fn Coordinator.is_assuming(self) -> Bool { @assumed_at is not none }
-
-// The worldwide total, if every office has used all that it may be holding.
-pub fn Coordinator.assumed_total(self) -> Int { @ledger.totals.assumed_count }
-
-// How far `total` can move toward the target without crossing it. It's negative if it has crossed.
-fn room(total: Int, target: Target, side: Side) -> Int {
-  match side {
-    :below => target - 1 - total
-    :above => total - target
-  }
-}
-
-pub fn Coordinator.receive(edit self, now: Duration, report: Report) {
-  require report.office < @ledger.accounts.size
-  claim @target == old @target
-    and @side == old @side
-    and @ledger.accounts.size == (old @ledger.accounts).size
-  claim @checks_begun == old @checks_begun and @assumed_at == old @assumed_at
-
-  // A report releases an office's allowance only if it's that office's answer to its latest order.
-  // Of several answers to that order, the one with the newest count stands.
-  claim every office, account in @ledger.accounts {
-    before = (old @ledger.accounts)[office]
-    is_answer = office == report.office and report.serial == before.serial
-    is_news = is_answer and (not before.is_released() or report.changes >= before.changes)
-    account.serial == before.serial
-      and account.is_lost == before.is_lost
-      and account.is_hushed == before.is_hushed
-      and account.is_left_out == (before.is_left_out and not is_news)
-      and account.standing == (if is_news { :released(report.span) } else { before.standing })
-      and account.count == (if is_news { report.count } else { before.count })
-      and account.changes == if is_news { report.changes } else { before.changes }
-  }
-
-  // Any report answers its office's roll call.
-  claim every office, account in @ledger.accounts {
-    account.call == if office == report.office { none } else { (old @ledger.accounts)[office].call }
-  }
-
-  // An answer to the latest order goes to the check that's waiting for it, however late it is.
-  claim @checks.size == (old @checks).size and every at, check in @checks {
-    before = (old @checks)[at]
-    check.number == before.number
-      and check.began == before.began
-      and every office, answer in before.answers {
-        is_answer = office == report.office and report.serial == @ledger.accounts[office].serial
-        check.answers[office]
-          == if is_answer and answer is :awaited { :given(report.span) } else { answer }
-      }
-  }
-
-  if report.serial == @ledger.accounts[report.office].serial {
-    for edit check in @checks { check.receive(report.office, report.span) }
-  }
-
-  var account = copy @ledger.accounts[report.office]
-  account.receive(now, report, @timeout)
-  @ledger.put(report.office, account)
-}
-
-// Calls each office that doesn't already owe an answer.
-pub fn Coordinator.call_roll(edit self, now: Duration) {
-  claim is_only_about_calls(self, old self)
-  claim every office, account in @ledger.accounts {
-    before = (old @ledger.accounts)[office]
-    if before.standing is :recalled(_, _) or before.call is not none {
-      account.call == before.call
-    } else {
-      account.call is some(call) and call.since == now and call.next_send.due == now
-    }
-  }
-
-  @ledger.edit_each((_, edit account) => account.call_roll(now))
-}
-
-// Takes in an office's answer to a roll call. It doesn't answer a recall.
-pub fn Coordinator.receive_here(edit self, office: OfficeId) {
-  require office < @ledger.accounts.size
-  claim is_only_about_calls(self, old self)
-  claim every id, account in @ledger.accounts {
-    account.call == if id == office { none } else { (old @ledger.accounts)[id].call }
-  }
-
-  @ledger.put(office, Account { ..@ledger.accounts[office], call: none })
-}
-
-// No allowance or count has changed, nor anything else but the roll calls.
-pub spec fn is_only_about_calls(after: Coordinator, before: Coordinator) -> Bool {
-  after.target == before.target
-    and after.timeout == before.timeout
-    and after.side == before.side
-    and after.checks == before.checks
-    and after.checks_begun == before.checks_begun
-    and after.assumed_at == before.assumed_at
-    and after.ledger.accounts.size == before.ledger.accounts.size
-    and every office, account in after.ledger.accounts {
-      identical(account, Account { ..before.ledger.accounts[office], call: account.call })
-    }
-}
-
 pub fn Coordinator.decide(edit self, now: Duration) -> News {
   proved require @hushes_only_for_a_fall()
   claim @target == old @target and @ledger.accounts.size == (old @ledger.accounts).size
 
   // However long an office has been silent, it keeps what it was allowed.
   claim every office, account in @ledger.accounts {
-    account.may_follow((old @ledger.accounts)[office])
+    may_follow(account, (old @ledger.accounts)[office])
   }
 
   // A grant leaves room for every office, reachable or not, to use all that it may be holding.
@@ -548,65 +229,6 @@ pub fn Coordinator.decide(edit self, now: Duration) -> News {
   News { contacts, confirmation, assumption }
 }
 
-// A crossing is still assumed, and the latest counts bear it out.
-fn Coordinator.has_reason_to_hush(self) -> Bool {
-  @is_assuming() and room(@assumed_total(), @target, @side) < 0
-}
-
-fn Coordinator.is_long_fall(self, now: Duration) -> Bool {
-  @side == :above and @assumed_at is some(since) and now - since >= long_fall
-}
-
-fn Coordinator.hush_released(edit self, now: Duration) {
-  claim every office, account in @ledger.accounts {
-    before = (old @ledger.accounts)[office]
-    identical(account, Account {
-      ..before,
-      is_hushed: before.is_released(),
-      next_send: account.next_send,
-    })
-  }
-
-  claim are_new_orders_due(@ledger.accounts, old @ledger.accounts, now)
-  claim assumed_sum(@ledger.accounts) == assumed_sum(old @ledger.accounts)
-
-  if @ledger.totals.hushed == @ledger.totals.released { return }
-
-  @ledger.edit_each((_, edit account) => account.hush(now))
-}
-
-fn Coordinator.is_awaiting(self, now: Duration) -> Bool {
-  proved require @has_told_who_is_lost(now)
-  claim result == is_waiting(@ledger.accounts, now, @timeout)
-
-  @ledger.totals.awaited > 0
-}
-
-fn Coordinator.update_contacts(edit self, now: Duration) -> List<Alert> {
-  claim is_contact_announced(result, old @ledger.accounts, @ledger.accounts)
-  claim every office, account in @ledger.accounts {
-    before = (old @ledger.accounts)[office]
-    identical(account, Account { ..before, is_lost: is_overdue(before, now, @timeout) })
-  }
-
-  claim assumed_sum(@ledger.accounts) == assumed_sum(old @ledger.accounts)
-  claim released_sum(@ledger.accounts) == released_sum(old @ledger.accounts)
-
-  if not @ledger.may_have_contact_news(now) { return [] }
-
-  timeout = @timeout
-  var lines = List<Alert>()
-  @ledger.edit_each((office, edit account) => {
-    is_lost = account.is_unreachable(now, timeout)
-    if is_lost == account.is_lost { return }
-
-    account.is_lost = is_lost
-    lines.push(if is_lost { :lost(office) } else { :back(office) })
-  })
-
-  lines
-}
-
 // Grants, recalls or begins a check, once no answer is awaited. It may assume a crossing, or
 // withdraw one.
 fn Coordinator.rebalance(edit self, now: Duration) -> Alert? {
@@ -634,7 +256,7 @@ fn Coordinator.rebalance(edit self, now: Duration) -> Alert? {
   )
   claim every office, account in @ledger.accounts {
     before = (old @ledger.accounts)[office]
-    account.may_follow(before)
+    may_follow(account, before)
       and is_wait_kept(account, before, now)
       and account.is_lost == before.is_lost
       and account.is_left_out == before.is_left_out
@@ -672,6 +294,99 @@ fn Coordinator.rebalance(edit self, now: Duration) -> Alert? {
   :assumed(@side.opposite(), @unreachable_offices(now))
 }
 
+pub fn Coordinator.is_assuming(self) -> Bool { @assumed_at is not none }
+
+// The worldwide total, if every office has used all that it may be holding.
+pub fn Coordinator.assumed_total(self) -> Int { @ledger.totals.assumed_count }
+
+// How far `total` can move toward the target without crossing it. It's negative if it has crossed.
+fn room(total: Int, target: Target, side: Side) -> Int {
+  match side {
+    :below => target - 1 - total
+    :above => total - target
+  }
+}
+
+// ---- Recalls, and who is lost ----
+
+// Whether some office needs an allowance, and the others may be holding far more than the reserve.
+fn Coordinator.is_worth_recalling(self, reserve: Int) -> Bool {
+  @ledger.totals.released > 0 and @ledger.totals.recallable > reserve * recall_ratio
+}
+
+fn recall_all(edit ledger: Ledger, now: Duration) {
+  proved require every account in ledger.accounts {
+    if account.standing is :recalled(_, _) { account.call is none and not account.is_hushed }
+  }
+
+  claim ledger.timeout == old ledger.timeout
+  claim not is_any_hushed(ledger.accounts)
+  claim every office, account in ledger.accounts {
+    before = (old ledger.accounts)[office]
+    may_follow(account, before)
+      and account.held() == before.held()
+      and account.is_lost == before.is_lost
+      and account.is_left_out == before.is_left_out
+      and account.serial == before.serial + if before.standing is :recalled(_, _) { 0 } else { 1 }
+  }
+
+  claim every office, account in ledger.accounts {
+    account.standing is :recalled(_, _)
+      and is_wait_kept(account, (old ledger.accounts)[office], now)
+  }
+
+  claim are_new_orders_due(ledger.accounts, old ledger.accounts, now)
+  claim assumed_sum(ledger.accounts) == assumed_sum(old ledger.accounts)
+    and released_sum(ledger.accounts) == 0
+
+  ledger.edit_each((_, edit account) => account.recall(now))
+}
+
+fn Coordinator.is_awaiting(self, now: Duration) -> Bool {
+  proved require @has_told_who_is_lost(now)
+  claim result == is_waiting(@ledger.accounts, now, @timeout)
+
+  @ledger.totals.awaited > 0
+}
+
+fn Coordinator.update_contacts(edit self, now: Duration) -> List<Alert> {
+  claim is_contact_announced(result, old @ledger.accounts, @ledger.accounts)
+  claim every office, account in @ledger.accounts {
+    before = (old @ledger.accounts)[office]
+    identical(account, Account { ..before, is_lost: is_overdue(before, now, @timeout) })
+  }
+
+  claim assumed_sum(@ledger.accounts) == assumed_sum(old @ledger.accounts)
+  claim released_sum(@ledger.accounts) == released_sum(old @ledger.accounts)
+
+  if not @ledger.may_have_contact_news(now) { return [] }
+
+  timeout = @timeout
+  var lines = List<Alert>()
+  @ledger.edit_each((office, edit account) => {
+    is_lost = account.is_unreachable(now, timeout)
+    if is_lost == account.is_lost { return }
+
+    account.is_lost = is_lost
+    lines.push(if is_lost { :lost(office) } else { :back(office) })
+  })
+
+  lines
+}
+
+fn Coordinator.unreachable_offices(self, now: Duration) -> List<OfficeId> {
+  claim lists_overdue(result, @ledger.accounts, now, @timeout)
+
+  var offices = List<OfficeId>()
+  for office, account in @ledger.accounts {
+    if account.is_unreachable(now, @timeout) { offices.push(office) }
+  }
+
+  offices
+}
+
+// ---- Checks ----
+
 fn Coordinator.can_rise_without_the_missing(self) -> Bool {
   claim result == (@side == :below and released_sum(@ledger.accounts) >= @target)
 
@@ -685,11 +400,6 @@ fn Coordinator.begin_check(edit self, now: Duration) {
   @checks.push(Check.new(@checks_begun, now, answers))
   @checks_begun += 1
   recall_all(edit @ledger, now)
-}
-
-// Whether some office needs an allowance, and the others may be holding far more than the reserve.
-fn Coordinator.is_worth_recalling(self, reserve: Int) -> Bool {
-  @ledger.totals.released > 0 and @ledger.totals.recallable > reserve * recall_ratio
 }
 
 // Changes sides if a check has shown a crossing.
@@ -734,44 +444,7 @@ fn leave_out_the_missing(edit ledger: Ledger, check: Check) -> List<OfficeId> {
   missing
 }
 
-fn Coordinator.unreachable_offices(self, now: Duration) -> List<OfficeId> {
-  claim lists_overdue(result, @ledger.accounts, now, @timeout)
-
-  var offices = List<OfficeId>()
-  for office, account in @ledger.accounts {
-    if account.is_unreachable(now, @timeout) { offices.push(office) }
-  }
-
-  offices
-}
-
-fn recall_all(edit ledger: Ledger, now: Duration) {
-  proved require every account in ledger.accounts {
-    if account.standing is :recalled(_, _) { account.call is none and not account.is_hushed }
-  }
-
-  claim ledger.timeout == old ledger.timeout
-  claim not is_any_hushed(ledger.accounts)
-  claim every office, account in ledger.accounts {
-    before = (old ledger.accounts)[office]
-    account.may_follow(before)
-      and account.held() == before.held()
-      and account.is_lost == before.is_lost
-      and account.is_left_out == before.is_left_out
-      and account.serial == before.serial + if before.standing is :recalled(_, _) { 0 } else { 1 }
-  }
-
-  claim every office, account in ledger.accounts {
-    account.standing is :recalled(_, _)
-      and is_wait_kept(account, (old ledger.accounts)[office], now)
-  }
-
-  claim are_new_orders_due(ledger.accounts, old ledger.accounts, now)
-  claim assumed_sum(ledger.accounts) == assumed_sum(old ledger.accounts)
-    and released_sum(ledger.accounts) == 0
-
-  ledger.edit_each((_, edit account) => account.recall(now))
-}
+// ---- Grants ----
 
 // Gives each office that has no allowance its share of the reserve.
 fn grant_released(edit ledger: Ledger, now: Duration, side: Side, reserve: Int) {
@@ -800,136 +473,31 @@ fn grant_released(edit ledger: Ledger, now: Duration, side: Side, reserve: Int) 
   }
 }
 
-spec fn is_granted_if_released(account: Account, before: Account, side: Side) -> Bool {
-  account.may_follow(before)
-    and account.call == before.call
-    and account.is_lost == before.is_lost
-    and account.is_left_out == before.is_left_out
-    and not account.is_hushed
-    and if before.is_released() {
-      account.standing is :granted(allowance) and allowance.side == side
-    } else {
-      account.standing == before.standing
-    }
+// ---- Hushes ----
+
+fn Coordinator.is_long_fall(self, now: Duration) -> Bool {
+  @side == :above and @assumed_at is some(since) and now - since >= long_fall
 }
 
-spec fn toward(side: Side, change: Int) -> Int {
-  if side == :below { change } else { -change }
-}
-
-// Returns the orders and hushes that are due to be sent, lowest office first.
-pub fn Coordinator.take_orders(edit self, now: Duration) -> List<Message> {
-  claim @target == old @target
-    and @side == old @side
-    and is_only_rescheduled(@ledger.accounts, old @ledger.accounts)
-  claim @checks == old @checks and @checks_begun == old @checks_begun
-  claim @assumed_at == old @assumed_at
-  claim assumed_sum(@ledger.accounts) == assumed_sum(old @ledger.accounts)
-  claim is_contact_announced([], old @ledger.accounts, @ledger.accounts)
+fn Coordinator.hush_released(edit self, now: Duration) {
   claim every office, account in @ledger.accounts {
-    account.call == (old @ledger.accounts)[office].call
+    before = (old @ledger.accounts)[office]
+    identical(account, Account {
+      ..before,
+      is_hushed: before.is_released(),
+      next_send: account.next_send,
+    })
   }
 
-  claim every order in result { is_latest(order, @ledger.accounts) }
-  claim every office, before in old @ledger.accounts {
-    if before.next_send is some(retry) and retry.due <= now {
-      any order in result { order.office() == office }
-    }
-  }
-
-  due = @ledger.alarms.due(now)
-  var orders = List<Message>()
-  for done, office in due {
-    invariant every id, before in old @ledger.accounts {
-      if before.next_send is some(retry) and retry.due <= now {
-        (any order in orders { order.office() == id })
-          or (@ledger.accounts[id].next_send == before.next_send and due[done..].has(id))
-      }
-    }
-
-    var account = copy @ledger.accounts[office]
-    if account.take_due(office, now, @timeout) is some(order) {
-      @ledger.put(office, account)
-      orders.push(order)
-    }
-  }
-
-  orders
-}
-
-// Returns the offices whose roll call is due to be sent.
-pub fn Coordinator.take_calls(edit self, now: Duration) -> List<OfficeId> {
-  claim is_only_about_calls(self, old self)
+  claim are_new_orders_due(@ledger.accounts, old @ledger.accounts, now)
   claim assumed_sum(@ledger.accounts) == assumed_sum(old @ledger.accounts)
-  claim every office in result { office < @ledger.accounts.size }
-  claim every office, before in old @ledger.accounts {
-    @ledger.accounts[office].call?.since == before.call?.since
-      and result.has(office) == (before.call is some(call) and call.next_send.due <= now)
-  }
 
-  due = @ledger.alarms.due(now)
-  var offices = List<OfficeId>()
-  for done, office in due {
-    invariant every id, before in old @ledger.accounts {
-      is_due = before.call is some(call) and call.next_send.due <= now
-      @ledger.accounts[id].call?.since == before.call?.since
-        and if offices.has(id) {
-          is_due
-        } else {
-          @ledger.accounts[id].call == before.call and (not is_due or due[done..].has(id))
-        }
-    }
+  if @ledger.totals.hushed == @ledger.totals.released { return }
 
-    var account = copy @ledger.accounts[office]
-    if account.take_due_call(now, @timeout) {
-      @ledger.put(office, account)
-      offices.push(office)
-    }
-  }
-
-  offices
+  @ledger.edit_each((_, edit account) => account.hush(now))
 }
 
-pub spec fn is_only_rescheduled(accounts: [Account], before: [Account]) -> Bool {
-  accounts.size == before.size and every office, account in accounts {
-    account.serial == before[office].serial
-      and account.standing == before[office].standing
-      and account.count == before[office].count
-      and account.changes == before[office].changes
-      and account.is_left_out == before[office].is_left_out
-      and account.is_hushed == before[office].is_hushed
-  }
-}
-
-// The message has its office's latest number. It's the grant or hush on the books, or else a
-// recall.
-pub spec fn is_latest(message: Message, accounts: [Account]) -> Bool {
-  account = accounts.get(message.office()) else return false
-  match message {
-    :order(order) => order.serial == account.serial and match order.instruction {
-      :grant(allowance) => account.standing == :granted(allowance)
-      :recall => account.standing is not :granted(_) and not account.is_hushed
-    }
-    :hush(hush) => hush.serial == account.serial and account.is_hushed
-    :report(_) | :roll_call(_) | :here(_) => false
-  }
-}
-
-pub fn Coordinator.next_wake(self) -> Duration? {
-  claim every account in @ledger.accounts {
-    if account.next_send is some(retry) { result is some(at) and at <= retry.due }
-  }
-
-  claim every account in @ledger.accounts {
-    if account.call is some(call) { result is some(at) and at <= call.next_send.due }
-  }
-
-  // It wakes in time to say that an office is lost.
-  claim every account in @ledger.accounts {
-    if not account.is_lost and account.asked_at() is some(since) {
-      result is some(at) and at <= since + @timeout * 7
-    }
-  }
-
-  @ledger.alarms.soonest()
+// A crossing is still assumed, and the latest counts bear it out.
+fn Coordinator.has_reason_to_hush(self) -> Bool {
+  @is_assuming() and room(@assumed_total(), @target, @side) < 0
 }
