@@ -1,16 +1,20 @@
 // The rules that the coordinator follows. It divides the distance to the target into allowances,
-// and keeps some in reserve. An office that runs out gets more from the reserve. When that's low,
-// the coordinator recalls every allowance, and divides the distance that's left.
+// and keeps some in reserve. `decide` and `rebalance` choose among four steps, which follow them in
+// this order:
 //
-// Counts that were reported at different times can add up to a total that never was. So when they
-// seem to have crossed, the coordinator checks: it asks every office again. It checks a rise
-// without the unreachable offices if the others' counts alone reach the target.
-//
-// A fall can't be confirmed without them, so after two hours it hushes the others. It ends a
-// hush with a recall, which is repeated until it's answered, and brings their counts up to date.
+// 1. A recall. When the reserve is low, it asks for every allowance back. An office that doesn't
+//    answer in time is lost, and counts as having used its allowance.
+// 2. A check. Counts that were reported at different times can add up to a total that never was. So
+//    when they seem to have crossed, it asks every office again. It checks a rise without the lost
+//    offices if the others' counts alone reach the target.
+// 3. A grant. If they haven't crossed, each office with no allowance gets a share of the reserve.
+// 4. A hush. A fall can't be confirmed without the lost offices, so after two hours it hushes the
+//    others. It ends a hush with a recall, which brings their counts up to date.
 //
 // Its driver calls `decide`, and then `take_orders` and `take_calls`: at the start, after each
 // `receive` and `call_roll`, after `receive_here` from an office that's lost, and at `next_wake`.
+// All but `decide` are in coordinator/messages.stet, and the claims' terms are defined in
+// coordinator/vocabulary.stet.
 import ./account { Account }
 import ./check { Answer, Check }
 import ./ledger { Ledger }
@@ -121,106 +125,42 @@ pub fn Coordinator.new(offices: Size, target: Target, timeout: Timeout) -> Coord
 pub fn Coordinator.decide(edit self, now: Duration) -> News {
   proved require @hushes_only_for_a_fall()
   claim @target == old @target and @ledger.accounts.size == (old @ledger.accounts).size
-
-  // However long an office has been silent, it keeps what it was allowed.
-  claim every office, account in @ledger.accounts {
-    may_follow(account, (old @ledger.accounts)[office])
-  }
-
-  // A grant leaves room for every office, reachable or not, to use all that it may be holding.
-  claim every office, account in @ledger.accounts {
-    if account.held() != (old @ledger.accounts)[office].held() {
-      is_on_side(assumed_sum(@ledger.accounts), @target, @side)
-    }
-  }
-
-  // The side changes when a crossing is confirmed, and at no other time.
-  claim if result.confirmation is some(alert) {
-    alert is :confirmed(side, _, _) and @side == side and side != old @side
-  } else {
-    @side == old @side
-  }
-
-  claim @has_grounds_for(result.assumption, now)
-  claim @has_acted(now)
   claim are_new_orders_due(@ledger.accounts, old @ledger.accounts, now)
-  claim is_assumption_announced(result, (old self).is_assuming(), @is_assuming())
+
+  // Recalls, and who is lost.
+  claim @has_kept_waits(old self, now)
   claim @has_told_who_is_lost(now)
   claim is_contact_announced(result.contacts, old @ledger.accounts, @ledger.accounts)
-  claim every office, account in @ledger.accounts {
-    is_wait_kept(account, (old @ledger.accounts)[office], now)
-  }
 
-  // A crossing is confirmed exactly when a check bears it out, and any answer that's still owed is
-  // an unreachable office's. The alert names those that the check did without.
-  claim (result.confirmation is not none)
-    == (not is_waiting(old @ledger.accounts, now, @timeout)
-      and any check in old @checks { check.is_proof(old @side, @target) })
-  claim if result.confirmation is some(:confirmed(_, as_of, without)) {
-    any check in old @checks {
-      check.began == as_of
-        and check.is_proof(old @side, @target)
-        and lists_missing(without, check, old @ledger.accounts)
-    }
-  }
-
-  // An office comes to count as 0 when a rise is confirmed without it, and at no other time.
-  claim every office, account in @ledger.accounts {
-    account.is_left_out
-      == if result.confirmation is some(:confirmed(_, _, without)) {
-        without.has(office)
-      } else {
-        (old @ledger.accounts)[office].is_left_out
-      }
-  }
-
-  // A fall that's confirmed while offices are hushed is followed by a recall, and not by a check.
-  claim if not is_waiting(old @ledger.accounts, now, @timeout)
-      and not (is_any_hushed(old @ledger.accounts) and result.confirmation is not none) {
-    @has_checked_when_due(old @ledger.accounts, old @checks_begun)
-  } else {
-    @checks_begun == old @checks_begun
-  }
-
-  // If every office has answered, and their counts haven't crossed, they all get an allowance. If
-  // some were hushed, they're all recalled first.
-  claim if are_all_released(old @ledger.accounts)
-      and is_on_side(assumed_sum(old @ledger.accounts), @target, @side) {
-    if is_any_hushed(old @ledger.accounts) {
-      every account in @ledger.accounts { account.standing is :recalled(_, _) }
-    } else {
-      every account in @ledger.accounts { account.standing is :granted(_) }
-    }
-  }
-
-  claim @has_dated_assumption(result.assumption, old @assumed_at, now)
-  claim @has_hushed_when_due(old @ledger.accounts, now)
-  claim @hushes_only_for_a_fall()
-
+  // Checks.
+  claim @has_checked_unless_held_up(old self, result.confirmation, now)
   claim @has_kept_checks(old self, now)
+  claim is_confirmed_when_borne_out(result.confirmation, old self, now)
+  claim @has_changed_side_only_by(result.confirmation, old @side)
+  claim @has_left_out_only_by(result.confirmation, old self)
+
+  // Grants.
+  claim @has_kept_allowances(old self)
+  claim @has_left_room(old self)
+  claim @has_granted_when_due(old self)
+
+  // Assumptions.
+  claim @has_acted(now) and @has_grounds_for(result.assumption, now)
+  claim is_assumption_announced(result, (old self).is_assuming(), @is_assuming())
+  claim @has_dated_assumption(result.assumption, old @assumed_at, now)
+
+  // Hushes.
+  claim @has_hushed_when_due(old @ledger.accounts, now) and @hushes_only_for_a_fall()
 
   contacts = @update_contacts(now)
   if @is_awaiting(now) { return News { contacts } }
 
   confirmation = @conclude_check()
-
-  // A confirmation changes how an office counts only if it's a rise, and that office is missing.
-  prove if @side == :below or are_all_released(old @ledger.accounts) {
-    every office, account in @ledger.accounts {
-      account.assumed_count() == (old @ledger.accounts)[office].assumed_count()
-    }
-  }
-
-  prove released_sum(@ledger.accounts) == released_sum(old @ledger.accounts)
-  prove are_all_released(@ledger.accounts) == are_all_released(old @ledger.accounts)
-  prove is_any_hushed(@ledger.accounts) == is_any_hushed(old @ledger.accounts)
+  proof confirmation_keeps_counts(self, old self)
   proof totals_are_right(self)
 
-  // A hushed office's count may be an hour old, so it's recalled before any withdrawal or grant.
-  // Any check is dropped, or it could confirm a fall while that recall is still unanswered.
-  if @ledger.totals.hushed > 0 and not @has_reason_to_hush() {
-    @checks.clear()
-    recall_all(edit @ledger, now)
+  if @has_outdated_hush() {
+    @end_hush(now)
     if @is_awaiting(now) { return News { contacts, confirmation } }
   }
 
@@ -237,35 +177,29 @@ fn Coordinator.rebalance(edit self, now: Duration) -> Alert? {
     @is_assuming() and not is_on_side(assumed_sum(@ledger.accounts), @target, @side)
   }
 
-  claim @has_told_who_is_lost(now)
-  claim @has_dated_assumption(result, old @assumed_at, now)
-  claim if is_any_hushed(old @ledger.accounts) { @is_assuming() }
-  claim @has_acted(now) and @has_grounds_for(result, now)
-  claim @has_checked_when_due(old @ledger.accounts, old @checks_begun)
-  claim if are_all_released(old @ledger.accounts)
-      and is_on_side(assumed_sum(old @ledger.accounts), @target, @side) {
-    every account in @ledger.accounts { account.standing is :granted(_) }
-  }
-
   claim @target == old @target and @timeout == old @timeout and @side == old @side
   claim are_new_orders_due(@ledger.accounts, old @ledger.accounts, now)
+  claim @has_kept_waits(old self, now) and @has_told_who_is_lost(now)
+  claim @has_checked_when_due(old @ledger.accounts, old @checks_begun)
+  claim @has_kept_checks(old self, now)
+  claim @has_kept_allowances(old self) and @has_left_room(old self)
+  claim @has_granted_when_due(old self)
+  claim @has_acted(now) and @has_grounds_for(result, now)
   claim is_assumption_announced(
     News { assumption: result },
     (old self).is_assuming(),
     @is_assuming(),
   )
+  claim @has_dated_assumption(result, old @assumed_at, now)
+  claim if is_any_hushed(old @ledger.accounts) { @is_assuming() }
+
+  // Nobody is lost, back, left out or hushed here.
   claim every office, account in @ledger.accounts {
     before = (old @ledger.accounts)[office]
-    may_follow(account, before)
-      and is_wait_kept(account, before, now)
-      and account.is_lost == before.is_lost
+    account.is_lost == before.is_lost
       and account.is_left_out == before.is_left_out
       and (before.is_hushed or not account.is_hushed)
-      and (account.held() == before.held()
-        or is_on_side(assumed_sum(@ledger.accounts), @target, @side))
   }
-
-  claim @has_kept_checks(old self, now)
 
   proof totals_are_right(self)
   reserve = room(@assumed_total(), @target, @side)
@@ -342,6 +276,7 @@ fn recall_all(edit ledger: Ledger, now: Duration) {
   ledger.edit_each((_, edit account) => account.recall(now))
 }
 
+// Some office still has time to answer a recall.
 fn Coordinator.is_awaiting(self, now: Duration) -> Bool {
   proved require @has_told_who_is_lost(now)
   claim result == is_waiting(@ledger.accounts, now, @timeout)
@@ -349,6 +284,7 @@ fn Coordinator.is_awaiting(self, now: Duration) -> Bool {
   @ledger.totals.awaited > 0
 }
 
+// Returns a contact line for each office that has been lost, or is back, since its last one.
 fn Coordinator.update_contacts(edit self, now: Duration) -> List<Alert> {
   claim is_contact_announced(result, old @ledger.accounts, @ledger.accounts)
   claim every office, account in @ledger.accounts {
@@ -393,6 +329,7 @@ fn Coordinator.can_rise_without_the_missing(self) -> Bool {
   @side == :below and @ledger.totals.released_count >= @target
 }
 
+// A check is a recall of the offices that have just answered one.
 fn Coordinator.begin_check(edit self, now: Duration) {
   answers: List<Answer> =
     @ledger.accounts.map(account => if account.is_released() { :awaited } else { :not_asked })
@@ -427,6 +364,7 @@ fn find_latest_proof(checks: [Check], side: Side, target: Target) -> Size? {
   none
 }
 
+// Returns the offices that the check did without. Each counts as 0 until it answers.
 fn leave_out_the_missing(edit ledger: Ledger, check: Check) -> List<OfficeId> {
   require check.answers.size == ledger.accounts.size
   claim ledger.timeout == old ledger.timeout and ledger.accounts.size == (old ledger.accounts).size
@@ -497,7 +435,14 @@ fn Coordinator.hush_released(edit self, now: Duration) {
   @ledger.edit_each((_, edit account) => account.hush(now))
 }
 
-// A crossing is still assumed, and the latest counts bear it out.
-fn Coordinator.has_reason_to_hush(self) -> Bool {
-  @is_assuming() and room(@assumed_total(), @target, @side) < 0
+// Some office is hushed, but the fall is no longer assumed, or the latest counts don't bear it out.
+fn Coordinator.has_outdated_hush(self) -> Bool {
+  @ledger.totals.hushed > 0 and (not @is_assuming() or room(@assumed_total(), @target, @side) >= 0)
+}
+
+// A hushed office's count may be an hour old, so it's recalled before any withdrawal or grant. Any
+// check is dropped, or it could confirm a fall while that recall is still unanswered.
+fn Coordinator.end_hush(edit self, now: Duration) {
+  @checks.clear()
+  recall_all(edit @ledger, now)
 }

@@ -116,6 +116,13 @@ spec fn is_wait_kept(account: Account, before: Account, now: Duration) -> Bool {
   }
 }
 
+spec fn Coordinator.has_kept_waits(self, before: Coordinator, now: Duration) -> Bool {
+  @ledger.accounts.size == before.ledger.accounts.size
+    and every office, account in @ledger.accounts {
+      is_wait_kept(account, before.ledger.accounts[office], now)
+    }
+}
+
 // An office is unreachable exactly when its latest contact line says that it's lost.
 pub spec fn Coordinator.has_told_who_is_lost(self, now: Duration) -> Bool {
   every account in @ledger.accounts { account.is_lost == is_overdue(account, now, @timeout) }
@@ -190,6 +197,22 @@ spec fn Coordinator.has_checked_when_due(self, before: [Account], begun_before: 
   @checks_begun == begun_before + if is_due { 1 } else { 0 }
 }
 
+// The same, but none begins while an answer is awaited. And a fall that's confirmed while offices
+// are hushed is followed by a recall, and not by a check.
+spec fn Coordinator.has_checked_unless_held_up(
+  self,
+  before: Coordinator,
+  confirmation: Alert?,
+  now: Duration,
+) -> Bool {
+  if not is_waiting(before.ledger.accounts, now, @timeout)
+      and not (is_any_hushed(before.ledger.accounts) and confirmation is not none) {
+    @has_checked_when_due(before.ledger.accounts, before.checks_begun)
+  } else {
+    @checks_begun == before.checks_begun
+  }
+}
+
 // A check that has just begun is on the list, and the others are as they were.
 spec fn Coordinator.has_kept_checks(self, before: Coordinator, now: Duration) -> Bool {
   (@checks_begun == before.checks_begun or @checks.last()?.number == before.checks_begun)
@@ -200,7 +223,48 @@ spec fn Coordinator.has_kept_checks(self, before: Coordinator, now: Duration) ->
     }
 }
 
-// The same, for the offices that have answered neither this check nor their latest order.
+// A crossing is confirmed exactly when a check bears it out, and any answer that's still owed is an
+// unreachable office's. The alert names those that the check did without.
+spec fn is_confirmed_when_borne_out(
+  confirmation: Alert?,
+  before: Coordinator,
+  now: Duration,
+) -> Bool {
+  is_due = not is_waiting(before.ledger.accounts, now, before.timeout)
+    and any check in before.checks { check.is_proof(before.side, before.target) }
+  (confirmation is not none) == is_due
+    and if confirmation is some(:confirmed(_, as_of, without)) {
+      any check in before.checks {
+        check.began == as_of
+          and check.is_proof(before.side, before.target)
+          and lists_missing(without, check, before.ledger.accounts)
+      }
+    }
+}
+
+// The side changes when a crossing is confirmed, and at no other time.
+spec fn Coordinator.has_changed_side_only_by(self, confirmation: Alert?, before: Side) -> Bool {
+  if confirmation is some(alert) {
+    alert is :confirmed(side, _, _) and @side == side and side != before
+  } else {
+    @side == before
+  }
+}
+
+// An office comes to count as 0 when a rise is confirmed without it, and at no other time.
+spec fn Coordinator.has_left_out_only_by(self, confirmation: Alert?, before: Coordinator) -> Bool {
+  @ledger.accounts.size == before.ledger.accounts.size
+    and every office, account in @ledger.accounts {
+      account.is_left_out
+        == if confirmation is some(:confirmed(_, _, without)) {
+          without.has(office)
+        } else {
+          before.ledger.accounts[office].is_left_out
+        }
+    }
+}
+
+// The list has each office that has answered neither this check nor their latest order.
 spec fn lists_missing(offices: [OfficeId], check: Check, accounts: [Account]) -> Bool {
   check.answers.size == accounts.size
     and is_roster(offices, accounts.size)
@@ -210,6 +274,37 @@ spec fn lists_missing(offices: [OfficeId], check: Check, accounts: [Account]) ->
 }
 
 // ---- Grants ----
+
+// However long an office has been silent, it keeps what it was allowed.
+spec fn Coordinator.has_kept_allowances(self, before: Coordinator) -> Bool {
+  @ledger.accounts.size == before.ledger.accounts.size
+    and every office, account in @ledger.accounts {
+      may_follow(account, before.ledger.accounts[office])
+    }
+}
+
+// A grant leaves room for every office, reachable or not, to use all that it may be holding.
+spec fn Coordinator.has_left_room(self, before: Coordinator) -> Bool {
+  @ledger.accounts.size == before.ledger.accounts.size
+    and every office, account in @ledger.accounts {
+      if account.held() != before.ledger.accounts[office].held() {
+        is_on_side(assumed_sum(@ledger.accounts), @target, @side)
+      }
+    }
+}
+
+// If every office has answered, and their counts haven't crossed, they all get an allowance. If
+// some were hushed, they're all recalled first.
+spec fn Coordinator.has_granted_when_due(self, before: Coordinator) -> Bool {
+  if are_all_released(before.ledger.accounts)
+      and is_on_side(assumed_sum(before.ledger.accounts), @target, @side) {
+    if is_any_hushed(before.ledger.accounts) {
+      every account in @ledger.accounts { account.standing is :recalled(_, _) }
+    } else {
+      every account in @ledger.accounts { account.standing is :granted(_) }
+    }
+  }
+}
 
 spec fn is_granted_if_released(account: Account, before: Account, side: Side) -> Bool {
   may_follow(account, before)
