@@ -51,6 +51,7 @@ pub fn Alarms.set(edit self, office: OfficeId, alarm: Duration?) {
       soonest_below(@nodes, other) == if other == node { value } else { @nodes[other] }
     }
 
+    // The office's own alarm is set first, and then the nodes above it.
     invariant if node < @nodes.size / 2 {
       @nodes[leaf] == alarm
     } else {
