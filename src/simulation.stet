@@ -117,19 +117,19 @@ fn Simulation.new(scenario: Scenario) -> Simulation {
 
 fn Simulation.step(edit self, now: Duration, event: Event, on_send: fn(Sending)) {
   first_new = @cluster.sent
-  for alert in @handle(now, event).in_order() { @scorecard.note_alert(now, alert) }
+  @handle(now, event)
   for id in first_new..@cluster.sent { on_send(@route(now, id)) }
 }
 
 // Each node that an event wakes or reaches has its alarm set here, before any message is routed.
-fn Simulation.handle(edit self, now: Duration, event: Event) -> News {
+// The helpers that are marked `inline` run for nearly every event, and it shows in long runs.
+fn Simulation.handle(edit self, now: Duration, event: Event) {
   match event {
     :change(change) => {
       @cluster.book(now, change.office, change.net)
       @scorecard.note_change(change)
       @schedule_next_change()
       @set_office_alarm(change.office)
-      News {}
     }
     :arrival(id, is_last_copy) => {
       message = @cluster.in_flight[id]
@@ -144,17 +144,15 @@ fn Simulation.handle(edit self, now: Duration, event: Event) -> News {
         :here(_) => if not news.contacts.is_empty() { @set_coordinator_alarm() }
       }
 
-      news
+      @announce(now, news)
     }
     :wake_office(office) => {
       @cluster.wake_office(now, office)
       @set_office_alarm(office)
-      News {}
     }
     :wake_coordinator => {
       // An alarm that has been replaced doesn't ring.
-      if @coordinator_alarm != now { return News {} }
-      @wake_coordinator(now)
+      if @coordinator_alarm == now { @wake_coordinator(now) }
     }
     :roll_call => {
       @cluster.call_roll(now)
@@ -164,10 +162,14 @@ fn Simulation.handle(edit self, now: Duration, event: Event) -> News {
   }
 }
 
-fn Simulation.wake_coordinator(edit self, now: Duration) -> News {
+fn Simulation.wake_coordinator(edit self, now: Duration) {
   news = @cluster.wake_coordinator(now)
   @set_coordinator_alarm()
-  news
+  @announce(now, news)
+}
+
+inline fn Simulation.announce(edit self, now: Duration, news: News) {
+  for alert in news.in_order() { @scorecard.note_alert(now, alert) }
 }
 
 // Hands a new message to the network.
@@ -182,7 +184,7 @@ fn Simulation.route(edit self, now: Duration, id: MessageId) -> Sending {
 }
 
 // The alarm that this replaces still rings, and the office ignores it.
-fn Simulation.set_office_alarm(edit self, office: OfficeId) {
+inline fn Simulation.set_office_alarm(edit self, office: OfficeId) {
   wanted = @cluster.offices[office].next_wake()
   if wanted != @office_alarms[office] and wanted is some(at) { @schedule(at, :wake_office(office)) }
   @office_alarms[office] = wanted
@@ -196,7 +198,7 @@ fn Simulation.set_coordinator_alarm(edit self) {
 
 // The agenda has one change at a time, so the timeline alone orders them. A made-up change keeps
 // its turn while groups come first, so that they don't move it past anything that it ties with.
-fn Simulation.schedule_next_change(edit self) {
+inline fn Simulation.schedule_next_change(edit self) {
   var turn = @held_turn.take() else @give_turn()
   if @timeline.is_group_next() { @held_turn = replace(edit turn, group_turn) }
   change = @timeline.next() else return
