@@ -1,13 +1,16 @@
 # quietwatch
 
-Regional offices detect when worldwide net bookings cross a target, without reporting every change.
-A coordinator divides the distance to the target into allowances, and an office stays silent until
-its own runs out. This command simulates them, on made-up bookings and a faulty network, and prints
-each detected crossing, its delay and the messages saved.
+An airline's analysts want to know when worldwide net bookings cross a target, without every office
+reporting every change. Net bookings are bookings less cancellations. A coordinator divides the
+distance to the target into allowances, and each office stays silent until it has used up its own.
+
+This command simulates those offices, on made-up bookings and a faulty network. It prints each
+crossing that they detect, how late they detect it, and how many messages they save.
 
 ## Running it
-Build it with `stet release -o out/quietwatch`. It needs no options. This run adds a storm of
-cancellations, and cuts office 3 off for nearly two hours:
+Build it with `stet release -o out/quietwatch`. It needs no options, and `--help` lists them all.
+This run adds a storm, which is a spell of heavy cancellations, and an outage that cuts office 3 off
+for nearly two hours:
 
 ```
 $ out/quietwatch --offices 3 --target 600 --duration 6h --storm 3h..4h --outage 3:1h..170m
@@ -35,44 +38,166 @@ The total ended at 1,387, with 3 crossings confirmed.
 Sent 218 messages, against 2,981 to report every change: 2,763 saved (92.6%).
 ```
 
-- A **confirmed** crossing really happened. A rise is confirmed **without** unreachable offices if
-  the others reach the target by themselves. The missing then count as 0 until they answer.
-- An **assumed** crossing depends on an office that's unreachable, and counts as having used any
-  allowance that it holds. It stands until it's confirmed or **withdrawn**.
-- Contact is **lost** when an office leaves a recall or a roll call unanswered for 7 timeouts, and
-  is **back** when it answers. Recalls are rare far from the target, so to hear of an outage sooner,
-  add `--roll-call 1h`. Each roll call costs two messages an office.
-- The **delay** counts from the true crossing, and is `-` if the alert doesn't match one.
-- Messages are **saved** against reporting each change once, over a perfect network. All of the
-  watch's messages count, in both directions, including retries and those that were lost.
+The watch loses contact with office 3, and at first can only assume that the total has risen to the
+target. It confirms that once the other two have enough between them. The storm then takes the total
+back below the target, and it rises again afterwards.
 
-Nothing is guessed beyond the allowance of an office that's cut off, so even ordinary bookings can
-make an alert hours late: with `--outage 1:1h..48h`, the rise is announced over ten hours late. A
-roll call reports the outage sooner, but not the crossing. Counts that swing by more than the
-total's margin may also delay a crossing, or hide it.
+The **delay** counts from the true crossing, and is `-` if the alert doesn't match one. Messages are
+**saved** against reporting each change once, over a perfect network. All of the watch's messages
+count, in both directions, including those that were repeated or lost.
 
-To see how the watch takes a jump, add `--group OFFICE:TIME:SEATS`, as often as you like. This books
-400 seats at office 3 in one step at 20:00:00, and cancels 400 at 30:00:00:
-
-```
-$ out/quietwatch --group 3:20h:400 --group 3:30h:-400
-```
-
-A group is one change, and the offices' table counts its seats. The made-up bookings and
-cancellations stay as they were. No office may go below 0, so a run is refused if a group cancels
-more than its office has, or leaves too few for the made-up cancellations that follow.
-
-`--help` lists the options. `--trace` prints every message, which is best on a small run:
+To see every message, add `--trace`, which is best on a small run:
 
 ```
 $ out/quietwatch --offices 2 --target 12 --duration 5m --trace
 ```
 
-The watch saves most when the target is far off, and can cost more than it saves while the total
-hovers at it, or with very many offices. Ten million changes take about two seconds to simulate, or
-twice that if a group cancels, since the run is first searched for a count below 0. Ten million
-messages take about five more. Beyond a few thousand offices each costs more, since every grant is
-shared out by all their paces. These were timed on a release build:
+To see how the watch takes a jump, add a **group**, which books or cancels many seats in one step.
+This books 400 seats at office 3 at 20:00:00, and cancels 400 at 30:00:00:
+
+```
+$ out/quietwatch --group 3:20h:400 --group 3:30h:-400
+```
+
+You can add as many groups as you like. Each is one change, and the offices' table counts its seats.
+The made-up bookings and cancellations stay as they were. No office may go below 0, so a run is
+refused if a group cancels more than its office has, or leaves too few for the made-up cancellations
+that follow.
+
+## How it works
+An office's **count** is its net bookings, and a **report** is a message that gives its count. A
+**timeout** is how long a message waits for its answer before it's first repeated. It is twice
+`--latency`, plus a second.
+
+1. The coordinator **grants** three quarters of the distance as allowances, by each office's recent
+   pace, net of cancellations. It keeps the rest in reserve. An office whose allowance runs out gives
+   it up and reports, and is granted more from the reserve.
+2. When the reserve is low, the coordinator sends a **recall**, which asks each office to give up
+   its allowance and report. A recall is repeated until it's answered. The coordinator then divides
+   the distance that's left.
+3. Recalls are rare far from the target, so an outage can go unnoticed for hours. To hear of it
+   sooner, add `--roll-call 1h`. A **roll call** only asks whether each office is there, and costs
+   two messages an office.
+4. An office that leaves a recall or a roll call unanswered for 7 timeouts is **unreachable**. A
+   contact line in the output says that it's **lost**, and another that it's **back** when it
+   answers.
+5. The coordinator's **estimate** of the total counts each office as having used any allowance that
+   it still holds. If the estimate has crossed, and that depends on an unreachable office, the
+   crossing is **assumed**. It stands until it's confirmed, or until newer counts have it
+   **withdrawn**.
+6. Counts from different moments can add up to a total that never was. So when they reach the
+   target, the coordinator makes a **check**: it asks each office for its lowest count since it last
+   answered. If those reach the target too, the rise is **confirmed**. No count is below 0, so a
+   rise is confirmed **without** the unreachable offices if the others are enough. The missing then
+   count as 0 until they answer, so if the others fall short, that's an assumed fall.
+7. After a rise, the same rules watch for a fall, with allowances that limit cancellations. A fall
+   is confirmed only when every office answers. The rise after that is a new crossing.
+8. Offices with no allowance keep reporting, so a fall that stays assumed is costly. Once one has
+   stood for two hours, the coordinator sends the offices in reach a **hush**, which the trace shows
+   as "stay quiet for 1h". Each then reports about once an hour, until a recall ends the hush.
+
+## Limits
+- Nothing is guessed beyond the allowance of an office that's cut off, so even ordinary bookings can
+  make an alert hours late. With `--outage 1:1h..48h`, the rise is announced over ten hours late. A
+  roll call reports the outage sooner, but not the crossing. A crossing that's undone before the
+  office is back may get no alert at all.
+- The offices share no clock, so a check supposes that all their dips came at the same moment. While
+  the dips add up to more than the total's margin over the target, a crossing isn't confirmed, even
+  if it lasts.
+- The watch saves most when the target is far off. It can cost more messages than it saves while the
+  total hovers at the target, or with very many offices.
+- With a latency from about 30 s to a minute, hushes can cost more messages than they save. An
+  office's reports are then half an hour or more apart anyway, and each is answered by another hush.
+
+## What's proved
+The proofs hold for any number of offices and any bookings, however messages are lost, repeated,
+delayed or reordered. They assume that the offices and the coordinator keep their memory, that
+messages aren't corrupted, and that no office cancels more than it has booked. That last assumption
+is checked on every change. An office or the coordinator is **woken** when a timer of its own runs
+out, as for a message that's due to be repeated.
+
+### The brief's three rules
+1. **While every office is within its allowance, the true total is below the target.** After a
+   confirmed rise it's at or above the target instead, until a fall is confirmed. No crossing stands
+   as assumed at such a time.
+2. **Allowance is reassigned only after its holder confirms giving it up.** Each grant leaves room
+   for every office, reachable or not, to use all that it may be holding.
+3. **An unreachable office is always assumed to have used everything it was allowed.** Once a rise
+   is confirmed without it, the worst case is a fall, so it counts as 0 until it answers. An office
+   that holds nothing counts at its newest answer, even if an older one arrives later.
+
+### An alert means what it says
+The coordinator acts whenever it's woken, gets a report, or hears from an office that's lost.
+- When a crossing is confirmed, the true total was on that side of the target when its check began,
+  whatever the missing offices did. A fall is confirmed only by a check that every office answered.
+- Whenever the coordinator acts, and no office still has time to answer a recall, a crossing stands
+  as assumed exactly if the estimate has crossed. An assumption begins or ends only with an alert,
+  and the alert that begins it names every office that's unreachable, and no other.
+- Whenever the coordinator acts, the offices that it has announced as lost are exactly those that
+  are unreachable. It asks to be woken in time to announce each one.
+
+### Offices speak only when they should
+- An office that holds an allowance sends nothing but its answers to roll calls. It gives the
+  allowance up only when that runs out, or a newer grant or recall arrives. A change of any size
+  sends one report at once if it overruns the allowance, and otherwise nothing. A report gives the
+  office's true count.
+- A roll call goes to each office that owes no answer, and each copy that arrives gets one answer.
+  Calls and their answers change no allowance or count themselves.
+- No office is hushed until one fall has stood as assumed for two hours. A hush changes no allowance,
+  and puts off the next report for at least an hour, unless a newer grant or recall arrives. It
+  lasts only while a fall stands as assumed, or while the recall that ends it is being repeated.
+
+### The watch takes its next step
+- While the true total isn't on the side that was last confirmed, some office has a report scheduled.
+  A recall stays scheduled until it's answered, and an office answers each new one that reaches it.
+  An office or a coordinator that's woken sends whatever is due.
+- Once every office has answered a recall, a check begins if their counts have crossed, and otherwise
+  each is granted an allowance, which may be empty. But if that grant or a confirmed fall would end a
+  hush, a recall comes first.
+- When the coordinator acts, and no office still has time to answer a recall, a check whose answers
+  show a crossing confirms it. If there's nothing left to recall, and the estimate has crossed, a
+  rise is checked without the unreachable offices once the others reach the target.
+- If it's woken at such a time, two hours or more into an assumed fall, it hushes each office that
+  has answered.
+
+### The totals add up
+The true total is the bookings in the offices' table less its cancellations. Each change that's
+recorded counts once, and all its seats go in its office's row.
+
+## What's only tested
+The proofs say what an office or the coordinator does when it's woken or gets a message. They don't
+say that it is woken, or that its steps ever add up to an alert. So no alert doesn't mean no
+crossing. The following are tested, by examples and by random runs.
+
+**Alerts come in time.** A crossing that lasts is announced once messages get through and the counts
+hold still, and the offices then fall silent. On a network that loses nothing, a rise is confirmed
+within 50 timeouts once the offices in reach have the target between them, each at its lowest. On
+such a network, if the counts of hushed offices recover and stay so, the fall is withdrawn within an
+hour and 50 timeouts. A very lossy network still confirms a rise. An office's answer to a check
+doesn't overstate how far its count swung.
+
+**Messages are saved.** Busy offices get more allowance. During a long assumed fall, an office in
+reach reports about once an hour at most, apart from answering and repeating what was lost.
+
+**The simulation plays the run that you asked for.** The options take effect, and so does every
+outage. Wakes, roll calls and repeated messages come on time, and every alert is passed on in order.
+Groups happen in order, even at an office that's cut off, and leave the made-up changes as they were.
+A run with valid options is refused exactly if its groups would take an office below 0. The made-up
+bookings and faults are only tested too.
+
+**The printed numbers are right.** Every change is recorded. The delays, the messages saved and the
+crossings that were undone are worked out again from each run's bookings and messages, and read back
+from what's printed. The wording is compared with the owner's examples.
+
+Overflow and indexes are checked at run time where the compiler can't rule them out, and so are the
+few assumptions that the code states with `panic`. That the program never panics isn't proved.
+
+## Speed
+Ten million changes take about two seconds to simulate, or twice that if a group cancels, since the
+run is first searched for a count below 0. Ten million messages take about five more. The scripts in
+test/ check that a message costs about as much with a thousand offices, or thousands of outages or
+storms, as in a small run. Beyond a few thousand offices each costs more, since every grant is shared
+out by all their paces. These were timed on a release build:
 
 | Run | Messages | Time |
 |-|-:|-:|
@@ -84,105 +209,18 @@ shared out by all their paces. These were timed on a release build:
 | 1,000 offices, with a total that hovers at the target, at 100ms latency | 26 million | 13 s |
 | 50 offices for a year, with a roll call every 10m and 18,250 outages | 6 million | 3.5 s |
 
-## How it works
-1. Three quarters of the distance is shared out by each office's recent pace, net of cancellations.
-   The rest is a reserve.
-2. An office whose allowance runs out gives it up and reports its count. It gets more from the reserve.
-3. When the reserve is low, the coordinator recalls every allowance and divides what's left. An
-   office that doesn't answer keeps its allowance, and counts as having used it.
-4. When the counts reach the target, it asks everyone for their lowest count since they last answered.
-   If those reach the target too, the crossing is confirmed. No count is below 0, so an unreachable
-   office isn't waited for if the others are enough.
-5. Then the same rules watch for a fall, with floors in place of ceilings. A fall is confirmed only
-   when every office answers.
-6. So once one fall has stood as assumed for two hours, the offices in reach are **hushed**, which the
-   trace shows as "stay quiet for 1h". Each then reports about once an hour. If their counts recover
-   and stay so, the fall is still withdrawn: with no loss, within an hour and 50 timeouts. A recall
-   ends the quiet, and is repeated until it's answered.
+## Where things are
+| To read about | Open, in src/ |
+|-|-|
+| The messages | protocol.stet |
+| An office's rules | office.stet |
+| The coordinator's rules | coordinator.stet, and then check.stet |
+| The terms in the coordinator's claims | coordinator/vocabulary.stet |
+| What the coordinator knows of each office, and its running totals | account.stet and ledger.stet |
+| The offices and the coordinator together, with the brief's rules | cluster.stet |
+| How a run is played | simulation.stet and timeline.stet |
+| The independent checks on a run | referee.tests and audit.tests |
+| The owner's examples | examples/ and refusals.tests |
 
-A timeout is twice `--latency`, plus a second.
-
-The nodes' rules are in src/office.stet, src/coordinator.stet and src/check.stet, and their orders
-and reports in src/protocol.stet. src/cluster.stet joins them, and src/simulation.stet drives that.
-The coordinator keeps running totals in src/digest.stet, so that a report doesn't cost a look at
-every office.
-
-## What's proved, and what's tested
-These are proved for any number of offices and any bookings, however messages are lost, repeated,
-delayed or reordered. They assume that nodes keep their memory, that messages aren't corrupted, and
-that no office cancels more than it has booked. That last one is checked on every change.
-- While every office is within an allowance, old or new, the true total is on the side of the target
-  that was last confirmed, which at first is below. No crossing stands as assumed at such a time.
-- The coordinator counts any allowance that an office holds as fully used, until that office confirms
-  giving it up. An office that a rise was confirmed without counts as 0 instead, until it answers.
-  Each grant leaves room for every office, reachable or not.
-- An office that holds an allowance sends nothing but its answers to roll calls. It gives one up only
-  when it runs out, or a newer order replaces it. A change of any size, such as a group, sends one
-  report at once if it overruns the allowance, and otherwise nothing.
-- When a crossing is confirmed, the true total was on that side of the target when its check began,
-  whatever the missing offices did. A fall is confirmed only by a check that every office answered.
-- The coordinator's estimate of the total counts each office as having used its allowance, or as 0
-  after a rise without it. An office that holds nothing counts at its newest answer, even if an older
-  one arrives later.
-- Whenever the coordinator is woken or gets a report, and no office still has time to answer a
-  recall, a rise or a fall stands as assumed exactly if that estimate has crossed. An assumption
-  begins or ends only with an alert.
-- Whenever the coordinator is woken, or hears from an office that's lost, each office's latest
-  contact line says that it's lost exactly if it has left a recall or a roll call unanswered for 7
-  timeouts. The coordinator asks to be woken in time to say so. The contact lines of one event come
-  lowest office first.
-- An assumed alert names every office that's lost, and no other.
-- A roll call goes to each office that owes no answer, and each copy that arrives gets one answer.
-  Any message answers it, until a recall takes its place and its deadline. Calls and their answers
-  change no allowance or count themselves.
-- While the true total isn't on the side that was last confirmed, some office has a report scheduled.
-- A recall stays scheduled until it's answered. Once every office has answered, a check begins if
-  their counts have crossed, and otherwise each is granted an allowance, which may be empty. But if
-  that or a confirmed fall ends the quiet, a recall comes first.
-- If some offices are unreachable and there's nothing left to recall, a check for a rise begins when
-  the estimate has crossed and the others reach the target by themselves.
-- A check whose answers prove a crossing confirms it, once no office still has time to answer a
-  recall.
-- No office is hushed until one fall has stood as assumed for two hours. From then on, whenever the
-  coordinator is woken and no office still has time to answer a recall, it hushes each that has
-  answered and isn't hushed yet. A hush changes no allowance, and puts off the office's next report
-  for at least an hour, unless a newer order reaches it.
-- An office stays hushed only while a fall stands as assumed, or while the recall that will end its
-  hush is being repeated.
-- A node that's woken sends each report, order or roll call that's due, and an office answers each
-  new recall that reaches it. A report gives the office's true count.
-- The total is the offices' table's bookings less its cancellations. Each change that's recorded
-  counts once, and all its seats go in its office's row. That every change is recorded, and that
-  those numbers are the ones printed, is only tested.
-
-The proofs stop at the nodes, the cluster that joins them and that table's sums. They say what a node
-does when it's woken or gets a message, and not that it is woken, or that the steps ever add up to an
-alert. So no alert doesn't mean no crossing. An office that's cut off can overrun its allowance
-unseen, as with a large group, and a crossing that's undone before it's back may get no alert at all.
-
-These are only tested, by examples and by random runs:
-- A crossing that lasts is announced once messages get through and the counts hold still, and the
-  nodes then fall silent. While counts swing by more than the total's margin, it may not be: see
-  NOTES.md.
-- On a network that loses nothing, a rise is confirmed within 50 timeouts once the offices that
-  aren't cut off have the target between them, each at its lowest.
-- During a long assumed fall, an office in reach reports about once an hour at most, apart from
-  answering and repeating what was lost. If the counts recover, the fall is withdrawn within an hour
-  and 50 timeouts, with no loss.
-- A report or a recall is repeated on time, and an office's answer to a check doesn't overstate how
-  far its count swung.
-- A check stays open while newer ones begin, so that a very lossy network still confirms a rise.
-- The simulation wakes the nodes and calls the roll on time, passes on every alert in order, and
-  applies every outage. src/referee.tests checks that, and when calls are repeated, from each run's
-  messages.
-- The delays, the undone crossings and the messages saved. src/audit.tests works them out again from
-  each run's bookings and messages, and src/summary.tests reads them back from what's printed.
-- Groups happen in order, even at an office that's cut off, and leave the made-up changes as they
-  were. A run with valid options is refused exactly if they'd take an office below 0.
-- Busy offices get more allowance, and messages are saved.
-- A message costs about as much to simulate with a thousand offices, or thousands of outages or
-  storms, as in a small run. The scripts in test/ time that.
-- The made-up bookings and faults, the wording of the output, and that the options take effect.
-
-Overflow and indexes are checked at run time where the compiler can't rule them out, and so are the
-few assumptions that the code states with `panic`. That the program never panics isn't proved.
+NOTES.md has the rules that must always hold, and the finer ones that this page leaves out. Before
+you commit, run `stet prove --thorough` and `stet test --thorough --scripts`.
